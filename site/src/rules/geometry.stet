@@ -1,0 +1,93 @@
+// Points and buildings. Everything here is in whole numbers, so no rounding can let light leak.
+import json { Json }
+
+part geometry_proof
+
+// A district is a square this many meters across. x runs east, and y runs south.
+pub const side = 200
+
+pub type Coordinate = Int where 0 <= it <= side
+
+pub data Point { x: Coordinate, y: Coordinate }
+pub Point is Json
+
+pub fn Point.squared_distance(self, other: Point) -> Int {
+  (@x - other.x) * (@x - other.x) + (@y - other.y) * (@y - other.y)
+}
+
+// Walls run clockwise round their building.
+pub data Wall { start: Point, end: Point }
+
+// This is negative on the street's side of the wall, and grows in step with the distance behind it.
+pub fn Wall.depth_of(self, point: Point) -> Int {
+  (@end.x - @start.x) * (point.y - @start.y) - (@end.y - @start.y) * (point.x - @start.x)
+}
+
+// A building is convex, so it's exactly the ground that lies on or behind all of its walls. Other
+// shapes are made by standing several side by side.
+pub type Building { pub readonly walls: List<Wall> }
+  claim @walls.size >= 3 and is_convex(@walls)
+
+fn is_convex(walls: [Wall]) -> Bool {
+  walls.all(wall => walls.all(other => wall.depth_of(other.start) >= 0))
+}
+
+// Returns none unless the corners go clockwise round a convex shape.
+pub fn Building.of(corners: [Point]) -> Building? {
+  count = corners.size
+  walls = List.filled_by(count, i => Wall { start: corners[i], end: corners[(i + 1) % count] })
+  if count < 3 or not is_convex(walls) { return none }
+  Building { walls }
+}
+
+pub fn Building.corners(self) -> List<Point> { @walls.map(wall => wall.start) }
+
+pub fn Building.covers(self, point: Point) -> Bool { @walls.all(wall => wall.depth_of(point) >= 0) }
+
+// Whether the straight line between two points touches the building anywhere. A line that only
+// grazes a corner counts, so no light slips between two buildings that share a wall.
+pub fn Building.blocks(self, from: Point, to: Point) -> Bool {
+  claim result or is_missed(self, from, to)
+
+  for entry in @walls {
+    if entry.depth_of(from) >= 0 { continue }
+    if entry.depth_of(to) < 0 {
+      proof walls_keep_line_out(self, entry, entry, from, to)
+      return false
+    }
+
+    for exit in @walls {
+      if leaves_before_entering(entry, exit, from, to) {
+        proof walls_keep_line_out(self, entry, exit, from, to)
+        return false
+      }
+    }
+  }
+
+  true
+}
+
+// Whether the line has come out from behind `exit` before it gets behind `entry`.
+fn leaves_before_entering(entry: Wall, exit: Wall, from: Point, to: Point) -> Bool {
+  exit.depth_of(to) < 0
+    and entry.depth_of(from) * exit.depth_of(to) > exit.depth_of(from) * entry.depth_of(to)
+}
+
+// What it means for a line to miss a building: however finely the line is divided into steps, the
+// point that's reached after any number of them is outside one of the walls.
+pub spec fn is_missed(building: Building, from: Point, to: Point) -> Bool {
+  every steps: Int {
+    every taken: Int {
+      if steps > 0 and 0 <= taken <= steps {
+        any wall in building.walls { is_outside(wall, from, to, taken, steps) }
+      }
+    }
+  }
+}
+
+// The point's coordinates are fractions, so everything is multiplied by `steps`.
+spec fn is_outside(wall: Wall, from: Point, to: Point, taken: Int, steps: Int) -> Bool {
+  east = (from.x - wall.start.x) * steps + (to.x - from.x) * taken
+  south = (from.y - wall.start.y) * steps + (to.y - from.y) * taken
+  (wall.end.x - wall.start.x) * south < (wall.end.y - wall.start.y) * east
+}
