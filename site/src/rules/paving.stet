@@ -1,0 +1,41 @@
+// A district is paved with square stones, and light is judged at the middle of each one.
+import ./geometry { Point }
+
+pub const stone_size = 2
+const across = geometry.side / stone_size
+pub const stone_count = across * across
+
+// Stones are numbered row by row, from the northwest corner.
+pub type Stone = Int where 0 <= it < stone_count
+
+pub fn middle_of(stone: Stone) -> Point {
+  Point { x: stone % across * stone_size + 1, y: stone / across * stone_size + 1 }
+}
+
+// Whether two different stones meet, at a side or at a corner.
+pub spec fn touch(first: Stone, second: Stone) -> Bool {
+  (a, b) = (middle_of(first), middle_of(second))
+  first != second and (a.x - b.x).abs() <= stone_size and (a.y - b.y).abs() <= stone_size
+}
+
+pub fn neighbors(stone: Stone) -> List<Stone> {
+  claim every other: Stone { result.has(other) == touch(stone, other) }
+
+  (has_west, has_east) = (stone % across > 0, stone % across < across - 1)
+  var found = List<Stone>()
+  if stone >= across {
+    if has_west { found.push(stone - across - 1) }
+    found.push(stone - across)
+    if has_east { found.push(stone - across + 1) }
+  }
+
+  if has_west { found.push(stone - 1) }
+  if has_east { found.push(stone + 1) }
+  if stone < stone_count - across {
+    if has_west { found.push(stone + across - 1) }
+    found.push(stone + across)
+    if has_east { found.push(stone + across + 1) }
+  }
+
+  found
+}
