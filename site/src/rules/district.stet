@@ -1,0 +1,46 @@
+// A district is a plan that's known to have a full lighting. The page only ever offers a District,
+// and the one way to make one is to have its lighting checked here.
+import ./darkness
+import ./paving { Stone, middle_of, stone_count }
+import ./plan { Plan }
+import ./rig { Rig }
+
+pub type District { pub readonly name: Text, pub readonly plan: Plan, pub readonly solution: Rig }
+  claim @plan.fits(@solution)
+  claim every stone: Stone { not @plan.is_dark(@solution, middle_of(stone)) }
+  // No two poles stand on one spot, which would be a way to put two lamps there.
+  claim has_separate_poles(@plan)
+
+fn has_separate_poles(plan: Plan) -> Bool {
+  plan.poles.all(pole => plan.poles.count(other => other == pole) == 1)
+}
+
+// Returns none unless `solution` lights every stone of every street. That's a little more than a
+// player has to do.
+pub fn District.checked(name: Str, plan: Plan, solution: Rig) -> District? {
+  claim (result is none) == not is_sound(plan, solution)
+  claim if result is some(district) { district.plan == plan and district.solution == solution }
+
+  if not plan.fits(solution) or not has_separate_poles(plan) { return none }
+  for stone in 0..stone_count {
+    if plan.is_dark(solution, middle_of(stone)) { return none }
+  }
+
+  District { name, plan, solution }
+}
+
+spec fn is_sound(plan: Plan, solution: Rig) -> Bool {
+  plan.fits(solution)
+    and has_separate_poles(plan)
+    and every stone: Stone { not plan.is_dark(solution, middle_of(stone)) }
+}
+
+pub fn District.is_won_by(self, rig: Rig) -> Bool {
+  claim result
+    == (@plan.fits(rig) and every stone: Stone { not darkness.prevents_win(@plan, rig, stone) })
+
+  @plan.fits(rig) and darkness.patches(@plan, rig).is_empty()
+}
+
+// Nobody is ever set a district that can't be won.
+pub proof fn can_be_won(district: District) { claim district.is_won_by(district.solution) }
