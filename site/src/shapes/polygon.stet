@@ -1,0 +1,58 @@
+// Convex shapes whose corners go clockwise, and ways to cut them up.
+import ../rules/geometry { Building }
+import ./vector { Vector }
+
+pub data Edge { start: Vector, end: Vector }
+
+pub fn Edge.length(self) -> F64 { (@end - @start).length() }
+pub fn Edge.direction(self) -> Vector { (@end - @start) / @length() }
+
+pub data Polygon { corners: List<Vector> }
+
+pub fn Polygon.of(building: Building) -> Polygon {
+  Polygon { corners: building.corners().map(Vector.of) }
+}
+
+pub fn Polygon.whole_district() -> Polygon {
+  side = F64(geometry.side)
+  corners = [(0.0, 0.0), (side, 0.0), (side, side), (0.0, side)].map(((x, y)) => Vector { x, y })
+  Polygon { corners }
+}
+
+pub fn Polygon.edges(self) -> List<Edge> {
+  count = @corners.size
+  List.filled_by(count, i => Edge { start: @corners[i], end: @corners[(i + 1) % count] })
+}
+
+pub fn Polygon.longest_edge(self) -> Edge {
+  @edges().max_by(edge => edge.length()) else panic("a polygon has edges")
+}
+
+pub fn Polygon.area(self) -> F64 { @edges().sum(edge => edge.start.cross(edge.end)) / 2.0 }
+
+// The average of the corners, which is always inside.
+pub fn Polygon.middle(self) -> Vector {
+  var total = Vector {}
+  for corner in @corners { total += corner }
+  total / F64(@corners.size)
+}
+
+// The part that lies ahead of `point`, looking along `direction`. It has no corners if none does.
+pub fn Polygon.part_beyond(self, point: Vector, direction: Vector) -> Polygon {
+  var corners = List<Vector>()
+  for edge in @edges() {
+    (start, end) = ((edge.start - point).dot(direction), (edge.end - point).dot(direction))
+    if start >= 0.0 { corners.push(edge.start) }
+    if start * end < 0.0 {
+      corners.push(edge.start + (edge.end - edge.start) * (start / (start - end)))
+    }
+  }
+
+  Polygon { corners }
+}
+
+// Cuts across `direction`, and leaves a gap of that width between the two parts.
+pub fn Polygon.cut(self, point: Vector, direction: Vector, gap: F64 = 0.0) -> [Polygon; 2] {
+  step = direction * (gap / 2.0)
+  [@part_beyond(point + step, direction), @part_beyond(point - step, -direction)]
+}
