@@ -1,0 +1,44 @@
+// The picture of a district that's being played.
+import browser
+import ../rules/geometry
+import ../rules/plan { Plan }
+import ../rules/rig { Rig }
+import ./colors
+import ./lights
+import ./strokes { Pen, blank_layer, stamp }
+import ./scenery
+
+// The picture shows this many meters past each edge of the district, so that rings have room.
+pub const margin = 4.0
+pub const span = F64(geometry.side) + 2.0 * margin
+
+// All that changes while a district is played.
+pub data Scene { rig: Rig }
+
+fn scale_to_meters(pen: Pen) {
+  scale = F64(pen.canvas.width) / span
+  pen.set_transform(scale, 0, 0, scale, margin * scale, margin * scale)
+}
+
+// The paving and the houses are drawn once, and laid over the light in every frame.
+pub fn overlay(plan: Plan, pixels: Int) -> Pen? {
+  layer = try blank_layer(pixels, pixels)
+  scale_to_meters(layer)
+  scenery.paving(layer)
+  scenery.houses(layer, plan.buildings)
+  layer
+}
+
+pub fn draw(pen: Pen, overlay: Pen, plan: Plan, scene: Scene) {
+  scale_to_meters(pen)
+  pen.clear_rect(-margin, -margin, span, span)
+  scenery.ground(pen)
+  lights.beams(pen, plan, scene.rig)
+  stamp(pen, overlay)
+
+  for pole in plan.poles { lights.pole(pen, pole) }
+  for lamp in 0..plan.lamps.size {
+    wedge = plan.wedge_of(scene.rig, lamp) else continue
+    lights.lamp(pen, wedge, colors.of_lamp(lamp))
+  }
+}

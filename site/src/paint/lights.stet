@@ -1,0 +1,60 @@
+// The beams, the lamps that throw them, and the poles.
+import browser
+import ../rules/geometry { Point }
+import ../rules/plan { Plan }
+import ../rules/rig { Rig }
+import ../rules/wedge { Wedge }
+import ../shapes/beam
+import ../shapes/vector { Vector }
+import ./colors { LampColor }
+import ./strokes { Pen, circle, fill, lines, outline, stroke }
+
+pub fn beams(pen: Pen, plan: Plan, rig: Rig) {
+  for lamp in 0..plan.lamps.size {
+    wedge = plan.wedge_of(rig, lamp) else continue
+    shine(pen, plan, wedge, colors.of_lamp(lamp))
+  }
+}
+
+// A beam fades a little with distance, but stays plainly lit to its very end.
+pub fn shine(pen: Pen, plan: Plan, wedge: Wedge, color: LampColor) {
+  light = beam.cast(plan.buildings, wedge)
+  glow = pen.create_radial_gradient(light.tip.x, light.tip.y, 0, light.tip.x, light.tip.y, 190)
+  glow.add_color_stop(0, "rgb(255 252 240)")
+  glow.add_color_stop(0.07, color.faded(0.92))
+  glow.add_color_stop(0.4, color.faded(0.62))
+  glow.add_color_stop(1, color.faded(0.44))
+
+  pen.save()
+  pen.global_composite_operation = :screen
+  outline(pen, [light.tip] + light.rim)
+  pen.fill_style = glow
+  pen.fill()
+
+  // The houses are drawn later, and hide the half of this line that's behind the wall.
+  lines(pen, light.lit_walls)
+  stroke(pen, color.faded(0.85), 1.5)
+  pen.restore()
+}
+
+pub fn pole(pen: Pen, point: Point) {
+  circle(pen, Vector.of(point), 3.3)
+  fill(pen, "#0b0f1e")
+  stroke(pen, "#aab6d8", 0.6)
+  circle(pen, Vector.of(point), 1.1)
+  fill(pen, "#aab6d8")
+}
+
+// A lamp is a dark disk with a bright slice, which is as wide as its wedge.
+pub fn lamp(pen: Pen, wedge: Wedge, color: LampColor) {
+  tip = Vector.of(wedge.tip)
+  circle(pen, tip, 4.2)
+  fill(pen, "#0b0f1e")
+  stroke(pen, color.faded(1.0), 0.8)
+
+  start = F64(wedge.left_edge() - 90).to_radians()
+  pen.begin_path()
+  pen.move_to(tip.x, tip.y)
+  pen.arc(tip.x, tip.y, 4.6, start, start + F64(wedge.spread).to_radians())
+  fill(pen, "#fffaf0")
+}

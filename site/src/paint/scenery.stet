@@ -1,0 +1,47 @@
+// The streets and the houses, which are the same whatever the lamps do.
+import browser
+import ../rules/geometry { Building, side }
+import ../rules/paving { stone_size }
+import ../shapes/polygon { Edge, Polygon }
+import ../shapes/roofs { Roof }
+import ../shapes/vector { Vector }
+import ./strokes { Pen, fill, lines, outline, stroke }
+
+pub fn ground(pen: Pen) {
+  pen.fill_style = "#05070f"
+  pen.fill_rect(0, 0, side, side)
+}
+
+// The joints are dark, and are drawn over the light, so that they only show where it falls.
+pub fn paving(pen: Pen) {
+  var joints = List<Edge>()
+  for at in 0..side by stone_size {
+    joints.push(Edge { start: Vector { x: F64(at) }, end: Vector { x: F64(at), y: F64(side) } })
+    joints.push(Edge { start: Vector { y: F64(at) }, end: Vector { x: F64(side), y: F64(at) } })
+  }
+
+  lines(pen, joints)
+  stroke(pen, "rgb(5 7 15 / 0.16)", 0.22)
+}
+
+pub fn houses(pen: Pen, buildings: [Building]) {
+  pen.line_join = :round
+  for building in buildings {
+    outline(pen, Polygon.of(building).corners)
+    fill(pen, "#1a2138")
+    for roof in roofs.of(building) { draw_roof(pen, roof) }
+  }
+}
+
+fn draw_roof(pen: Pen, roof: Roof) {
+  for slope in roof.slopes {
+    lightness = 17.0 + 4.0 * roof.tint + 5.5 * slope.moonlight
+    outline(pen, slope.outline.corners)
+    fill(pen, "hsl({214.0 + 26.0 * roof.tint} 27% {lightness}%)")
+  }
+
+  outline(pen, roof.outline.corners)
+  stroke(pen, "#0d1120", 0.35)
+  lines(pen, roof.skylights)
+  stroke(pen, "#10152a", 1.2)
+}

@@ -1,0 +1,38 @@
+// The canvas on which a district is drawn.
+import browser
+import ./paint/board { Scene }
+import ./paint/strokes { Pen }
+import ./rules/plan { Plan }
+
+pub view Stage(plan: Plan, scene: Scene) {
+  var pixels = 0
+  var overlay: Pen? = none
+
+  fn measure(canvas: HTMLCanvasElement) {
+    ResizeObserver(_ => {
+      @pixels = (F64(canvas.client_width) * window.device_pixel_ratio).round().to_int_clamped()
+      @overlay = none
+    }).observe(canvas)
+  }
+
+  task paint {
+    run while @pixels > 0
+    restart on scene, @pixels
+
+    await next_draw()
+    pen = document.element("canvas#board").get_context("2d") else return
+    if @overlay is none { @overlay = board.overlay(plan, @pixels) }
+    board.draw(pen, @overlay else return, plan, scene)
+  }
+
+  <div class="stage">
+    <canvas
+      id="board"
+      width={@pixels}
+      height={@pixels}
+      role="img"
+      aria-label="The district from above"
+      on.mount={measure(element)}
+    ></canvas>
+  </div>
+}
