@@ -21,9 +21,9 @@ pub fn shine(pen: Pen, plan: Plan, wedge: Wedge, color: LampColor) {
   light = beam.cast(plan.buildings, wedge)
   glow = pen.create_radial_gradient(light.tip.x, light.tip.y, 0, light.tip.x, light.tip.y, 190)
   glow.add_color_stop(0, "rgb(255 252 240)")
-  glow.add_color_stop(0.07, color.faded(0.92))
-  glow.add_color_stop(0.4, color.faded(0.62))
-  glow.add_color_stop(1, color.faded(0.44))
+  glow.add_color_stop(0.07, color.faded(0.98))
+  glow.add_color_stop(0.4, color.faded(0.74))
+  glow.add_color_stop(1, color.faded(0.56))
 
   pen.save()
   pen.global_composite_operation = :screen
