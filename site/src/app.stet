@@ -1,11 +1,6 @@
 import ./city/atlas
-import ./paint/board { Scene }
-import ./stage { Stage }
+import ./views/workshop { Workshop }
 
 view Page() {
-  district = atlas.districts[0]
-
-  <main class="dark">
-    <Stage plan={district.plan} scene={Scene { rig: district.solution }}/>
-  </main>
+  <div class="page dark"><Workshop district={atlas.districts[0]}/></div>
 }

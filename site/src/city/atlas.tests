@@ -1,3 +1,4 @@
+import ../play/bench { Bench }
 import ../shapes/beam
 import ./planner
 import ../rules/wedge
@@ -22,4 +23,11 @@ test "from every pole, the drawn light is the light that the rules count" {
       beam.expect_drawn_truly(plan.buildings, wedge.Wedge { tip, aim, spread: 120 })
     }
   }
+}
+
+test "no district is won just by hanging its lamps on the right poles" {
+  district = districts[each(0..12)]
+  var bench = Bench(district.plan)
+  for mount in district.solution.mounts { bench.use_pole(mount?.pole else panic("it's hung")) }
+  expect not district.is_won_by(bench.rig)
 }

@@ -5,12 +5,9 @@ import ./draft { Draft, Lamp }
 pub const drafts: List<Draft> = [
   Draft {
     name: "Lamplighter's Row",
-    buildings: [
-      [(0, 0), (200, 0), (200, 14), (0, 96)],
-      [(0, 166), (200, 84), (200, 200), (0, 200)],
-    ],
-    poles: [(12, 134), (70, 80), (132, 100), (188, 46)],
-    lamps: [Lamp { spread: 50, pole: 0, aim: 66 }, Lamp { spread: 40, pole: 3, aim: 247 }],
+    buildings: [[(0, 0), (176, 0), (0, 74)], [(0, 148), (200, 64), (200, 200), (0, 200)]],
+    poles: [(188, 24), (72, 54), (128, 84), (12, 110)],
+    lamps: [Lamp { spread: 50, pole: 3, aim: 65 }, Lamp { spread: 40, pole: 0, aim: 243 }],
   },
   Draft {
     name: "Market Square",

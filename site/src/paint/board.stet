@@ -1,10 +1,12 @@
 // The picture of a district that's being played.
 import browser
+import ../rules/darkness { Patch }
 import ../rules/geometry
 import ../rules/plan { Plan }
 import ../rules/rig { Rig }
 import ./colors
 import ./lights
+import ./marks
 import ./strokes { Pen, blank_layer, stamp }
 import ./scenery
 
@@ -13,7 +15,7 @@ pub const margin = 4.0
 pub const span = F64(geometry.side) + 2.0 * margin
 
 // All that changes while a district is played.
-pub data Scene { rig: Rig }
+pub data Scene { rig: Rig, chosen: Size, patches: List<Patch> }
 
 fn scale_to_meters(pen: Pen) {
   scale = F64(pen.canvas.width) / span
@@ -35,8 +37,13 @@ pub fn draw(pen: Pen, overlay: Pen, plan: Plan, scene: Scene) {
   scenery.ground(pen)
   lights.beams(pen, plan, scene.rig)
   stamp(pen, overlay)
+  marks.dark_patches(pen, scene.patches)
 
   for pole in plan.poles { lights.pole(pen, pole) }
+  if plan.wedge_of(scene.rig, scene.chosen) is some(wedge) {
+    lights.handle(pen, wedge, colors.of_lamp(scene.chosen))
+  }
+
   for lamp in 0..plan.lamps.size {
     wedge = plan.wedge_of(scene.rig, lamp) else continue
     lights.lamp(pen, wedge, colors.of_lamp(lamp))

@@ -1,14 +1,16 @@
 // Each of a district's lamps has its own color, so that its beam can be told from the others.
-pub table LampColor | rgb: Literal {
-  gold              | "255 196 64"
-  rose              | "255 112 136"
-  violet            | "176 132 255"
-  orange            | "255 138 60"
-  lime              | "206 236 100"
-  blue              | "104 168 255"
-  pink              | "255 128 226"
+pub table LampColor | hex: Literal {
+  gold              | "#ffc440"
+  rose              | "#ff7088"
+  violet            | "#b084ff"
+  orange            | "#ff8a3c"
+  lime              | "#ceec64"
+  blue              | "#68a8ff"
+  pink              | "#ff80e2"
 }
 
 pub fn of_lamp(lamp: Size) -> LampColor { LampColor.all[lamp % LampColor.all.size] }
 
-pub fn LampColor.faded(self, opacity: F64) -> Text { "rgb({@rgb} / {opacity})" }
+pub fn LampColor.faded(self, opacity: F64) -> Text {
+  "{@hex}{(opacity * 255.0).to_int_clamped(0, 255).hex(2)}"
+}

@@ -9,6 +9,8 @@ import ../shapes/vector { Vector }
 import ./colors { LampColor }
 import ./strokes { Pen, circle, fill, lines, outline, stroke }
 
+const handle_distance = 16.0
+
 pub fn beams(pen: Pen, plan: Plan, rig: Rig) {
   for lamp in 0..plan.lamps.size {
     wedge = plan.wedge_of(rig, lamp) else continue
@@ -38,11 +40,9 @@ pub fn shine(pen: Pen, plan: Plan, wedge: Wedge, color: LampColor) {
 }
 
 pub fn pole(pen: Pen, point: Point) {
-  circle(pen, Vector.of(point), 3.3)
+  circle(pen, Vector.of(point), 3.6)
   fill(pen, "#0b0f1e")
   stroke(pen, "#aab6d8", 0.6)
-  circle(pen, Vector.of(point), 1.1)
-  fill(pen, "#aab6d8")
 }
 
 // A lamp is a dark disk with a bright slice, which is as wide as its wedge.
@@ -50,11 +50,29 @@ pub fn lamp(pen: Pen, wedge: Wedge, color: LampColor) {
   tip = Vector.of(wedge.tip)
   circle(pen, tip, 4.2)
   fill(pen, "#0b0f1e")
-  stroke(pen, color.faded(1.0), 0.8)
+  stroke(pen, color.hex, 0.8)
 
-  start = F64(wedge.left_edge() - 90).to_radians()
   pen.begin_path()
   pen.move_to(tip.x, tip.y)
-  pen.arc(tip.x, tip.y, 4.6, start, start + F64(wedge.spread).to_radians())
+  arc_across(pen, wedge, 4.6)
   fill(pen, "#fffaf0")
+}
+
+// The chosen lamp has a halo, and a knob that shows that its beam can be swung.
+pub fn handle(pen: Pen, wedge: Wedge, color: LampColor) {
+  circle(pen, Vector.of(wedge.tip), 5.6)
+  stroke(pen, "#fffaf0", 0.5)
+
+  pen.begin_path()
+  arc_across(pen, wedge, handle_distance)
+  stroke(pen, "rgb(11 15 30 / 0.75)", 0.6)
+  circle(pen, Vector.of(wedge.tip) + Vector.along(F64(wedge.aim)) * handle_distance, 2.2)
+  fill(pen, color.hex)
+  stroke(pen, "#0b0f1e", 0.7)
+}
+
+// The canvas measures its angles from the east, and not from the north.
+fn arc_across(pen: Pen, wedge: Wedge, radius: F64) {
+  start = F64(wedge.left_edge() - 90).to_radians()
+  pen.arc(wedge.tip.x, wedge.tip.y, radius, start, start + F64(wedge.spread).to_radians())
 }

@@ -35,7 +35,7 @@ pub fn houses(pen: Pen, buildings: [Building]) {
 
 fn draw_roof(pen: Pen, roof: Roof) {
   for slope in roof.slopes {
-    lightness = 17.0 + 4.0 * roof.tint + 5.5 * slope.moonlight
+    lightness = 19.0 + 4.0 * roof.tint + 5.5 * slope.moonlight
     outline(pen, slope.outline.corners)
     fill(pen, "hsl({214.0 + 26.0 * roof.tint} 27% {lightness}%)")
   }

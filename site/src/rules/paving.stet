@@ -39,3 +39,22 @@ pub fn neighbors(stone: Stone) -> List<Stone> {
 
   found
 }
+
+// For each stone, how many steps along rows and columns it takes to get off the given stones.
+pub fn depths(stones: [Stone]) -> List<Int> {
+  var steps = List.filled(stone_count, 0)
+  for stone in stones { steps[stone] = across }
+  for stone in 0..stone_count {
+    west = if stone % across > 0 { steps[stone - 1] } else { 0 }
+    north = if stone >= across { steps[stone - across] } else { 0 }
+    steps[stone] = min(steps[stone], min(west, north) + 1)
+  }
+
+  for stone in reverse 0..stone_count {
+    east = if stone % across < across - 1 { steps[stone + 1] } else { 0 }
+    south = if stone < stone_count - across { steps[stone + across] } else { 0 }
+    steps[stone] = min(steps[stone], min(east, south) + 1)
+  }
+
+  steps
+}

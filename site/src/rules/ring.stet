@@ -6,6 +6,9 @@ const smallest_radius = 6
 const largest_radius = 28
 const marker_radius = 10
 
+// A stone that's this many steps inside its patch has room for a marker's ring round it.
+const deep_enough = 8
+
 // A ring stands this far clear of the stones that it encloses.
 const margin = 3
 
@@ -74,7 +77,7 @@ fn halfway(values: [geometry.Coordinate]) -> geometry.Coordinate {
   (least + most) / 2
 }
 
-// The stone that's nearest to the patch's center of mass, which itself may lie outside the patch.
+// Of the stones that are well inside the patch, the one that's nearest to its center of mass.
 fn heart_of(stones: [Stone]) -> Stone {
   claim stones.has(result)
 
@@ -83,8 +86,10 @@ fn heart_of(stones: [Stone]) -> Stone {
     y: stones.sum(stone => Int(middle_of(stone).y)) / stones.size,
   }
 
-  stones.min_by(stone => center.squared_distance(middle_of(stone)))
-    else panic("a patch is never empty")
+  depths = paving.depths(stones)
+  stones.min_by(
+    stone => (-min(depths[stone], deep_enough), center.squared_distance(middle_of(stone)))
+  ) else panic("a patch is never empty")
 }
 
 proof fn squares_are_bounded(east: Int, south: Int) {

@@ -9,3 +9,10 @@ test "a patch that bends round a corner is ringed on itself, and not in the croo
   ring = around(along_top + down_side)
   expect ring == Ring { middle: Point { x: 33, y: 1 }, radius: 10 }
 }
+
+test "a wide patch is ringed where there's room for the whole ring" {
+  // This is a strip one stone wide along the top, with a square of 15 stones hanging from its end.
+  strip = List.filled_by(85, i => Stone(i))
+  square = List.filled_by(15 * 15, i => Stone(i / 15 * 100 + 85 + i % 15))
+  expect around(strip + square).middle == Point { x: 185, y: 15 }
+}

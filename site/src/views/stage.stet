@@ -1,10 +1,11 @@
-// The canvas on which a district is drawn.
+// The canvas on which a district is drawn. Its children are laid over it.
 import browser
-import ./paint/board { Scene }
-import ./paint/strokes { Pen }
-import ./rules/plan { Plan }
+import ../paint/board { Scene }
+import ../paint/strokes { Pen }
+import ../rules/plan { Plan }
+import ../shapes/vector { Vector }
 
-pub view Stage(plan: Plan, scene: Scene) {
+pub view Stage(plan: Plan, scene: Scene, children: view(), ...div) {
   var pixels = 0
   var overlay: Pen? = none
 
@@ -25,7 +26,7 @@ pub view Stage(plan: Plan, scene: Scene) {
     board.draw(pen, @overlay else return, plan, scene)
   }
 
-  <div class="stage">
+  <div class="stage" id="stage" ...>
     <canvas
       id="board"
       width={@pixels}
@@ -34,5 +35,15 @@ pub view Stage(plan: Plan, scene: Scene) {
       aria-label="The district from above"
       on.mount={measure(element)}
     ></canvas>
+    children()
+  </div>
+}
+
+// Places its children's middle at a point of the district.
+pub view Pinned(at: Vector, children: view()) {
+  share = (at + board.margin) / board.span
+
+  <div class="pinned" style.left="{share.x * 100.0}%" style.top="{share.y * 100.0}%">
+    children()
   </div>
 }

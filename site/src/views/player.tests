@@ -1,0 +1,30 @@
+// Steps for page tests, with places given in the district's meters.
+import test_tabs { BrowserTab, TestColor, css, wait }
+
+pub fn board() -> Text { css("#board") }
+
+// The picture is 208 meters across, since it shows four beyond each edge of the district.
+pub fn in_pixels(tab: BrowserTab, meters: F64) -> F64 {
+  (meters + 4.0) / 208.0 * tab.bounding_box(board()).width
+}
+
+pub fn color_at(tab: BrowserTab, x: F64, y: F64) -> TestColor {
+  wait(50ms)
+  tab.color_at(board(), in_pixels(tab, x), in_pixels(tab, y))
+}
+
+pub fn looks_lit(tab: BrowserTab, x: F64, y: F64) -> Bool { color_at(tab, x, y).r > 90 }
+
+pub fn looks_like_ring(tab: BrowserTab, x: F64, y: F64) -> Bool {
+  color = color_at(tab, x, y)
+  color.r < 130 and color.g > 220 and color.b > 220
+}
+
+pub fn meter(tab: BrowserTab) -> List<Text> { tab.texts(css(".meter p")) }
+
+// Where each lamp is, as a screen reader is told.
+pub fn places(tab: BrowserTab) -> List<Text> {
+  List.filled_by(tab.count(css(".lamp")), lamp => {
+    tab.attribute(css(".lamp:nth-child({lamp + 1})"), "aria-description") else ""
+  })
+}

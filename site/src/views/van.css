@@ -1,0 +1,44 @@
+.van {
+  display: grid;
+  grid-template-columns: repeat(auto-fill, minmax(4rem, 1fr));
+  gap: 0.5rem;
+}
+
+.lamp {
+  display: grid;
+  justify-items: center;
+  gap: 0;
+  padding: 0.5rem 0 0.4rem;
+  border: 1px solid var(--line);
+  border-radius: 0.6rem;
+  line-height: 1.25;
+}
+
+.lamp.spare {
+  background: var(--raised);
+}
+
+.lamp[aria-pressed="true"] {
+  border-color: currentColor;
+  box-shadow: 0 0 0 1px currentColor, 0 0 1.1rem -0.3rem currentColor;
+}
+
+svg {
+  width: 2.75rem;
+  height: 2.125rem;
+}
+
+/* A lamp that's up on a pole leaves a pale outline of itself in the van. */
+.lamp:not(.spare) path {
+  fill-opacity: 0.2;
+  stroke: currentColor;
+}
+
+strong {
+  color: var(--foreground);
+}
+
+small {
+  color: var(--muted-foreground);
+  font-size: 0.75rem;
+}

@@ -1,0 +1,113 @@
+.workshop {
+  --board: min(100dvh - 1.5rem, 100vw - 23.5rem);
+  display: grid;
+  grid-template: "board header" auto "board panel" 1fr / var(--board) 19.5rem;
+  gap: 1.1rem 1.5rem;
+  justify-content: center;
+  align-content: center;
+  padding: 0.75rem;
+}
+
+header {
+  grid-area: header;
+  padding-top: 0.9rem;
+}
+
+h1 {
+  font-size: 1.9rem;
+}
+
+.board {
+  grid-area: board;
+  align-self: start;
+}
+
+aside {
+  grid-area: panel;
+  display: flex;
+  flex-direction: column;
+  gap: 1.1rem;
+}
+
+.pole {
+  display: grid;
+  place-content: center;
+  width: calc(var(--board) * 0.06);
+  height: calc(var(--board) * 0.06);
+  min-height: 0;
+  padding: 0;
+  border-radius: 50%;
+  background: none;
+  color: #dfe6fb;
+  font-size: calc(var(--board) * 0.019);
+  font-weight: 700;
+}
+
+.meter {
+  display: grid;
+  grid-template-columns: 1fr auto;
+  align-items: baseline;
+  gap: 0.35rem;
+  font-variant-numeric: tabular-nums;
+}
+
+.lit {
+  color: var(--muted-foreground);
+}
+
+.lit strong {
+  color: var(--gold);
+  font-size: 1.6rem;
+}
+
+.dark-count {
+  color: var(--ring-color);
+}
+
+.dark-count.none {
+  color: var(--muted-foreground);
+}
+
+.bar {
+  grid-column: 1 / -1;
+  height: 0.4rem;
+  border-radius: 1rem;
+  background: var(--line);
+}
+
+.bar div {
+  height: 100%;
+  border-radius: inherit;
+  background: linear-gradient(90deg, #ff8a3c, var(--gold));
+  box-shadow: 0 0 0.7rem #ffc44080;
+  transition: width 120ms;
+}
+
+@media (max-aspect-ratio: 1/1), (max-width: 36rem) {
+  .workshop {
+    --board: min(100vw - 0.5rem, 100dvh - 16rem);
+    grid-template: "header" "board" "panel" / minmax(var(--board), min(30rem, 100%));
+    gap: 0.4rem;
+    align-content: start;
+    padding: 0 0.25rem 1rem;
+  }
+
+  header,
+  aside {
+    padding: 0.4rem 0.6rem 0;
+  }
+
+  h1 {
+    font-size: 1.3rem;
+  }
+
+  .board {
+    justify-self: center;
+    width: var(--board);
+  }
+
+  aside {
+    gap: 0.75rem;
+    padding-top: 0;
+  }
+}
