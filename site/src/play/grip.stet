@@ -1,0 +1,108 @@
+// A drag that's under way. It works on a rig of its own, which the bench gets only when the drag is
+// let go, so a drag that's interrupted can simply be forgotten.
+import ../rules/geometry
+import ../rules/rig { Rig }
+import ../rules/wedge { Wedge, bearing, turn_between }
+import ../shapes/vector { Vector }
+import ./bench { Bench }
+
+// The chosen lamp's knob is drawn this many meters in front of it.
+pub const knob_distance = 16.0
+
+// `reach` is how near to a pole counts as on it, in meters. A finger needs more than a mouse.
+pub data Pointer { id: Int, at: Vector, reach: F64 }
+
+// A swinging lamp keeps its aim `offset` degrees clockwise from the pointer.
+type Hold = swinging(offset: Int) | carrying(is_from_van: Bool)
+
+pub type Grip {
+  pub readonly pointer: Pointer,
+  pub readonly lamp: Size,
+  pub readonly rig: Rig,
+  hold: Hold,
+}
+
+// A press on a lamp lifts it, one on an empty pole hangs a lamp there to be aimed, and one anywhere
+// else takes hold of a beam. Returns none if there's no beam to take.
+pub fn Grip.in_district(bench: Bench, pointer: Pointer) -> Grip? {
+  pole = pole_under(bench, pointer) else return on_beam(bench, pointer)
+  if bench.rig.lamp_on(pole) is some(lamp) {
+    return Grip { pointer, lamp, rig: bench.rig, hold: :carrying(false) }
+  }
+
+  lamp = bench.next_lamp()
+  Grip { pointer, lamp, rig: bench.with_lamp_on(lamp, pole), hold: :swinging(0) }
+}
+
+pub fn Grip.in_van(bench: Bench, lamp: Size, pointer: Pointer) -> Grip {
+  Grip { pointer, lamp, rig: bench.rig, hold: :carrying(true) }
+}
+
+// A press outside the beam swings it just far enough to light that spot.
+fn on_beam(bench: Bench, pointer: Pointer) -> Grip? {
+  lamp = lamp_shining_on(bench, pointer.at) else bench.chosen
+  wedge = try bench.plan.wedge_of(bench.rig, lamp)
+  off_aim = turn_between((pointer.at - Vector.of(wedge.tip)).bearing(), wedge.aim)
+  half = wedge.spread / 2
+  offset = if off_aim.abs() <= half { off_aim } else { off_aim.clamp(1 - half, half - 1) }
+
+  var grip = Grip { pointer, lamp, rig: bench.rig, hold: :swinging(offset) }
+  grip.move_to(bench, pointer.at)
+  grip
+}
+
+// Where beams overlap, the chosen lamp's comes first. Its knob is its own even over a roof.
+fn lamp_shining_on(bench: Bench, at: Vector) -> Size? {
+  if bench.plan.wedge_of(bench.rig, bench.chosen) is some(wedge) {
+    if (knob_of(wedge) - at).length() < 6.0 { return bench.chosen }
+  }
+
+  point = at.rounded()
+  lamps = [bench.chosen] + List.filled_by(bench.plan.lamps.size, lamp => Size(lamp))
+  lamps.first_where(lamp => {
+    bench.plan.wedge_of(bench.rig, lamp) is some(wedge)
+      and wedge.contains(point)
+      and bench.plan.is_clear(wedge.tip, point)
+  })
+}
+
+pub fn knob_of(wedge: Wedge) -> Vector {
+  Vector.of(wedge.tip) + Vector.along(F64(wedge.aim)) * knob_distance
+}
+
+fn pole_under(bench: Bench, pointer: Pointer) -> Size? {
+  bench.plan.poles.find_where(pole => (Vector.of(pole) - pointer.at).length() <= pointer.reach)
+}
+
+pub fn Grip.move_to(edit self, bench: Bench, at: Vector) {
+  @pointer.at = at
+  match @hold {
+    :swinging(offset) => {
+      tip = bench.plan.wedge_of(@rig, @lamp)?.tip else panic("a swinging lamp is on a pole")
+      toward = at - Vector.of(tip)
+
+      // This near to the pole, the least tremor would spin the lamp round.
+      if toward.length() > @pointer.reach { @rig.swivel(@lamp, bearing(toward.bearing() + offset)) }
+    }
+    :carrying(is_from_van) => {
+      @rig = match pole_under(bench, @pointer) {
+        some(pole) => bench.with_lamp_on(@lamp, pole)
+        none if is_from_van => bench.rig
+        none => bench.without_lamp(@lamp)
+      }
+    }
+  }
+}
+
+// Whether a lamp is being carried, and isn't over a pole.
+pub fn Grip.is_in_the_air(self, bench: Bench) -> Bool {
+  @hold is :carrying(_) and pole_under(bench, @pointer) is none
+}
+
+// A lamp that's dropped in the street goes back where it was. One that's carried right out of the
+// district goes to the van.
+pub fn Grip.let_go(self, edit bench: Bench) {
+  side = F64(geometry.side)
+  is_in_district = 0.0 <= @pointer.at.x <= side and 0.0 <= @pointer.at.y <= side
+  if not (@is_in_the_air(bench) and is_in_district) { bench.settle(@rig) }
+}

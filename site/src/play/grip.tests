@@ -1,0 +1,72 @@
+import ../rules/plan { Plan }
+import ../rules/samples { at, courtyard, rig_of }
+import ../rules/wedge { Bearing }
+
+// The first two lamps have a spread of 90 degrees, and the third has 30.
+fn bench_with(mounts: [(Size, Bearing)]) -> Bench {
+  plan = Plan { ..courtyard(), poles: [at(20, 20), at(180, 180), at(180, 20)] }
+  Bench(plan, rig_of(plan, mounts))
+}
+
+fn mouse(x: F64, y: F64) -> Pointer { Pointer { id: 1, at: Vector { x, y }, reach: 6.0 } }
+
+fn drag(edit bench: Bench, from: (F64, F64), to: (F64, F64)) {
+  var grip = Grip.in_district(bench, mouse(from.0, from.1)) else return
+  bench.choose(grip.lamp)
+  grip.move_to(bench, Vector { x: to.0, y: to.1 })
+  grip.let_go(edit bench)
+}
+
+test "a drag from an empty pole hangs a lamp and aims it, as one step" {
+  var bench = bench_with([])
+  drag(edit bench, (21.0, 22.0), (20.0, 90.0))
+  expect bench.rig == bench_with([(0, 180)]).rig
+  bench.undo()
+  expect bench.rig == Rig(3)
+}
+
+test "a beam turns with the pointer, wherever on it the press was" {
+  var bench = bench_with([(0, 120)])
+  drag(edit bench, (70.0, 20.0), (70.0, 70.0))
+  expect bench.rig == bench_with([(0, 165)]).rig
+}
+
+test "a tap on another lamp's beam chooses that lamp, and turns nothing" {
+  var bench = bench_with([(0, 90), (1, 270)])
+  drag(edit bench, (30.0, 170.0), (30.0, 170.0))
+  expect bench.chosen == 1 and not bench.can_undo()
+}
+
+test "a tap in the dark swings the chosen lamp just far enough to light it" {
+  var bench = bench_with([(0, 90)])
+  drag(edit bench, (20.0, 100.0), (20.0, 100.0))
+  expect bench.rig == bench_with([(0, 136)]).rig and bench.plan.is_lit(bench.rig, at(20, 100))
+}
+
+test "with no lamp up, there's nothing in the street to take hold of" {
+  expect Grip.in_district(bench_with([]), mouse(50.0, 50.0)) is none
+}
+
+test "a lamp that's carried to another's pole trades places, and each pole keeps its aim" {
+  var bench = bench_with([(0, 90), (1, 270)])
+  drag(edit bench, (20.0, 20.0), (178.0, 181.0))
+  expect bench.rig == bench_with([(1, 270), (0, 90)]).rig
+}
+
+test "a lamp goes back to its pole if it's dropped in the street, and to the van if it's outside" {
+  var bench = bench_with([(0, 90)])
+  drag(edit bench, (20.0, 20.0), (60.0, 60.0))
+  expect bench.rig == bench_with([(0, 90)]).rig and not bench.can_undo()
+  drag(edit bench, (20.0, 20.0), (230.0, 60.0))
+  expect bench.rig == Rig(3)
+}
+
+test "passing over a pole on the way doesn't disturb its lamp" {
+  var bench = bench_with([(0, 90)])
+  var grip = Grip.in_van(bench, 2, mouse(230.0, 50.0))
+  grip.move_to(bench, Vector { x: 20.0, y: 20.0 })
+  expect grip.rig.lamp_on(0) == 2
+  grip.move_to(bench, Vector { x: 180.0, y: 20.0 })
+  grip.let_go(edit bench)
+  expect bench.rig.mounts.map(mount => mount?.pole) == [some(0), none, some(2)]
+}
