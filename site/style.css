@@ -12,12 +12,11 @@
 }
 
 body,
-.page {
+main.dark {
   background: var(--night);
 }
 
-.page {
-  display: grid;
+main {
   min-height: 100dvh;
   overflow: clip;
 }

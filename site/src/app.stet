@@ -2,5 +2,5 @@ import ./city/atlas
 import ./views/workshop { Workshop }
 
 view Page() {
-  <div class="page dark"><Workshop district={atlas.districts[0]}/></div>
+  <Workshop district={atlas.districts[0]}/>
 }

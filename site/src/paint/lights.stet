@@ -1,5 +1,6 @@
 // The beams, the lamps that throw them, and the poles.
 import browser
+import ../play/grip { knob_distance, knob_of }
 import ../rules/geometry { Point }
 import ../rules/plan { Plan }
 import ../rules/rig { Rig }
@@ -8,8 +9,6 @@ import ../shapes/beam
 import ../shapes/vector { Vector }
 import ./colors { LampColor }
 import ./strokes { Pen, circle, fill, lines, outline, stroke }
-
-const handle_distance = 16.0
 
 pub fn beams(pen: Pen, plan: Plan, rig: Rig) {
   for lamp in 0..plan.lamps.size {
@@ -64,9 +63,9 @@ pub fn handle(pen: Pen, wedge: Wedge, color: LampColor) {
   stroke(pen, "#fffaf0", 0.5)
 
   pen.begin_path()
-  arc_across(pen, wedge, handle_distance)
+  arc_across(pen, wedge, knob_distance)
   stroke(pen, "rgb(11 15 30 / 0.75)", 0.6)
-  circle(pen, Vector.of(wedge.tip) + Vector.along(F64(wedge.aim)) * handle_distance, 2.2)
+  circle(pen, knob_of(wedge), 2.2)
   fill(pen, color.hex)
   stroke(pen, "#0b0f1e", 0.7)
 }

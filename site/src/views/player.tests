@@ -1,5 +1,8 @@
 // Steps for page tests, with places given in the district's meters.
 import test_tabs { BrowserTab, TestColor, css, wait }
+import ../rules/geometry { Point }
+import ../rules/wedge { Bearing }
+import ../shapes/vector { Vector }
 
 pub fn board() -> Text { css("#board") }
 
@@ -27,4 +30,22 @@ pub fn places(tab: BrowserTab) -> List<Text> {
   List.filled_by(tab.count(css(".lamp")), lamp => {
     tab.attribute(css(".lamp:nth-child({lamp + 1})"), "aria-description") else ""
   })
+}
+
+pub fn point_at(tab: BrowserTab, x: F64, y: F64) {
+  tab.point_at(css("#stage"), in_pixels(tab, x), in_pixels(tab, y))
+}
+
+pub fn drag(tab: BrowserTab, from: (F64, F64), to: (F64, F64)) {
+  point_at(tab, from.0, from.1)
+  tab.pointer_down()
+  point_at(tab, to.0, to.1)
+  tab.pointer_up()
+}
+
+// Hangs the next lamp on a pole, and aims it in the same drag.
+pub fn hang(tab: BrowserTab, pole: Point, aim: Bearing) {
+  start = Vector.of(pole)
+  end = start + Vector.along(F64(aim)) * 60.0
+  drag(tab, (start.x, start.y), (end.x, end.y))
 }

@@ -1,5 +1,6 @@
 .stage {
   position: relative;
+  touch-action: none;
   user-select: none;
   -webkit-user-select: none;
 }

@@ -1,7 +1,9 @@
 // The canvas on which a district is drawn. Its children are laid over it.
 import browser
+import page
 import ../paint/board { Scene }
 import ../paint/strokes { Pen }
+import ../play/grip { Pointer }
 import ../rules/plan { Plan }
 import ../shapes/vector { Vector }
 
@@ -46,4 +48,12 @@ pub view Pinned(at: Vector, children: view()) {
   <div class="pinned" style.left="{share.x * 100.0}%" style.top="{share.y * 100.0}%">
     children()
   </div>
+}
+
+// Where an event's pointer is in the district, whichever element heard it.
+pub fn pointer_of(event: PointerEvent) -> Pointer {
+  box = page.rect("#stage") else panic("the stage is on the page")
+  pixels = Vector { x: event.client_x - box.x, y: event.client_y - box.y }
+  at = pixels * (board.span / max(box.width, 1.0)) - board.margin
+  Pointer { id: event.id, at, reach: if event.touch { 10.0 } else { 6.5 } }
 }

@@ -12,6 +12,8 @@
   border: 1px solid var(--line);
   border-radius: 0.6rem;
   line-height: 1.25;
+  cursor: grab;
+  touch-action: none;
 }
 
 .lamp.spare {

@@ -1,26 +1,35 @@
 // The list of a district's lamps.
 import ../paint/colors
-import ../play/bench { Bench }
+import ../rules/rig { Rig }
 import ../rules/wedge { Spread }
 import ../shapes/vector { Vector }
 import ./words
 
-pub view Van(bench: Bench, on.pick: Size) {
+// `on.lift` is for a pointer's press, which may become a drag, and `on.pick` is for the keyboard.
+pub view Van(
+  lamps: [Spread],
+  rig: Rig,
+  chosen: Size,
+  on.lift: (Size, PointerEvent),
+  on.pick: Size,
+) {
   <div class="van" role="group" aria-label="Lamps">
-    for lamp, spread in bench.plan.lamps key lamp {
+    for lamp, spread in lamps key lamp {
       <button
         class="plain lamp"
-        class.spare={bench.rig.mounts[lamp] is none}
+        class.spare={rig.mounts[lamp] is none}
         style.color={colors.of_lamp(lamp).hex}
-        aria-label={words.lamp_name(bench, lamp)}
-        aria-description={words.lamp_place(bench, lamp)}
-        aria-pressed={lamp == bench.chosen}
-        on.click={on.pick(lamp)}
+        aria-label="Lamp {lamp + 1}, {spread}°"
+        aria-description={words.lamp_place(rig, lamp)}
+        aria-pressed={lamp == chosen}
+        on.pointerdown={if event.button == 0 { on.lift((lamp, event)) }}
+        on.pointermove={}
+        on.click={if event.click_count == 0 { on.pick(lamp) }}
       >
         <WedgeIcon spread={spread}/>
         <strong>"{spread}°"</strong>
         <small>
-          if bench.rig.mounts[lamp] is some(mount) {
+          if rig.mounts[lamp] is some(mount) {
             "Pole {words.pole_name(mount.pole)}"
           } else {
             "Spare"

@@ -1,20 +1,18 @@
 // The sentences that describe a district's state.
-import ../play/bench { Bench }
+import ../rules/rig { Rig }
 
 // Poles are lettered from A, in reading order.
 pub fn pole_name(pole: Size) -> Text { "{Char(u8(65 + pole % 26))}" }
 
-pub fn lamp_name(bench: Bench, lamp: Size) -> Text { "Lamp {lamp + 1}, {bench.plan.lamps[lamp]}°" }
-
-pub fn lamp_place(bench: Bench, lamp: Size) -> Text {
-  match bench.rig.mounts[lamp] {
+pub fn lamp_place(rig: Rig, lamp: Size) -> Text {
+  match rig.mounts[lamp] {
     some(mount) => "Pole {pole_name(mount.pole)}, facing {mount.aim}°"
     none => "In the van"
   }
 }
 
-pub fn pole_holds(bench: Bench, pole: Size) -> Text {
-  match bench.rig.lamp_on(pole) {
+pub fn pole_holds(rig: Rig, pole: Size) -> Text {
+  match rig.lamp_on(pole) {
     some(lamp) => "Holds lamp {lamp + 1}"
     none => "Empty"
   }

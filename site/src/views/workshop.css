@@ -20,6 +20,8 @@ h1 {
 .board {
   grid-area: board;
   align-self: start;
+  z-index: 1;
+  cursor: crosshair;
 }
 
 aside {
@@ -41,6 +43,20 @@ aside {
   color: #dfe6fb;
   font-size: calc(var(--board) * 0.019);
   font-weight: 700;
+}
+
+.dragging,
+.dragging :global(*) {
+  cursor: grabbing;
+}
+
+.carried {
+  display: grid;
+  padding: 0.4rem 0.15rem;
+  border: 1px solid;
+  border-radius: 50%;
+  background: var(--night);
+  pointer-events: none;
 }
 
 .meter {

@@ -1,45 +1,85 @@
 // The screen on which a district is played.
 import ../paint/board { Scene }
+import ../paint/colors
 import ../play/bench { Bench }
+import ../play/session { Session }
 import ../rules/darkness
 import ../rules/district { District }
+import ../rules/plan { Plan }
+import ../rules/rig { Rig }
 import ../shapes/vector { Vector }
-import ./stage { Pinned, Stage }
-import ./van { Van }
+import ./stage { Pinned, Stage, pointer_of }
+import ./van { Van, WedgeIcon }
 import ./words
 
 pub view Workshop(district: District) {
-  var bench = Bench(district.plan)
+  var session = Session(Bench(district.plan))
 
+  live bench = @session.bench
+  live rig = @session.rig()
   live street_stones = darkness.street_stone_count(district.plan)
-  live rig = @bench.rig
   live patches = darkness.patches(district.plan, @rig)
   live scene = Scene { rig: @rig, chosen: @bench.chosen, patches: @patches }
 
-  <main class="workshop">
+  // A button that's let go in another window is never reported.
+  task drop_on_blur {
+    loop {
+      await Window.wait_for(["blur"])
+      @session.cancel()
+    }
+  }
+
+  <main
+    class="workshop dark"
+    class.dragging={@session.is_dragging()}
+    on.pointermove={if @session.is_dragging() { @session.move(pointer_of(event)) }}
+    on.pointerup={@session.release(event.id)}
+    on.pointercancel={@session.cancel()}
+    on.keydown.escape={@session.cancel()}
+  >
     <header>
       <h1>{district.name}</h1>
     </header>
-    <Stage class="board" plan={district.plan} scene={@scene}>
-      <Poles bench={@bench} on.use={@bench.use_pole(value)}/>
+    <Stage
+      class="board"
+      plan={district.plan}
+      scene={@scene}
+      on.pointerdown={if event.button == 0 { @session.press_district(pointer_of(event)) }}
+      on.pointermove={}
+    >
+      <Poles plan={district.plan} rig={@rig} on.use={@session.interrupt().use_pole(value)}/>
+      if @session.in_the_air() is some((lamp, at)) {
+        <Pinned at={at}>
+          <div class="carried" style.color={colors.of_lamp(lamp).hex}>
+            <WedgeIcon spread={district.plan.lamps[lamp]}/>
+          </div>
+        </Pinned>
+      }
     </Stage>
     <aside>
       <Meter percent={darkness.percent_lit(@street_stones, @patches)} patch_count={@patches.size}/>
-      <Van bench={@bench} on.pick={@bench.choose(value, is_picked: true)}/>
+      <Van
+        lamps={district.plan.lamps}
+        rig={@rig}
+        chosen={@bench.chosen}
+        on.lift={@session.press_van(value.0, pointer_of(value.1))}
+        on.pick={@session.interrupt().choose(value, is_picked: true)}
+      />
     </aside>
   </main>
 }
 
-view Poles(bench: Bench, on.use: Size) {
-  for pole, point in bench.plan.poles key pole {
+// A pointer's presses are left to the stage, so these buttons only act for a keyboard.
+view Poles(plan: Plan, rig: Rig, on.use: Size) {
+  for pole, point in plan.poles key pole {
     <Pinned at={Vector.of(point)}>
       <button
         class="plain pole"
         aria-label="Pole {words.pole_name(pole)}"
-        aria-description={words.pole_holds(bench, pole)}
-        on.click={on.use(pole)}
+        aria-description={words.pole_holds(rig, pole)}
+        on.click={if event.click_count == 0 { on.use(pole) }}
       >
-        if bench.rig.lamp_on(pole) is none { {words.pole_name(pole)} }
+        if rig.lamp_on(pole) is none { {words.pole_name(pole)} }
       </button>
     </Pinned>
   }

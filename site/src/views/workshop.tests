@@ -1,8 +1,8 @@
 import test_tabs { css, open_tab }
 import ../city/atlas
 import ../rules/darkness
-import ../rules/samples { rig_of }
-import ./player { looks_like_ring, looks_lit, meter, places }
+import ../rules/samples { at, rig_of }
+import ./player { drag, hang, in_pixels, looks_like_ring, looks_lit, meter, places, point_at }
 
 with test_tabs
 
@@ -28,15 +28,67 @@ test "the lamp that's picked in the van is the one that's hung" {
   expect places(tab) == ["In the van", "Pole D, facing 84°"]
 }
 
-test "the dark that's left has a ring drawn on it" {
+test "each dark patch is counted, and has a ring drawn on it" {
   tab = open_tab("/")
-  tab.click("Pole D")
-  tab.click("Pole B")
+  hang(tab, at(12, 110), 80)
+  hang(tab, at(188, 24), 255)
   plan = atlas.districts[0].plan
-  patches = darkness.patches(plan, rig_of(plan, [(3, 84), (1, 149)]))
-  expect patches.size == 1 and meter(tab)[1] == "1 dark patch"
+  patches = darkness.patches(plan, rig_of(plan, [(3, 80), (0, 255)]))
+  expect patches.size == 2 and meter(tab)[1] == "2 dark patches"
   for patch in patches {
     (x, y) = (F64(patch.ring.middle.x), F64(patch.ring.middle.y))
     expect looks_like_ring(tab, x, y + F64(patch.ring.radius))
   }
+}
+
+test "a beam follows a drag, and the picture follows the beam" {
+  tab = open_tab("/")
+  hang(tab, at(72, 54), 90)
+  expect looks_lit(tab, 130.0, 56.0) and not looks_lit(tab, 72.0, 100.0)
+  drag(tab, (122.0, 54.0), (72.0, 104.0))
+  expect places(tab)[0] == "Pole B, facing 180°"
+  expect not looks_lit(tab, 130.0, 56.0) and looks_lit(tab, 72.0, 100.0)
+}
+
+test "a lamp is dragged from the van to a pole, on to another, and back to the van" {
+  tab = open_tab("/")
+  tab.drag("Lamp 2, 40°", "Pole C")
+  expect places(tab) == ["In the van", "Pole C, facing 240°"]
+  tab.drag("Pole C", "Pole B")
+  expect places(tab) == ["In the van", "Pole B, facing 149°"]
+  tab.drag("Pole B", "Lamp 2, 40°")
+  expect places(tab) == ["In the van", "In the van"]
+}
+
+test "a lamp that's dropped on a full pole sends the other one to the van" {
+  tab = open_tab("/")
+  tab.drag("Lamp 1, 50°", "Pole C")
+  tab.drag("Lamp 2, 40°", "Pole C")
+  expect places(tab) == ["In the van", "Pole C, facing 240°"]
+}
+
+test "Escape gives up a drag, and the rest of it does nothing" {
+  tab = open_tab("/")
+  hang(tab, at(72, 54), 90)
+  point_at(tab, 122.0, 54.0)
+  tab.pointer_down()
+  point_at(tab, 72.0, 104.0)
+  expect places(tab)[0] == "Pole B, facing 180°"
+  tab.press("escape")
+  point_at(tab, 22.0, 104.0)
+  tab.pointer_up()
+  expect places(tab)[0] == "Pole B, facing 90°"
+}
+
+test "a second finger is ignored, and an interrupted touch changes nothing" {
+  tab = open_tab("/")
+  stage = css("#stage")
+  tab.finger_down(stage, in_pixels(tab, 72.0), in_pixels(tab, 54.0))
+  tab.finger_down(stage, in_pixels(tab, 128.0), in_pixels(tab, 84.0), finger: 2)
+  tab.finger_move(stage, in_pixels(tab, 72.0), in_pixels(tab, 104.0))
+  tab.finger_move(stage, in_pixels(tab, 150.0), in_pixels(tab, 54.0), finger: 2)
+  tab.finger_up(finger: 2)
+  expect places(tab) == ["Pole B, facing 180°", "In the van"]
+  tab.cancel_touch()
+  expect places(tab) == ["In the van", "In the van"]
 }

@@ -1,0 +1,49 @@
+// A bench, with the drag that may be under way on it. Only one pointer is heeded at a time.
+import ../rules/rig { Rig }
+import ../shapes/vector { Vector }
+import ./bench { Bench }
+import ./grip { Grip, Pointer }
+
+pub type Session { pub readonly bench: Bench, grip: Grip? = none }
+
+pub fn Session.new(take bench: Bench) -> Session { Session { bench } }
+
+// The lamps as they're to be drawn, which follows a drag.
+pub fn Session.rig(self) -> Rig { @grip?.rig else @bench.rig }
+
+pub fn Session.is_dragging(self) -> Bool { @grip is not none }
+
+// The lamp that's being carried between poles, and where it is.
+pub fn Session.in_the_air(self) -> (Size, Vector)? {
+  grip = try @grip
+  if grip.is_in_the_air(@bench) { (grip.lamp, grip.pointer.at) } else { none }
+}
+
+pub fn Session.press_district(edit self, pointer: Pointer) {
+  if @is_dragging() { return }
+  @grip = Grip.in_district(@bench, pointer)
+  if @grip is some(grip) { @bench.choose(grip.lamp) }
+}
+
+pub fn Session.press_van(edit self, lamp: Size, pointer: Pointer) {
+  if @is_dragging() { return }
+  @grip = Grip.in_van(@bench, lamp, pointer)
+  @bench.choose(lamp, is_picked: true)
+}
+
+pub fn Session.move(edit self, pointer: Pointer) {
+  if edit @grip is some(grip) and grip.pointer.id == pointer.id { grip.move_to(@bench, pointer.at) }
+}
+
+pub fn Session.release(edit self, pointer_id: Int) {
+  if @grip?.pointer.id != pointer_id { return }
+  if @grip.take() is some(grip) { grip.let_go(edit @bench) }
+}
+
+pub fn Session.cancel(edit self) { @grip = none }
+
+// Any other change ends the drag first, which would otherwise overwrite it on being let go.
+pub fn Session.interrupt(edit self) -> edit Bench {
+  @grip = none
+  @bench
+}
