@@ -21,3 +21,15 @@ pub fn pole_holds(rig: Rig, pole: Size) -> Text {
 pub fn patches_left(count: Size) -> Text {
   if count == 0 { "No dark patches" } else { count.with_noun("dark patch", "dark patches") }
 }
+
+// What to try next, for someone who hasn't won yet.
+pub fn advice(rig: Rig) -> Str {
+  hung = rig.mounts.count(mount => mount is not none)
+  if hung == 0 {
+    "Tap a lettered pole to hang a lamp on it, or drag one there from the van."
+  } else if hung < rig.mounts.size {
+    "Drag a beam to swing it. No lamp can light its own back, so hang the next where it can see it."
+  } else {
+    "Swing the beams until the blue rings are gone. If one won't go, drag a lamp to another pole."
+  }
+}

@@ -59,6 +59,11 @@ aside {
   pointer-events: none;
 }
 
+.advice {
+  min-height: 3lh;
+  color: var(--muted-foreground);
+}
+
 .meter {
   display: grid;
   grid-template-columns: 1fr auto;

@@ -1,25 +1,38 @@
 // The screen on which a district is played.
+import widgets/shortcuts
+import widgets/tooltips
 import ../paint/board { Scene }
 import ../paint/colors
 import ../play/bench { Bench }
+import ../play/command { Command }
 import ../play/session { Session }
 import ../rules/darkness
 import ../rules/district { District }
 import ../rules/plan { Plan }
 import ../rules/rig { Rig }
 import ../shapes/vector { Vector }
+import ./controls { LampControls, Toolbar }
+import ./help { HelpButton }
 import ./stage { Pinned, Stage, pointer_of }
 import ./van { Van, WedgeIcon }
 import ./words
 
 pub view Workshop(district: District) {
   var session = Session(Bench(district.plan))
+  var keys = shortcuts.Listener()
 
   live bench = @session.bench
   live rig = @session.rig()
   live street_stones = darkness.street_stone_count(district.plan)
   live patches = darkness.patches(district.plan, @rig)
   live scene = Scene { rig: @rig, chosen: @bench.chosen, patches: @patches }
+
+  fn run(chosen: Command) { chosen.run(edit @session.interrupt()) }
+
+  fn press_key(event: KeyEvent) {
+    if event.key == "Escape" { @session.cancel() }
+    if @keys.press(event, command.all_shortcuts) is some(chosen) { run(chosen) }
+  }
 
   // A button that's let go in another window is never reported.
   task drop_on_blur {
@@ -35,7 +48,7 @@ pub view Workshop(district: District) {
     on.pointermove={if @session.is_dragging() { @session.move(pointer_of(event)) }}
     on.pointerup={@session.release(event.id)}
     on.pointercancel={@session.cancel()}
-    on.keydown.escape={@session.cancel()}
+    on.keydown={press_key(event)}
   >
     <header>
       <h1>{district.name}</h1>
@@ -65,7 +78,11 @@ pub view Workshop(district: District) {
         on.lift={@session.press_van(value.0, pointer_of(value.1))}
         on.pick={@session.interrupt().choose(value, is_picked: true)}
       />
+      <LampControls bench={@bench} rig={@rig} on.run={run(value)}/>
+      <p class="advice">{words.advice(@bench.rig)}</p>
+      <Toolbar bench={@bench} on.run={run(value)}><HelpButton/></Toolbar>
     </aside>
+    <tooltips.Tooltips/>
   </main>
 }
 

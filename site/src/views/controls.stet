@@ -1,0 +1,49 @@
+// The buttons beside the district.
+import icons { Icon }
+import ../play/bench { Bench }
+import ../play/command { Command }
+import ../rules/rig { Rig }
+import ./words
+
+// `rig` is the one that's drawn, which differs from the bench's during a drag.
+pub view LampControls(bench: Bench, rig: Rig, on.run: Command) {
+  <div class="lamp-controls" role="group" aria-label="The chosen lamp">
+    <CommandButton command={:turn_left} bench={bench} on.run={on.run(value)}>
+      <Icon name={icons.rotate_ccw}/>
+    </CommandButton>
+    <output>{words.lamp_place(rig, bench.chosen)}</output>
+    <CommandButton command={:turn_right} bench={bench} on.run={on.run(value)}>
+      <Icon name={icons.rotate_cw}/>
+    </CommandButton>
+    <CommandButton command={:take_down} bench={bench} on.run={on.run(value)}>
+      <Icon name={icons.arrow_down_to_line}/>
+    </CommandButton>
+  </div>
+}
+
+pub view Toolbar(bench: Bench, on.run: Command, children: view()) {
+  <div class="toolbar">
+    <CommandButton command={:undo} bench={bench} on.run={on.run(value)}>
+      <Icon name={icons.undo_2}/>
+    </CommandButton>
+    <CommandButton command={:redo} bench={bench} on.run={on.run(value)}>
+      <Icon name={icons.redo_2}/>
+    </CommandButton>
+    <CommandButton command={:clear} bench={bench} on.run={on.run(value)}>
+      <Icon name={icons.eraser}/>
+    </CommandButton>
+    children()
+  </div>
+}
+
+view CommandButton(command: Command, bench: Bench, on.run: Command, children: view()) {
+  <button
+    class="ghost icon"
+    aria-label={command.label}
+    data-tip={command.label}
+    disabled={not command.can_run(bench)}
+    on.click={on.run(command)}
+  >
+    children()
+  </button>
+}

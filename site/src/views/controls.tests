@@ -1,0 +1,68 @@
+import test_tabs { css, open_tab }
+import ../rules/samples { at }
+import ./player { hang, places, point_at }
+
+with test_tabs
+
+test "a lamp is hung, turned, moved and taken down with the keyboard alone" {
+  tab = open_tab("/")
+  tab.press_in("Lamp 2, 40°", "enter")
+  tab.press_in("Pole D", "enter")
+  for key in ["shift+left", "shift+left", "right", "right", "left"] { tab.press(key) }
+  expect places(tab) == ["In the van", "Pole D, facing 65°"]
+  expect tab.texts(css("output")) == ["Pole D, facing 65°"]
+  tab.press("n")
+  tab.press("n")
+  tab.press_in("Pole A", "enter")
+  expect places(tab) == ["In the van", "Pole A, facing 229°"]
+  tab.press("backspace")
+  expect places(tab) == ["In the van", "In the van"]
+}
+
+test "the buttons turn the chosen lamp, and are off while there's nothing to do" {
+  tab = open_tab("/")
+  for label in ["Turn clockwise", "Take down", "Undo", "Redo", "Take all down"] {
+    expect tab.is_disabled(label)
+  }
+
+  tab.click("Pole D")
+  tab.click("Pole A")
+  tab.click("Turn clockwise")
+  tab.click("Pole D")
+  tab.click("Turn counterclockwise")
+  expect places(tab) == ["Pole D, facing 83°", "Pole A, facing 230°"]
+  tab.click("Take down")
+  expect places(tab) == ["In the van", "Pole A, facing 230°"]
+}
+
+test "Undo brings back lamps that were all taken down, and Redo takes them again" {
+  tab = open_tab("/")
+  hang(tab, at(72, 54), 90)
+  tab.click("Take all down")
+  tab.click("Undo")
+  expect places(tab)[0] == "Pole B, facing 90°"
+  tab.press("ctrl+shift+z")
+  expect places(tab)[0] == "In the van"
+}
+
+test "a key in the middle of a drag ends it, and letting go doesn't undo the key" {
+  tab = open_tab("/")
+  hang(tab, at(72, 54), 90)
+  point_at(tab, 122.0, 54.0)
+  tab.pointer_down()
+  point_at(tab, 72.0, 104.0)
+  tab.press("backspace")
+  point_at(tab, 22.0, 104.0)
+  tab.pointer_up()
+  expect places(tab) == ["In the van", "In the van"]
+}
+
+test "keys don't reach the lamps while the help is open" {
+  tab = open_tab("/")
+  tab.click("Pole D")
+  tab.click("How to play")
+  expect tab.is_visible("Choose the next lamp")
+  tab.press("left")
+  tab.click("Got it")
+  expect places(tab)[0] == "Pole D, facing 84°"
+}

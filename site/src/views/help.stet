@@ -1,0 +1,48 @@
+// How to play.
+import icons { Icon }
+import widgets/dialog
+import widgets/shortcuts
+import ../play/command
+
+pub view HelpButton() {
+  var is_open = false
+
+  <button
+    class="ghost icon"
+    aria-label="How to play"
+    data-tip="How to play"
+    on.click={@is_open = true}
+  >
+    <Icon name={icons.circle_question_mark}/>
+  </button>
+  if @is_open {
+    <dialog.Dialog class="dark" aria-label="How to play" on.close={@is_open = false}>
+      <h2>"How to play"</h2>
+      <p>
+        "Light every street. No lamp can light its own back, so each needs another to watch it."
+      </p>
+      <ul>
+        <li>
+          <b>"Tap an empty pole"</b> " to hang the next lamp, or drag a lamp there from the van."
+        </li>
+        <li>
+          <b>"Drag a beam"</b>
+          " to swing it. A tap in the dark swings the chosen lamp to that spot."
+        </li>
+        <li>
+          <b>"Drag a lamp"</b> " to another pole to move it, or off the district to take it down."
+        </li>
+        <li>
+          <b>"Blue rings"</b>
+          " point out each dark patch. One paving stone by itself is forgiven, but two that touch aren't."
+        </li>
+      </ul>
+      <div class="wide-only">
+        <h3>"Keys"</h3>
+        <p class="muted">"Tab goes to a lamp or a pole, and Enter uses it."</p>
+        <shortcuts.Sheet commands={command.all_shortcuts}/>
+      </div>
+      <footer><button class="primary" on.click={@is_open = false}>"Got it"</button></footer>
+    </dialog.Dialog>
+  }
+}
