@@ -2,5 +2,5 @@ import ./city/atlas
 import ./views/workshop { Workshop }
 
 view Page() {
-  <Workshop district={atlas.districts[0]}/>
+  <Workshop number={0} district={atlas.districts[0]}/>
 }

@@ -4,6 +4,7 @@ import ../rules/darkness { Patch }
 import ../rules/geometry
 import ../rules/plan { Plan }
 import ../rules/rig { Rig }
+import ../shapes/polygon { Edge }
 import ./colors
 import ./lights
 import ./marks
@@ -14,30 +15,33 @@ import ./scenery
 pub const margin = 4.0
 pub const span = F64(geometry.side) + 2.0 * margin
 
-// All that changes while a district is played.
-pub data Scene { rig: Rig, chosen: Size, patches: List<Patch> }
+// All that changes while a district is played. `power` rises from 0 to 1 once it's won.
+pub data Scene { rig: Rig, chosen: Size, patches: List<Patch>, power: F64 }
+
+// The paving and the houses are drawn once, and laid over the light in every frame.
+pub type Overlay { layer: Pen, skylights: List<Edge> }
 
 fn scale_to_meters(pen: Pen) {
   scale = F64(pen.canvas.width) / span
   pen.set_transform(scale, 0, 0, scale, margin * scale, margin * scale)
 }
 
-// The paving and the houses are drawn once, and laid over the light in every frame.
-pub fn overlay(plan: Plan, pixels: Int) -> Pen? {
+pub fn Overlay.of(plan: Plan, pixels: Int) -> Overlay? {
   layer = try blank_layer(pixels, pixels)
   scale_to_meters(layer)
   scenery.paving(layer)
-  scenery.houses(layer, plan.buildings)
-  layer
+  skylights = scenery.houses(layer, plan.buildings)
+  Overlay { layer, skylights }
 }
 
-pub fn draw(pen: Pen, overlay: Pen, plan: Plan, scene: Scene) {
+pub fn draw(pen: Pen, overlay: Overlay, plan: Plan, scene: Scene) {
   scale_to_meters(pen)
   pen.clear_rect(-margin, -margin, span, span)
   scenery.ground(pen)
   lights.beams(pen, plan, scene.rig)
-  stamp(pen, overlay)
-  marks.dark_patches(pen, scene.patches)
+  stamp(pen, overlay.layer)
+  scenery.power_on(pen, overlay.skylights, scene.power)
+  marks.dark_stones(pen, scene.patches)
 
   for pole in plan.poles { lights.pole(pen, pole) }
   if plan.wedge_of(scene.rig, scene.chosen) is some(wedge) {
@@ -48,4 +52,6 @@ pub fn draw(pen: Pen, overlay: Pen, plan: Plan, scene: Scene) {
     wedge = plan.wedge_of(scene.rig, lamp) else continue
     lights.lamp(pen, wedge, colors.of_lamp(lamp))
   }
+
+  marks.rings(pen, scene.patches)
 }

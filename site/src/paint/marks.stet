@@ -10,7 +10,7 @@ const ring_color = "#6ff4ff"
 const dot_size = 0.5
 
 // Each stone of a patch gets a dot, which shows how far the patch reaches beyond its ring.
-pub fn dark_patches(pen: Pen, patches: [Patch]) {
+pub fn dark_stones(pen: Pen, patches: [Patch]) {
   pen.fill_style = "rgb(111 244 255 / 0.36)"
   for patch in patches {
     for stone in patch.stones {
@@ -18,7 +18,9 @@ pub fn dark_patches(pen: Pen, patches: [Patch]) {
       pen.fill_rect(corner.x, corner.y, dot_size, dot_size)
     }
   }
+}
 
+pub fn rings(pen: Pen, patches: [Patch]) {
   for patch in patches {
     circle(pen, Vector.of(patch.ring.middle), F64(patch.ring.radius))
     stroke(pen, "rgb(3 8 20 / 0.7)", 1.7)

@@ -24,13 +24,20 @@ pub fn paving(pen: Pen) {
   stroke(pen, "rgb(5 7 15 / 0.16)", 0.22)
 }
 
-pub fn houses(pen: Pen, buildings: [Building]) {
+// Returns the skylights, so that they can be lit later.
+pub fn houses(pen: Pen, buildings: [Building]) -> List<Edge> {
+  var skylights = List<Edge>()
   pen.line_join = :round
   for building in buildings {
     outline(pen, Polygon.of(building).corners)
     fill(pen, "#1a2138")
-    for roof in roofs.of(building) { draw_roof(pen, roof) }
+    for roof in roofs.of(building) {
+      draw_roof(pen, roof)
+      skylights.extend(roof.skylights)
+    }
   }
+
+  skylights
 }
 
 fn draw_roof(pen: Pen, roof: Roof) {
@@ -44,4 +51,22 @@ fn draw_roof(pen: Pen, roof: Roof) {
   stroke(pen, "#0d1120", 0.35)
   lines(pen, roof.skylights)
   stroke(pen, "#10152a", 1.2)
+}
+
+// As `power` goes from 0 to 1, the windows come on in a wave that spreads from the middle.
+pub fn power_on(pen: Pen, skylights: [Edge], power: F64) {
+  if power <= 0.0 { return }
+  middle = Polygon.whole_district().middle()
+  pen.save()
+  pen.global_composite_operation = :screen
+  pen.fill_style = "rgb(255 150 50 / {0.1 * power + 0.7 * power * (1.0 - power)})"
+  pen.fill_rect(0, 0, side, side)
+
+  lines(pen, skylights.filter(pane => (pane.start - middle).length() < 145.0 * power))
+  pen.line_cap = :round
+  stroke(pen, "rgb(255 160 50 / 0.08)", 6.5)
+  stroke(pen, "rgb(255 170 60 / 0.16)", 3.4)
+  pen.line_cap = :butt
+  stroke(pen, "#ffdf94", 1.2)
+  pen.restore()
 }

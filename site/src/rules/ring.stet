@@ -2,7 +2,7 @@
 import ./geometry { Point }
 import ./paving { Stone, middle_of }
 
-const smallest_radius = 6
+const smallest_radius = 7
 const largest_radius = 28
 const marker_radius = 10
 

@@ -1,6 +1,8 @@
 // Steps for page tests, with places given in the district's meters.
 import test_tabs { BrowserTab, TestColor, css, wait }
+import ../rules/district { District }
 import ../rules/geometry { Point }
+import ../rules/rig { Mount }
 import ../rules/wedge { Bearing }
 import ../shapes/vector { Vector }
 
@@ -48,4 +50,11 @@ pub fn hang(tab: BrowserTab, pole: Point, aim: Bearing) {
   start = Vector.of(pole)
   end = start + Vector.along(F64(aim)) * 60.0
   drag(tab, (start.x, start.y), (end.x, end.y))
+}
+
+pub fn solve(tab: BrowserTab, district: District) {
+  for mount in district.solution.mounts {
+    Mount { pole, aim } = mount else panic("a solution uses every lamp")
+    hang(tab, district.plan.poles[pole], aim)
+  }
 }

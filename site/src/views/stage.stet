@@ -1,15 +1,14 @@
 // The canvas on which a district is drawn. Its children are laid over it.
 import browser
 import page
-import ../paint/board { Scene }
-import ../paint/strokes { Pen }
+import ../paint/board { Overlay, Scene }
 import ../play/grip { Pointer }
 import ../rules/plan { Plan }
 import ../shapes/vector { Vector }
 
 pub view Stage(plan: Plan, scene: Scene, children: view(), ...div) {
   var pixels = 0
-  var overlay: Pen? = none
+  var overlay: Overlay? = none
 
   fn measure(canvas: HTMLCanvasElement) {
     ResizeObserver(_ => {
@@ -24,7 +23,7 @@ pub view Stage(plan: Plan, scene: Scene, children: view(), ...div) {
 
     await next_draw()
     pen = document.element("canvas#board").get_context("2d") else return
-    if @overlay is none { @overlay = board.overlay(plan, @pixels) }
+    if @overlay is none { @overlay = Overlay.of(plan, @pixels) }
     board.draw(pen, @overlay else return, plan, scene)
   }
 

@@ -64,6 +64,24 @@ aside {
   color: var(--muted-foreground);
 }
 
+.won {
+  position: sticky;
+  bottom: 0.5rem;
+  z-index: 2;
+  display: grid;
+  gap: 0.6rem;
+  padding: 1rem;
+  border: 1px solid #ffc44080;
+  border-radius: 0.8rem;
+  background: linear-gradient(#2c2218, var(--raised));
+  box-shadow: 0 0 2.5rem -0.8rem var(--gold);
+}
+
+.won h2 {
+  color: var(--gold);
+  font-size: 1.3rem;
+}
+
 .meter {
   display: grid;
   grid-template-columns: 1fr auto;

@@ -10,6 +10,7 @@ import ../rules/darkness
 import ../rules/district { District }
 import ../rules/plan { Plan }
 import ../rules/rig { Rig }
+import ../saved
 import ../shapes/vector { Vector }
 import ./controls { LampControls, Toolbar }
 import ./help { HelpButton }
@@ -17,21 +18,48 @@ import ./stage { Pinned, Stage, pointer_of }
 import ./van { Van, WedgeIcon }
 import ./words
 
-pub view Workshop(district: District) {
-  var session = Session(Bench(district.plan))
+const switch_on_ms = 1600.0
+
+pub view Workshop(number: Size, district: District) {
+  var session = Session(Bench(district.plan, saved.so_far.latest.get(number)))
+  var last_saved = @session.bench.rig
+  var power = 0.0
   var keys = shortcuts.Listener()
 
   live bench = @session.bench
+  live settled = @session.bench.rig
+  live is_won = district.is_won_by(@settled)
   live rig = @session.rig()
   live street_stones = darkness.street_stone_count(district.plan)
   live patches = darkness.patches(district.plan, @rig)
-  live scene = Scene { rig: @rig, chosen: @bench.chosen, patches: @patches }
+  live scene = Scene { rig: @rig, chosen: @bench.chosen, patches: @patches, power: @power }
 
-  fn run(chosen: Command) { chosen.run(edit @session.interrupt()) }
+  fn save() {
+    if @session.bench.rig == @last_saved { return }
+    @last_saved = @session.bench.rig
+    saved.record(number, district, @last_saved)
+  }
+
+  fn run(chosen: Command) {
+    chosen.run(edit @session.interrupt())
+    save()
+  }
 
   fn press_key(event: KeyEvent) {
     if event.key == "Escape" { @session.cancel() }
     if @keys.press(event, command.all_shortcuts) is some(chosen) { run(chosen) }
+  }
+
+  task switch_on {
+    restart on @is_won
+
+    @power = 0.0
+    if not @is_won { return }
+    start = await Window.next_frame()
+    while @power < 1.0 {
+      now = await Window.next_frame()
+      @power = min((now - start) / switch_on_ms, 1.0)
+    }
   }
 
   // A button that's let go in another window is never reported.
@@ -46,7 +74,10 @@ pub view Workshop(district: District) {
     class="workshop dark"
     class.dragging={@session.is_dragging()}
     on.pointermove={if @session.is_dragging() { @session.move(pointer_of(event)) }}
-    on.pointerup={@session.release(event.id)}
+    on.pointerup={
+      @session.release(event.id)
+      save()
+    }
     on.pointercancel={@session.cancel()}
     on.keydown={press_key(event)}
   >
@@ -60,7 +91,14 @@ pub view Workshop(district: District) {
       on.pointerdown={if event.button == 0 { @session.press_district(pointer_of(event)) }}
       on.pointermove={}
     >
-      <Poles plan={district.plan} rig={@rig} on.use={@session.interrupt().use_pole(value)}/>
+      <Poles
+        plan={district.plan}
+        rig={@rig}
+        on.use={
+          @session.interrupt().use_pole(value)
+          save()
+        }
+      />
       if @session.in_the_air() is some((lamp, at)) {
         <Pinned at={at}>
           <div class="carried" style.color={colors.of_lamp(lamp).hex}>
@@ -79,7 +117,11 @@ pub view Workshop(district: District) {
         on.pick={@session.interrupt().choose(value, is_picked: true)}
       />
       <LampControls bench={@bench} rig={@rig} on.run={run(value)}/>
-      <p class="advice">{words.advice(@bench.rig)}</p>
+      if @is_won {
+        <section class="won" role="status"><h2>"{district.name} is lit"</h2></section>
+      } else {
+        <p class="advice">{words.advice(@bench.rig)}</p>
+      }
       <Toolbar bench={@bench} on.run={run(value)}><HelpButton/></Toolbar>
     </aside>
     <tooltips.Tooltips/>

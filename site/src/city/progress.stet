@@ -1,0 +1,44 @@
+// Which districts have been lit, and which ones the power can reach next.
+import json { Json }
+import ../rules/district { District }
+import ../rules/rig { Rig }
+
+// Districts are numbered from 0, in rows of this many on the map.
+pub const columns = 4
+
+// `lit` has the rig that last won each district, and `latest` has each one's lamps as they were
+// left.
+pub type Progress {
+  pub readonly lit: Map<Int, Rig> = Map(),
+  pub readonly latest: Map<Int, Rig> = Map(),
+}
+
+pub Progress is Json
+
+pub fn Progress.new() -> Progress { Progress {} }
+
+pub fn Progress.record(edit self, number: Int, district: District, rig: Rig) {
+  // A district joins the map by being won, and in no other way.
+  claim @lit.get(number)
+    == (if district.is_won_by(rig) { some(rig) } else { (old @lit).get(number) })
+  claim every other: Int { other == number or @lit.get(other) == (old @lit).get(other) }
+
+  // Nothing that a player does afterward puts a district back in the dark.
+  claim every other, _ in old @lit { @lit.has(other) }
+
+  @latest[number] = rig
+  if district.is_won_by(rig) { @lit[number] = rig }
+}
+
+pub fn are_side_by_side(a: Size, b: Size) -> Bool {
+  (a % columns - b % columns).abs() + (a / columns - b / columns).abs() == 1
+}
+
+// Power comes in at district 0, and spreads from each lit district to those beside it.
+pub fn Progress.has_power(self, number: Size) -> Bool {
+  number == 0
+    or @lit.has(number)
+    or @lit.any(
+      (other, _) => other >= 0 and other <= number + columns and are_side_by_side(number, other)
+    )
+}
