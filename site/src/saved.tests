@@ -8,7 +8,7 @@ with test_tabs
 const won = "Lamplighter's Row is lit"
 
 test "lighting every street wins, and turning a lamp away again takes the banner down" {
-  tab = open_tab("/")
+  tab = open_tab("/?district=1")
   solve(tab, atlas.districts[0])
   expect meter(tab) == ["100% lit", "No dark patches"] and tab.is_visible(won)
   for _ in 0..3 { tab.press("shift+left") }
@@ -16,7 +16,7 @@ test "lighting every street wins, and turning a lamp away again takes the banner
 }
 
 test "sweeping through the answer doesn't win until the beam is let go there" {
-  tab = open_tab("/")
+  tab = open_tab("/?district=1")
   hang(tab, at(12, 110), 65)
   point_at(tab, 188.0, 24.0)
   tab.pointer_down()
@@ -27,7 +27,7 @@ test "sweeping through the answer doesn't win until the beam is let go there" {
 }
 
 test "the lamps are where they were left after a reload" {
-  tab = open_tab("/")
+  tab = open_tab("/?district=1")
   hang(tab, at(72, 54), 90)
   tab.press("right")
   tab.press_in("Pole D", "enter")
@@ -39,12 +39,12 @@ test "saved lamps that make no sense are left in the van" {
   tab = open_blank_tab()
   mounts = each(`{"pole":99,"aim":0},null`, `{"pole":1,"aim":0},{"pole":1,"aim":9}`, `oops`)
   tab.store(:local, "progress", `{"lit":{},"latest":{"0":{"mounts":[` + mounts + `]}}}`)
-  tab.visit("/")
+  tab.visit("/?district=1")
   expect places(tab) == ["In the van", "In the van"]
 }
 
 test "a district can still be won when the browser won't save" {
-  tab = open_tab("/")
+  tab = open_tab("/?district=1")
   tab.set_storage_full(true)
   solve(tab, atlas.districts[0])
   expect tab.is_visible(won)

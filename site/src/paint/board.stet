@@ -19,7 +19,7 @@ pub const span = F64(geometry.side) + 2.0 * margin
 pub data Scene { rig: Rig, chosen: Size, patches: List<Patch>, power: F64 }
 
 // The paving and the houses are drawn once, and laid over the light in every frame.
-pub type Overlay { layer: Pen, skylights: List<Edge> }
+pub type Overlay { pub readonly pixels: Int, layer: Pen, skylights: List<Edge> }
 
 fn scale_to_meters(pen: Pen) {
   scale = F64(pen.canvas.width) / span
@@ -31,7 +31,7 @@ pub fn Overlay.of(plan: Plan, pixels: Int) -> Overlay? {
   scale_to_meters(layer)
   scenery.paving(layer)
   skylights = scenery.houses(layer, plan.buildings)
-  Overlay { layer, skylights }
+  Overlay { pixels, layer, skylights }
 }
 
 pub fn draw(pen: Pen, overlay: Overlay, plan: Plan, scene: Scene) {

@@ -13,11 +13,12 @@ pub fn Polygon.of(building: Building) -> Polygon {
   Polygon { corners: building.corners().map(Vector.of) }
 }
 
-pub fn Polygon.whole_district() -> Polygon {
-  side = F64(geometry.side)
-  corners = [(0.0, 0.0), (side, 0.0), (side, side), (0.0, side)].map(((x, y)) => Vector { x, y })
-  Polygon { corners }
+pub fn Polygon.box(width: F64, height: F64) -> Polygon {
+  corners = [(0.0, 0.0), (width, 0.0), (width, height), (0.0, height)]
+  Polygon { corners: corners.map(((x, y)) => Vector { x, y }) }
 }
+
+pub fn Polygon.whole_district() -> Polygon { Polygon.box(F64(geometry.side), F64(geometry.side)) }
 
 pub fn Polygon.edges(self) -> List<Edge> {
   count = @corners.size

@@ -5,7 +5,7 @@ import ./player { hang, places, point_at }
 with test_tabs
 
 test "a lamp is hung, turned, moved and taken down with the keyboard alone" {
-  tab = open_tab("/")
+  tab = open_tab("/?district=1")
   tab.press_in("Lamp 2, 40°", "enter")
   tab.press_in("Pole D", "enter")
   for key in ["shift+left", "shift+left", "right", "right", "left"] { tab.press(key) }
@@ -20,7 +20,7 @@ test "a lamp is hung, turned, moved and taken down with the keyboard alone" {
 }
 
 test "the buttons turn the chosen lamp, and are off while there's nothing to do" {
-  tab = open_tab("/")
+  tab = open_tab("/?district=1")
   for label in ["Turn clockwise", "Take down", "Undo", "Redo", "Take all down"] {
     expect tab.is_disabled(label)
   }
@@ -36,7 +36,7 @@ test "the buttons turn the chosen lamp, and are off while there's nothing to do"
 }
 
 test "Undo brings back lamps that were all taken down, and Redo takes them again" {
-  tab = open_tab("/")
+  tab = open_tab("/?district=1")
   hang(tab, at(72, 54), 90)
   tab.click("Take all down")
   tab.click("Undo")
@@ -46,7 +46,7 @@ test "Undo brings back lamps that were all taken down, and Redo takes them again
 }
 
 test "a key in the middle of a drag ends it, and letting go doesn't undo the key" {
-  tab = open_tab("/")
+  tab = open_tab("/?district=1")
   hang(tab, at(72, 54), 90)
   point_at(tab, 122.0, 54.0)
   tab.pointer_down()
@@ -58,7 +58,7 @@ test "a key in the middle of a drag ends it, and letting go doesn't undo the key
 }
 
 test "keys don't reach the lamps while the help is open" {
-  tab = open_tab("/")
+  tab = open_tab("/?district=1")
   tab.click("Pole D")
   tab.click("How to play")
   expect tab.is_visible("Choose the next lamp")

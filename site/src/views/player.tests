@@ -1,5 +1,8 @@
 // Steps for page tests, with places given in the district's meters.
-import test_tabs { BrowserTab, TestColor, css, wait }
+import json
+import test_tabs { BrowserTab, TestColor, css, open_blank_tab, wait }
+import ../city/atlas
+import ../city/progress { Progress }
 import ../rules/district { District }
 import ../rules/geometry { Point }
 import ../rules/rig { Mount }
@@ -57,4 +60,17 @@ pub fn solve(tab: BrowserTab, district: District) {
     Mount { pole, aim } = mount else panic("a solution uses every lamp")
     hang(tab, district.plan.poles[pole], aim)
   }
+}
+
+// Opens the page as someone who has already lit these districts, which are numbered from 0.
+pub fn open_with_lit(address: Str, numbers: [Int]) -> BrowserTab {
+  var progress = Progress()
+  for number in numbers {
+    progress.record(number, atlas.districts[number], atlas.districts[number].solution)
+  }
+
+  tab = open_blank_tab()
+  tab.store(:local, "progress", json.encode(progress))
+  tab.visit(address)
+  tab
 }

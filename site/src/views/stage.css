@@ -5,12 +5,6 @@
   -webkit-user-select: none;
 }
 
-canvas {
-  display: block;
-  width: 100%;
-  aspect-ratio: 1;
-}
-
 .pinned {
   position: absolute;
   display: grid;

@@ -5,17 +5,11 @@ import ../paint/board { Overlay, Scene }
 import ../play/grip { Pointer }
 import ../rules/plan { Plan }
 import ../shapes/vector { Vector }
+import ./sharp_canvas { SharpCanvas }
 
 pub view Stage(plan: Plan, scene: Scene, children: view(), ...div) {
   var pixels = 0
   var overlay: Overlay? = none
-
-  fn measure(canvas: HTMLCanvasElement) {
-    ResizeObserver(_ => {
-      @pixels = (F64(canvas.client_width) * window.device_pixel_ratio).round().to_int_clamped()
-      @overlay = none
-    }).observe(canvas)
-  }
 
   task paint {
     run while @pixels > 0
@@ -23,19 +17,12 @@ pub view Stage(plan: Plan, scene: Scene, children: view(), ...div) {
 
     await next_draw()
     pen = document.element("canvas#board").get_context("2d") else return
-    if @overlay is none { @overlay = Overlay.of(plan, @pixels) }
+    if @overlay?.pixels != @pixels { @overlay = Overlay.of(plan, @pixels) }
     board.draw(pen, @overlay else return, plan, scene)
   }
 
   <div class="stage" id="stage" ...>
-    <canvas
-      id="board"
-      width={@pixels}
-      height={@pixels}
-      role="img"
-      aria-label="The district from above"
-      on.mount={measure(element)}
-    ></canvas>
+    <SharpCanvas id="board" aria-label="The district from above" pixels={edit @pixels}/>
     children()
   </div>
 }

@@ -13,6 +13,19 @@ header {
   padding-top: 0.9rem;
 }
 
+.back {
+  display: inline-flex;
+  align-items: center;
+  gap: 0.4rem;
+  padding-block: 0.3rem;
+  color: var(--muted-foreground);
+  text-decoration: none;
+}
+
+.back:hover {
+  color: var(--gold);
+}
+
 h1 {
   font-size: 1.9rem;
 }
@@ -134,6 +147,13 @@ aside {
   header,
   aside {
     padding: 0.4rem 0.6rem 0;
+  }
+
+  header {
+    display: flex;
+    flex-direction: row-reverse;
+    justify-content: space-between;
+    align-items: center;
   }
 
   h1 {

@@ -1,6 +1,8 @@
 // The screen on which a district is played.
+import icons { Icon }
 import widgets/shortcuts
 import widgets/tooltips
+import ../city/lots { Lot }
 import ../paint/board { Scene }
 import ../paint/colors
 import ../play/bench { Bench }
@@ -20,7 +22,8 @@ import ./words
 
 const switch_on_ms = 1600.0
 
-pub view Workshop(number: Size, district: District) {
+// `next` is the district to suggest once this one is won.
+pub view Workshop(number: Size, district: District, next: Lot?) {
   var session = Session(Bench(district.plan, saved.so_far.latest.get(number)))
   var last_saved = @session.bench.rig
   var power = 0.0
@@ -70,6 +73,7 @@ pub view Workshop(number: Size, district: District) {
     }
   }
 
+  <title>"{district.name} · Wedges of Light"</title>
   <main
     class="workshop dark"
     class.dragging={@session.is_dragging()}
@@ -82,6 +86,7 @@ pub view Workshop(number: Size, district: District) {
     on.keydown={press_key(event)}
   >
     <header>
+      <a class="back" href="?"><Icon name={icons.map}/>"City map"</a>
       <h1>{district.name}</h1>
     </header>
     <Stage
@@ -118,7 +123,13 @@ pub view Workshop(number: Size, district: District) {
       />
       <LampControls bench={@bench} rig={@rig} on.run={run(value)}/>
       if @is_won {
-        <section class="won" role="status"><h2>"{district.name} is lit"</h2></section>
+        <section class="won">
+          <h2 role="status">"{district.name} is lit"</h2>
+          <a class="button primary" href="?">"See it on the map"</a>
+          if next is some(lot) {
+            <a class="button" href="?district={lot.number + 1}">"On to {lot.district.name}"</a>
+          }
+        </section>
       } else {
         <p class="advice">{words.advice(@bench.rig)}</p>
       }

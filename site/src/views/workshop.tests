@@ -7,14 +7,14 @@ import ./player { drag, hang, in_pixels, looks_like_ring, looks_lit, meter, plac
 with test_tabs
 
 test "a district starts as one dark patch, with its lamps in the van" {
-  tab = open_tab("/")
+  tab = open_tab("/?district=1")
   expect meter(tab) == ["0% lit", "1 dark patch"]
   expect tab.texts(css(".lamp")) == ["50° Spare", "40° Spare"]
   expect not looks_lit(tab, 100.0, 80.0)
 }
 
 test "a lamp lights the street ahead of it, but not the houses or what's behind it" {
-  tab = open_tab("/")
+  tab = open_tab("/?district=1")
   tab.click("Pole A")
   expect places(tab) == ["Pole A, facing 229°", "In the van"]
   expect looks_lit(tab, 100.0, 80.0)
@@ -22,14 +22,14 @@ test "a lamp lights the street ahead of it, but not the houses or what's behind 
 }
 
 test "the lamp that's picked in the van is the one that's hung" {
-  tab = open_tab("/")
+  tab = open_tab("/?district=1")
   tab.click("Lamp 2, 40°")
   tab.click("Pole D")
   expect places(tab) == ["In the van", "Pole D, facing 84°"]
 }
 
 test "each dark patch is counted, and has a ring drawn on it" {
-  tab = open_tab("/")
+  tab = open_tab("/?district=1")
   hang(tab, at(12, 110), 80)
   hang(tab, at(188, 24), 255)
   plan = atlas.districts[0].plan
@@ -42,7 +42,7 @@ test "each dark patch is counted, and has a ring drawn on it" {
 }
 
 test "a beam follows a drag, and the picture follows the beam" {
-  tab = open_tab("/")
+  tab = open_tab("/?district=1")
   hang(tab, at(72, 54), 90)
   expect looks_lit(tab, 130.0, 56.0) and not looks_lit(tab, 72.0, 100.0)
   drag(tab, (122.0, 54.0), (72.0, 104.0))
@@ -51,7 +51,7 @@ test "a beam follows a drag, and the picture follows the beam" {
 }
 
 test "a lamp is dragged from the van to a pole, on to another, and back to the van" {
-  tab = open_tab("/")
+  tab = open_tab("/?district=1")
   tab.drag("Lamp 2, 40°", "Pole C")
   expect places(tab) == ["In the van", "Pole C, facing 240°"]
   tab.drag("Pole C", "Pole B")
@@ -61,14 +61,14 @@ test "a lamp is dragged from the van to a pole, on to another, and back to the v
 }
 
 test "a lamp that's dropped on a full pole sends the other one to the van" {
-  tab = open_tab("/")
+  tab = open_tab("/?district=1")
   tab.drag("Lamp 1, 50°", "Pole C")
   tab.drag("Lamp 2, 40°", "Pole C")
   expect places(tab) == ["In the van", "Pole C, facing 240°"]
 }
 
 test "Escape gives up a drag, and the rest of it does nothing" {
-  tab = open_tab("/")
+  tab = open_tab("/?district=1")
   hang(tab, at(72, 54), 90)
   point_at(tab, 122.0, 54.0)
   tab.pointer_down()
@@ -81,7 +81,7 @@ test "Escape gives up a drag, and the rest of it does nothing" {
 }
 
 test "a second finger is ignored, and an interrupted touch changes nothing" {
-  tab = open_tab("/")
+  tab = open_tab("/?district=1")
   stage = css("#stage")
   tab.finger_down(stage, in_pixels(tab, 72.0), in_pixels(tab, 54.0))
   tab.finger_down(stage, in_pixels(tab, 128.0), in_pixels(tab, 84.0), finger: 2)

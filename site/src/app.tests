@@ -1,0 +1,65 @@
+import test_tabs { BrowserTab, css, open_tab, wait }
+import ./shapes/townscape
+import ./views/player { meter, open_with_lit, places, solve }
+
+with test_tabs
+
+fn offered(tab: BrowserTab) -> List<Text> { tab.texts(css(".waiting")) }
+
+// Whether the map shows light at this many meters east and south of a district's middle.
+fn glows(tab: BrowserTab, number: Size, east: F64, south: F64) -> Bool {
+  wait(100ms)
+  scale = tab.bounding_box(css("#map")).width / townscape.width
+  middle = townscape.middle_of(number)
+  tab.color_at(css("#map"), (middle.x + east) * scale, (middle.y + south) * scale).r > 120
+}
+
+test "a won district glows on the map, and its neighbors are offered" {
+  tab = open_tab("/")
+  expect tab.is_visible("0 of 12 districts lit") and offered(tab) == ["Lamplighter's Row 2 lamps"]
+  expect not glows(tab, 0, 0.0, -30.0)
+
+  tab.click("Light Lamplighter's Row")
+  solve(tab, atlas.districts[0])
+  tab.click("See it on the map")
+  expect tab.is_visible("1 of 12 districts lit")
+  expect offered(tab) == ["Market Square 3 lamps", "Corn Exchange 3 lamps"]
+  expect glows(tab, 0, 0.0, -30.0) and not glows(tab, 1, 0.0, 0.0)
+}
+
+test "the next district starts afresh, and Back returns to the one that was won" {
+  tab = open_tab("/?district=1")
+  solve(tab, atlas.districts[0])
+  tab.click("On to Market Square")
+  expect tab.title() == "Market Square · Wedges of Light"
+  expect meter(tab)[0] == "0% lit" and places(tab).size == 3 and tab.is_disabled("Undo")
+  tab.back()
+  expect tab.is_visible("Lamplighter's Row is lit")
+}
+
+test "a district stays on the map when its lamps are taken down afterward" {
+  tab = open_with_lit("/", [0])
+  tab.click("Lamplighter's Row, lit")
+  tab.click("Take all down")
+  tab.click("City map")
+  expect tab.is_visible("1 of 12 districts lit") and glows(tab, 0, 0.0, -30.0)
+}
+
+test "an address for a district that isn't on offer shows the map" {
+  tab = open_tab("/?district={each("2", "0", "13", "-1", "x")}")
+  expect tab.is_visible("0 of 12 districts lit")
+}
+
+test "a win in another tab reaches the map" {
+  map_tab = open_tab("/")
+  solve(open_tab("/?district=1"), atlas.districts[0])
+  expect map_tab.is_visible("1 of 12 districts lit")
+}
+
+test "lighting the last district wakes the whole city" {
+  tab = open_with_lit("/", [0, 1, 2, 3, 4, 5, 6, 7, 8, 9, 10])
+  tab.click("Light Old Town")
+  solve(tab, atlas.districts[11])
+  tab.click("See it on the map")
+  expect tab.is_visible("12 of 12 districts lit") and tab.has_text(css(".story"), "whole city")
+}
