@@ -1,4 +1,4 @@
-import test_tabs { BrowserTab, css, open_tab, wait }
+import test_tabs { BrowserTab, css, open_blank_tab, open_tab, wait }
 import ./shapes/townscape
 import ./views/player { meter, open_with_lit, places, solve }
 
@@ -62,4 +62,20 @@ test "lighting the last district wakes the whole city" {
   solve(tab, atlas.districts[11])
   tab.click("See it on the map")
   expect tab.is_visible("12 of 12 districts lit") and tab.has_text(css(".story"), "whole city")
+}
+
+test "searchlights sweep the districts that are waiting, unless stillness is preferred" {
+  is_still = each(false, true)
+  tab = open_blank_tab()
+  tab.set_reduced_motion(is_still)
+  tab.set_frame_rate(4)
+  tab.visit("/")
+
+  var seen = Set<Int>()
+  for _ in 0..6 {
+    wait(1s)
+    seen.add(tab.color_at(css(".waiting canvas"), 90.0, 62.0).a)
+  }
+
+  expect (seen.size == 1) == is_still
 }

@@ -39,8 +39,9 @@ pub fn draw(pen: Pen, overlay: Overlay, plan: Plan, scene: Scene) {
   pen.clear_rect(-margin, -margin, span, span)
   scenery.ground(pen)
   lights.beams(pen, plan, scene.rig)
+  if scene.power > 0.0 { scenery.street_glow(pen, scene.power) }
   stamp(pen, overlay.layer)
-  scenery.power_on(pen, overlay.skylights, scene.power)
+  if scene.power > 0.0 { scenery.windows(pen, overlay.skylights, scene.power) }
   marks.dark_stones(pen, scene.patches)
 
   for pole in plan.poles { lights.pole(pen, pole) }

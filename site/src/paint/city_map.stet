@@ -8,7 +8,7 @@ import ../shapes/townscape
 import ../shapes/vector { Vector }
 import ./lights
 import ./scenery
-import ./strokes { Pen, circle, fill, lines, outline, stroke }
+import ./strokes { Pen, circle, fill, glow, lines, outline, stroke }
 
 // A lit district's power reaches the houses that are this many meters from its middle.
 const power_reach = 185.0
@@ -23,14 +23,17 @@ pub fn draw(pen: Pen, lots: [Lot]) {
   river(pen)
   fade_edges(pen, townscape.height(lots.size))
   for lot in lots { roads(pen, lot, lots) }
-  for middle in glowing { sky_glow(pen, middle) }
+  for lot in lots {
+    if lot.is_lit() { sky_glow(pen, lot) }
+  }
+
   for lot in lots { district(pen, lot) }
 }
 
 fn outskirts(pen: Pen, district_count: Size, glowing: [Vector]) {
   for index, block in townscape.blocks(district_count) {
     outline(pen, block.corners)
-    fill(pen, "hsl({218 + index * 7 % 20} 28% {11 + index * 5 % 6}%)")
+    fill(pen, "hsl({218 + index * 7 % 20} 28% {13 + index * 5 % 6}%)")
 
     spot = block.middle()
     if index % 3 > 0 and glowing.any(middle => (middle - spot).length() < power_reach) {
@@ -103,34 +106,41 @@ fn street_lights(pen: Pen, are_on: Bool) {
   pen.restore()
 }
 
-fn sky_glow(pen: Pen, middle: Vector) {
-  glow = pen.create_radial_gradient(middle.x, middle.y, 90, middle.x, middle.y, 150)
-  glow.add_color_stop(0, "rgb(255 160 60 / 0.42)")
-  glow.add_color_stop(1, "rgb(255 160 60 / 0)")
-  circle(pen, middle, 150.0)
-  pen.fill_style = glow
-  pen.fill()
-}
-
-fn district(pen: Pen, lot: Lot) {
-  (middle, plan) = (townscape.middle_of(lot.number), lot.district.plan)
+// Saves the pen, and moves it so that it draws in one district's own meters.
+fn enter(pen: Pen, lot: Lot) {
+  middle = townscape.middle_of(lot.number)
   pen.save()
   pen.translate(middle.x, middle.y)
   pen.rotate(townscape.tilt_of(lot.number).to_radians())
   pen.translate(-side / 2, -side / 2)
+}
 
+fn sky_glow(pen: Pen, lot: Lot) {
+  enter(pen, lot)
+  glow(pen, "rgb(255 140 50 / 0.85)", 42.0)
+  scenery.ground(pen)
+  pen.restore()
+}
+
+fn district(pen: Pen, lot: Lot) {
+  plan = lot.district.plan
+  enter(pen, lot)
   pen.begin_path()
   pen.round_rect(-4, -4, side + 8, side + 8, 6)
   stroke(pen, if lot.is_lit() { "#3a2815" } else { "#0a0e1c" }, 9.0)
   street_lights(pen, lot.is_lit())
 
   scenery.ground(pen)
-  if lot.supply is :lit(rig) { lights.beams(pen, plan, rig) }
+  if lot.supply is :lit(rig) {
+    lights.beams(pen, plan, rig)
+    scenery.street_glow(pen, 1.0)
+  }
+
   skylights = scenery.houses(pen, plan.buildings)
-  if lot.is_lit() { scenery.power_on(pen, skylights, 1.0) }
+  if lot.is_lit() { scenery.windows(pen, skylights, 1.0) }
   if lot.supply == :cut_off {
     outline(pen, Polygon.whole_district().corners)
-    fill(pen, "rgb(8 11 24 / 0.35)")
+    fill(pen, "rgb(12 17 38 / 0.3)")
   }
 
   pen.restore()

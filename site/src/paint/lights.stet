@@ -6,6 +6,7 @@ import ../rules/plan { Plan }
 import ../rules/rig { Rig }
 import ../rules/wedge { Wedge }
 import ../shapes/beam
+import ../shapes/polygon { Polygon }
 import ../shapes/vector { Vector }
 import ./colors { LampColor }
 import ./strokes { Pen, circle, fill, lines, outline, stroke }
@@ -27,6 +28,8 @@ pub fn shine(pen: Pen, plan: Plan, wedge: Wedge, color: LampColor) {
   glow.add_color_stop(1, color.faded(0.56))
 
   pen.save()
+  outline(pen, Polygon.whole_district().corners)
+  pen.clip()
   pen.global_composite_operation = :screen
   outline(pen, [light.tip] + light.rim)
   pen.fill_style = glow

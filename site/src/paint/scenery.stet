@@ -5,7 +5,7 @@ import ../rules/paving { stone_size }
 import ../shapes/polygon { Edge, Polygon }
 import ../shapes/roofs { Roof }
 import ../shapes/vector { Vector }
-import ./strokes { Pen, fill, lines, outline, stroke }
+import ./strokes { Pen, fill, glow, lines, outline, stroke }
 
 pub fn ground(pen: Pen) {
   pen.fill_style = "#05070f"
@@ -53,20 +53,24 @@ fn draw_roof(pen: Pen, roof: Roof) {
   stroke(pen, "#10152a", 1.2)
 }
 
-// As `power` goes from 0 to 1, the windows come on in a wave that spreads from the middle.
-pub fn power_on(pen: Pen, skylights: [Edge], power: F64) {
-  if power <= 0.0 { return }
-  middle = Polygon.whole_district().middle()
+// As `power` goes from 0 to 1, the streets flare up, and then settle to a warm glow.
+pub fn street_glow(pen: Pen, power: F64) {
   pen.save()
   pen.global_composite_operation = :screen
-  pen.fill_style = "rgb(255 150 50 / {0.1 * power + 0.7 * power * (1.0 - power)})"
+  pen.fill_style = "rgb(255 176 80 / {0.3 * power + 1.8 * power * (1.0 - power)})"
   pen.fill_rect(0, 0, side, side)
+  pen.restore()
+}
 
+// As `power` goes from 0 to 1, the windows come on in a wave that spreads from the middle.
+pub fn windows(pen: Pen, skylights: [Edge], power: F64) {
+  middle = Polygon.whole_district().middle()
+  pen.save()
   lines(pen, skylights.filter(pane => (pane.start - middle).length() < 145.0 * power))
-  pen.line_cap = :round
-  stroke(pen, "rgb(255 160 50 / 0.08)", 6.5)
-  stroke(pen, "rgb(255 170 60 / 0.16)", 3.4)
-  pen.line_cap = :butt
-  stroke(pen, "#ffdf94", 1.2)
+  glow(pen, "#ff9a2e", 3.0)
+
+  // The second stroke doubles the glow.
+  stroke(pen, "#ffb648", 1.5)
+  stroke(pen, "#ffe9b0", 1.1)
   pen.restore()
 }

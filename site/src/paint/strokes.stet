@@ -36,6 +36,14 @@ pub fn stroke(pen: Pen, color: Str, width: F64) {
   pen.stroke()
 }
 
+// Gives whatever is drawn next a halo. The canvas measures that in pixels, whatever the pen's
+// scale.
+pub fn glow(pen: Pen, color: Str, meters: F64) {
+  scale = pen.get_transform()
+  pen.shadow_color = color
+  pen.shadow_blur = meters * scale.a.hypot(scale.b)
+}
+
 // A canvas that isn't on the page, for the parts of a picture that seldom change.
 pub fn blank_layer(width: Int, height: Int) -> Pen? {
   canvas = try document.create_element("canvas").as<HTMLCanvasElement>()

@@ -4,6 +4,7 @@ import ../city/lots { Lot }
 import ../paint/city_map
 import ../rules/geometry
 import ../shapes/townscape
+import ./searchlights { Searchlights }
 import ./sharp_canvas { SharpCanvas }
 
 pub view City(all: [Lot]) {
@@ -79,6 +80,7 @@ view Signpost(lot: Lot) {
     </p>
     :waiting => {
       <a class="waiting" href="?district={lot.number + 1}" aria-label="{name}, {lamps}">
+        <Searchlights plan={lot.district.plan}/>
         <span>{name} <small>{lamps}</small></span>
       </a>
     }

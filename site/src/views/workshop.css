@@ -92,7 +92,11 @@ aside {
 
 .won h2 {
   color: var(--gold);
-  font-size: 1.3rem;
+  font: 700 1.35rem var(--font-heading);
+}
+
+.won .button:not(.primary) {
+  background: var(--line);
 }
 
 .meter {

@@ -58,6 +58,7 @@ pub view Workshop(number: Size, district: District, next: Lot?) {
 
     @power = 0.0
     if not @is_won { return }
+    if Window.matches_media("(prefers-reduced-motion: reduce)") { @power = 1.0 }
     start = await Window.next_frame()
     while @power < 1.0 {
       now = await Window.next_frame()
