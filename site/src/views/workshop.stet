@@ -4,20 +4,18 @@ import widgets/shortcuts
 import widgets/tooltips
 import ../city/lots { Lot }
 import ../paint/board { Scene }
-import ../paint/colors
 import ../play/bench { Bench }
 import ../play/command { Command }
 import ../play/session { Session }
 import ../rules/darkness
 import ../rules/district { District }
-import ../rules/plan { Plan }
-import ../rules/rig { Rig }
 import ../saved
-import ../shapes/vector { Vector }
 import ./controls { LampControls, Toolbar }
 import ./help { HelpButton }
-import ./stage { Pinned, Stage, pointer_of }
-import ./van { Van, WedgeIcon }
+import ./pieces { CarriedLamp, Poles }
+import ./score { Meter, Victory }
+import ./stage { Stage, pointer_of }
+import ./van { Van }
 import ./words
 
 const switch_on_ms = 1600.0
@@ -106,11 +104,7 @@ pub view Workshop(number: Size, district: District, next: Lot?) {
         }
       />
       if @session.in_the_air() is some((lamp, at)) {
-        <Pinned at={at}>
-          <div class="carried" style.color={colors.of_lamp(lamp).hex}>
-            <WedgeIcon spread={district.plan.lamps[lamp]}/>
-          </div>
-        </Pinned>
+        <CarriedLamp lamp={lamp} spread={district.plan.lamps[lamp]} at={at}/>
       }
     </Stage>
     <aside>
@@ -124,13 +118,7 @@ pub view Workshop(number: Size, district: District, next: Lot?) {
       />
       <LampControls bench={@bench} rig={@rig} on.run={run(value)}/>
       if @is_won {
-        <section class="won">
-          <h2 role="status">"{district.name} is lit"</h2>
-          <a class="button primary" href="?">"See it on the map"</a>
-          if next is some(lot) {
-            <a class="button" href="?district={lot.number + 1}">"On to {lot.district.name}"</a>
-          }
-        </section>
+        <Victory name={district.name} next={next}/>
       } else {
         <p class="advice">{words.advice(@bench.rig)}</p>
       }
@@ -138,28 +126,4 @@ pub view Workshop(number: Size, district: District, next: Lot?) {
     </aside>
     <tooltips.Tooltips/>
   </main>
-}
-
-// A pointer's presses are left to the stage, so these buttons only act for a keyboard.
-view Poles(plan: Plan, rig: Rig, on.use: Size) {
-  for pole, point in plan.poles key pole {
-    <Pinned at={Vector.of(point)}>
-      <button
-        class="plain pole"
-        aria-label="Pole {words.pole_name(pole)}"
-        aria-description={words.pole_holds(rig, pole)}
-        on.click={if event.click_count == 0 { on.use(pole) }}
-      >
-        if rig.lamp_on(pole) is none { {words.pole_name(pole)} }
-      </button>
-    </Pinned>
-  }
-}
-
-view Meter(percent: Int, patch_count: Size) {
-  <div class="meter" role="status">
-    <p class="lit"><strong>"{percent}%"</strong> " lit"</p>
-    <p class="dark-count" class.none={patch_count == 0}>{words.patches_left(patch_count)}</p>
-    <div class="bar"><div style.width="{percent}%"></div></div>
-  </div>
 }

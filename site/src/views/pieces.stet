@@ -1,0 +1,31 @@
+// The elements that lie over the district's picture.
+import ../paint/colors
+import ../rules/plan { Plan }
+import ../rules/rig { Rig }
+import ../rules/wedge { Spread }
+import ../shapes/vector { Vector }
+import ./stage { Pinned }
+import ./van { WedgeIcon }
+import ./words
+
+// A pointer's presses are left to the stage, so these buttons only act for a keyboard.
+pub view Poles(plan: Plan, rig: Rig, on.use: Size) {
+  for pole, point in plan.poles key pole {
+    <Pinned at={Vector.of(point)}>
+      <button
+        class="plain pole"
+        aria-label="Pole {words.pole_name(pole)}"
+        aria-description={words.pole_holds(rig, pole)}
+        on.click={if event.click_count == 0 { on.use(pole) }}
+      >
+        if rig.lamp_on(pole) is none { {words.pole_name(pole)} }
+      </button>
+    </Pinned>
+  }
+}
+
+pub view CarriedLamp(lamp: Size, spread: Spread, at: Vector) {
+  <Pinned at={at}>
+    <div class="carried" style.color={colors.of_lamp(lamp).hex}><WedgeIcon spread={spread}/></div>
+  </Pinned>
+}
