@@ -1,5 +1,6 @@
 // The picture of a district that's being played.
 import browser
+import ../play/hints { Hint }
 import ../rules/darkness { Patch }
 import ../rules/geometry
 import ../rules/plan { Plan }
@@ -16,7 +17,7 @@ pub const margin = 4.0
 pub const span = F64(geometry.side) + 2.0 * margin
 
 // All that changes while a district is played. `power` rises from 0 to 1 once it's won.
-pub data Scene { rig: Rig, chosen: Size, patches: List<Patch>, power: F64 }
+pub data Scene { rig: Rig, chosen: Size, patches: List<Patch>, hints: List<Hint>, power: F64 }
 
 // The paving and the houses are drawn once, and laid over the light in every frame.
 pub type Overlay { pub readonly pixels: Int, layer: Pen, skylights: List<Edge> }
@@ -43,6 +44,7 @@ pub fn draw(pen: Pen, overlay: Overlay, plan: Plan, scene: Scene) {
   stamp(pen, overlay.layer)
   if scene.power > 0.0 { scenery.windows(pen, overlay.skylights, scene.power) }
   marks.dark_stones(pen, scene.patches)
+  for hint in scene.hints { marks.chalk(pen, plan, hint) }
 
   for pole in plan.poles { lights.pole(pen, pole) }
   if plan.wedge_of(scene.rig, scene.chosen) is some(wedge) {

@@ -1,9 +1,13 @@
 // What's drawn over the district to guide the player.
 import browser
+import ../play/hints { Hint }
 import ../rules/darkness { Patch }
 import ../rules/paving
+import ../rules/plan { Plan }
+import ../shapes/beam
 import ../shapes/vector { Vector }
-import ./strokes { Pen, circle, stroke }
+import ./colors
+import ./strokes { Pen, circle, outline, stroke }
 
 // No lamp has this color, so a ring stands out against any beam.
 const ring_color = "#6ff4ff"
@@ -26,4 +30,21 @@ pub fn rings(pen: Pen, patches: [Patch]) {
     stroke(pen, "rgb(3 8 20 / 0.7)", 1.7)
     stroke(pen, ring_color, 0.8)
   }
+}
+
+// A hint is chalked in its lamp's color, round the pole or along the edge of the light.
+pub fn chalk(pen: Pen, plan: Plan, hint: Hint) {
+  if hint.gives_aim {
+    light = beam.cast(plan.buildings, hint.wedge)
+    outline(pen, [light.tip] + light.rim)
+  } else {
+    circle(pen, Vector.of(hint.wedge.tip), 7.2)
+  }
+
+  pen.save()
+  pen.line_join = :round
+  pen.set_line_dash([2.4, 2.1])
+  stroke(pen, "rgb(3 8 20 / 0.8)", 1.6)
+  stroke(pen, colors.of_lamp(hint.lamp).hex, 0.8)
+  pen.restore()
 }

@@ -25,7 +25,9 @@ pub type Grip {
 // A press on a lamp lifts it, one on an empty pole hangs a lamp there to be aimed, and one anywhere
 // else takes hold of a beam. Returns none if there's no beam to take.
 pub fn Grip.in_district(bench: Bench, pointer: Pointer) -> Grip? {
-  pole = pole_under(bench, pointer) else return on_beam(bench, pointer)
+  if is_on_knob(bench, pointer.at) { return on_beam(bench, pointer, bench.chosen) }
+  pole = pole_under(bench, pointer)
+    else return on_beam(bench, pointer, lamp_shining_on(bench, pointer.at))
   if bench.rig.lamp_on(pole) is some(lamp) {
     return Grip { pointer, lamp, rig: bench.rig, hold: :carrying(false) }
   }
@@ -39,8 +41,7 @@ pub fn Grip.in_van(bench: Bench, lamp: Size, pointer: Pointer) -> Grip {
 }
 
 // A press outside the beam swings it just far enough to light that spot.
-fn on_beam(bench: Bench, pointer: Pointer) -> Grip? {
-  lamp = lamp_shining_on(bench, pointer.at) else bench.chosen
+fn on_beam(bench: Bench, pointer: Pointer, lamp: Size) -> Grip? {
   wedge = try bench.plan.wedge_of(bench.rig, lamp)
   off_aim = turn_between((pointer.at - Vector.of(wedge.tip)).bearing(), wedge.aim)
   half = wedge.spread / 2
@@ -51,19 +52,23 @@ fn on_beam(bench: Bench, pointer: Pointer) -> Grip? {
   grip
 }
 
-// Where beams overlap, the chosen lamp's comes first. Its knob is its own even over a roof.
-fn lamp_shining_on(bench: Bench, at: Vector) -> Size? {
-  if bench.plan.wedge_of(bench.rig, bench.chosen) is some(wedge) {
-    if (knob_of(wedge) - at).length() < 6.0 { return bench.chosen }
-  }
-
+// The chosen lamp is the answer where it's one of several, and where there's none.
+fn lamp_shining_on(bench: Bench, at: Vector) -> Size {
   point = at.rounded()
   lamps = [bench.chosen] + List.filled_by(bench.plan.lamps.size, lamp => Size(lamp))
-  lamps.first_where(lamp => {
+  shining = lamps.first_where(lamp => {
     bench.plan.wedge_of(bench.rig, lamp) is some(wedge)
       and wedge.contains(point)
       and bench.plan.is_clear(wedge.tip, point)
   })
+
+  shining else bench.chosen
+}
+
+// The knob comes before a pole that's near it, which a finger's reach would otherwise take.
+fn is_on_knob(bench: Bench, at: Vector) -> Bool {
+  wedge = bench.plan.wedge_of(bench.rig, bench.chosen) else return false
+  (knob_of(wedge) - at).length() <= 4.0
 }
 
 pub fn knob_of(wedge: Wedge) -> Vector {

@@ -70,3 +70,10 @@ test "passing over a pole on the way doesn't disturb its lamp" {
   grip.let_go(edit bench)
   expect bench.rig.mounts.map(mount => mount?.pole) == [some(0), none, some(2)]
 }
+
+test "a finger on the knob swings the beam, even with an empty pole in reach" {
+  plan = Plan { ..courtyard(), poles: [at(20, 20), at(44, 20)] }
+  bench = Bench(plan, rig_of(plan, [(0, 90)]))
+  finger = Pointer { id: 1, at: Vector { x: 36.0, y: 20.0 }, reach: 10.0 }
+  expect Grip.in_district(bench, finger)?.rig == bench.rig
+}

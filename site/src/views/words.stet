@@ -1,4 +1,6 @@
 // The sentences that describe a district's state.
+import ../paint/colors
+import ../play/hints { Hint }
 import ../rules/rig { Rig }
 
 // Poles are lettered from A, in reading order.
@@ -32,4 +34,10 @@ pub fn advice(rig: Rig) -> Str {
   } else {
     "Swing the beams until the blue rings are gone. If one won't go, drag a lamp to another pole."
   }
+}
+
+pub fn hint(given: Hint) -> Text {
+  lamp = "{colors.of_lamp(given.lamp).name} {given.wedge.spread}° lamp"
+  aim = if given.gives_aim { ", facing {given.wedge.aim}°" } else { "" }
+  "One way to light it has the {lamp} on pole {pole_name(given.pole)}{aim}. It's marked in chalk."
 }

@@ -54,6 +54,11 @@ aside {
   color: var(--muted-foreground);
 }
 
+.hint {
+  margin-left: auto;
+  background: var(--line);
+}
+
 @media (max-aspect-ratio: 1/1), (max-width: 36rem) {
   .workshop {
     --board: min(100vw - 0.5rem, 100dvh - 16rem);

@@ -6,6 +6,7 @@ import ../city/lots { Lot }
 import ../paint/board { Scene }
 import ../play/bench { Bench }
 import ../play/command { Command }
+import ../play/hints
 import ../play/session { Session }
 import ../rules/darkness
 import ../rules/district { District }
@@ -24,6 +25,7 @@ const switch_on_ms = 1600.0
 pub view Workshop(number: Size, district: District, next: Lot?) {
   var session = Session(Bench(district.plan, saved.so_far.latest.get(number)))
   var last_saved = @session.bench.rig
+  var hints_taken = 0
   var power = 0.0
   var keys = shortcuts.Listener()
 
@@ -33,7 +35,15 @@ pub view Workshop(number: Size, district: District, next: Lot?) {
   live rig = @session.rig()
   live street_stones = darkness.street_stone_count(district.plan)
   live patches = darkness.patches(district.plan, @rig)
-  live scene = Scene { rig: @rig, chosen: @bench.chosen, patches: @patches, power: @power }
+  live all_hints = hints.all(district)
+  live chalked = if @is_won { [] } else { @all_hints[..@hints_taken].list() }
+  live scene = Scene {
+    rig: @rig,
+    chosen: @bench.chosen,
+    patches: @patches,
+    hints: @chalked,
+    power: @power,
+  }
 
   fn save() {
     if @session.bench.rig == @last_saved { return }
@@ -120,9 +130,20 @@ pub view Workshop(number: Size, district: District, next: Lot?) {
       if @is_won {
         <Victory name={district.name} next={next}/>
       } else {
-        <p class="advice">{words.advice(@bench.rig)}</p>
+        <p class="advice" aria-live="polite">
+          {@chalked.last().map(words.hint) else words.advice(@bench.rig)}
+        </p>
       }
-      <Toolbar bench={@bench} on.run={run(value)}><HelpButton/></Toolbar>
+      <Toolbar bench={@bench} on.run={run(value)}>
+        <HelpButton/>
+        <button
+          class="hint"
+          disabled={@is_won or @hints_taken == @all_hints.size}
+          on.click={@hints_taken += 1}
+        >
+          <Icon name={icons.lightbulb}/>"Hint"
+        </button>
+      </Toolbar>
     </aside>
     <tooltips.Tooltips/>
   </main>
