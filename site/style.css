@@ -16,6 +16,11 @@ main.dark {
   background: var(--night);
 }
 
+dialog.dark {
+  border-color: var(--line);
+  background: var(--raised);
+}
+
 main {
   min-height: 100dvh;
   overflow: clip;

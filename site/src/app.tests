@@ -79,3 +79,14 @@ test "searchlights sweep the districts that are waiting, unless stillness is pre
 
   expect (seen.size == 1) == is_still
 }
+
+test "the map and the largest district fit a phone, held either way" {
+  (width, height) = each((360, 700), (740, 360))
+  tab = open_with_lit("/", [0, 1, 2, 3, 7])
+  tab.resize(width, height)
+  expect not tab.overflows_horizontally(css("main"))
+  tab.click("Old Town, 7 lamps")
+  expect not tab.overflows_horizontally(css("main"))
+  board = tab.bounding_box(css("#board"))
+  expect board.width > 320.0 and board.y >= 0.0 and board.y + board.height <= F64(height)
+}

@@ -35,12 +35,12 @@ test "the lamps are where they were left after a reload" {
   expect places(tab) == ["Pole B, facing 91°", "Pole D, facing 84°"]
 }
 
-test "saved lamps that make no sense are left in the van" {
+test "saved lamps that make no sense are left in the tray" {
   tab = open_blank_tab()
   mounts = each(`{"pole":99,"aim":0},null`, `{"pole":1,"aim":0},{"pole":1,"aim":9}`, `oops`)
   tab.store(:local, "progress", `{"lit":{},"latest":{"0":{"mounts":[` + mounts + `]}}}`)
   tab.visit("/?district=1")
-  expect places(tab) == ["In the van", "In the van"]
+  expect places(tab) == ["In the tray", "In the tray"]
 }
 
 test "a district can still be won when the browser won't save" {

@@ -5,11 +5,11 @@ import ../rules/darkness { Patch }
 import ../rules/geometry
 import ../rules/plan { Plan }
 import ../rules/rig { Rig }
-import ../shapes/polygon { Edge }
+import ../shapes/polygon { Edge, Polygon }
 import ./colors
 import ./lights
 import ./marks
-import ./strokes { Pen, blank_layer, stamp }
+import ./strokes { Pen, blank_layer, outline, stamp, stroke }
 import ./scenery
 
 // The picture shows this many meters past each edge of the district, so that rings have room.
@@ -32,6 +32,8 @@ pub fn Overlay.of(plan: Plan, pixels: Int) -> Overlay? {
   scale_to_meters(layer)
   scenery.paving(layer)
   skylights = scenery.houses(layer, plan.buildings)
+  outline(layer, Polygon.whole_district().corners)
+  stroke(layer, "#39446e", 0.4)
   Overlay { pixels, layer, skylights }
 }
 

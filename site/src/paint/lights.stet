@@ -42,7 +42,7 @@ pub fn shine(pen: Pen, plan: Plan, wedge: Wedge, color: LampColor) {
 }
 
 pub fn pole(pen: Pen, point: Point) {
-  circle(pen, Vector.of(point), 3.6)
+  circle(pen, Vector.of(point), 3.9)
   fill(pen, "#0b0f1e")
   stroke(pen, "#aab6d8", 0.6)
 }

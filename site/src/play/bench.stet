@@ -13,7 +13,7 @@ pub type Bench {
   pub readonly plan: Plan,
   pub readonly rig: Rig,
   pub readonly chosen: Size = 0,
-  // The chosen lamp was picked in the van's list, so it's the one that an empty pole gets next.
+  // The chosen lamp was picked in the tray, so it's the one that an empty pole gets next.
   is_picked: Bool = false,
   // The last change was a nudge of the chosen lamp, so another belongs to the same step of Undo.
   is_nudging: Bool = false,

@@ -13,7 +13,7 @@ pub const knob_distance = 16.0
 pub data Pointer { id: Int, at: Vector, reach: F64 }
 
 // A swinging lamp keeps its aim `offset` degrees clockwise from the pointer.
-type Hold = swinging(offset: Int) | carrying(is_from_van: Bool)
+type Hold = swinging(offset: Int) | carrying(is_from_tray: Bool)
 
 pub type Grip {
   pub readonly pointer: Pointer,
@@ -36,7 +36,7 @@ pub fn Grip.in_district(bench: Bench, pointer: Pointer) -> Grip? {
   Grip { pointer, lamp, rig: bench.with_lamp_on(lamp, pole), hold: :swinging(0) }
 }
 
-pub fn Grip.in_van(bench: Bench, lamp: Size, pointer: Pointer) -> Grip {
+pub fn Grip.in_tray(bench: Bench, lamp: Size, pointer: Pointer) -> Grip {
   Grip { pointer, lamp, rig: bench.rig, hold: :carrying(true) }
 }
 
@@ -89,10 +89,10 @@ pub fn Grip.move_to(edit self, bench: Bench, at: Vector) {
       // This near to the pole, the least tremor would spin the lamp round.
       if toward.length() > @pointer.reach { @rig.swivel(@lamp, bearing(toward.bearing() + offset)) }
     }
-    :carrying(is_from_van) => {
+    :carrying(is_from_tray) => {
       @rig = match pole_under(bench, @pointer) {
         some(pole) => bench.with_lamp_on(@lamp, pole)
-        none if is_from_van => bench.rig
+        none if is_from_tray => bench.rig
         none => bench.without_lamp(@lamp)
       }
     }
@@ -105,7 +105,7 @@ pub fn Grip.is_in_the_air(self, bench: Bench) -> Bool {
 }
 
 // A lamp that's dropped in the street goes back where it was. One that's carried right out of the
-// district goes to the van.
+// district goes to the tray.
 pub fn Grip.let_go(self, edit bench: Bench) {
   side = F64(geometry.side)
   is_in_district = 0.0 <= @pointer.at.x <= side and 0.0 <= @pointer.at.y <= side

@@ -53,7 +53,7 @@ test "a lamp that's carried to another's pole trades places, and each pole keeps
   expect bench.rig == bench_with([(1, 270), (0, 90)]).rig
 }
 
-test "a lamp goes back to its pole if it's dropped in the street, and to the van if it's outside" {
+test "a lamp goes back to its pole if it's dropped in the street, and to the tray if it's outside" {
   var bench = bench_with([(0, 90)])
   drag(edit bench, (20.0, 20.0), (60.0, 60.0))
   expect bench.rig == bench_with([(0, 90)]).rig and not bench.can_undo()
@@ -63,7 +63,7 @@ test "a lamp goes back to its pole if it's dropped in the street, and to the van
 
 test "passing over a pole on the way doesn't disturb its lamp" {
   var bench = bench_with([(0, 90)])
-  var grip = Grip.in_van(bench, 2, mouse(230.0, 50.0))
+  var grip = Grip.in_tray(bench, 2, mouse(230.0, 50.0))
   grip.move_to(bench, Vector { x: 20.0, y: 20.0 })
   expect grip.rig.lamp_on(0) == 2
   grip.move_to(bench, Vector { x: 180.0, y: 20.0 })

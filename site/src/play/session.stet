@@ -25,9 +25,9 @@ pub fn Session.press_district(edit self, pointer: Pointer) {
   if @grip is some(grip) { @bench.choose(grip.lamp) }
 }
 
-pub fn Session.press_van(edit self, lamp: Size, pointer: Pointer) {
+pub fn Session.press_tray(edit self, lamp: Size, pointer: Pointer) {
   if @is_dragging() { return }
-  @grip = Grip.in_van(@bench, lamp, pointer)
+  @grip = Grip.in_tray(@bench, lamp, pointer)
   @bench.choose(lamp, is_picked: true)
 }
 

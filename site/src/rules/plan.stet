@@ -20,7 +20,7 @@ pub fn Plan.fits(self, rig: Rig) -> Bool {
     and rig.mounts.all(mount => mount is not some(hung) or hung.pole < @poles.size)
 }
 
-// This is none for a lamp that's in the van.
+// This is none for a lamp that's in the tray.
 pub fn Plan.wedge_of(self, rig: Rig, lamp: Size) -> Wedge? {
   mount = try try rig.mounts.get(lamp)
   Wedge { tip: try @poles.get(mount.pole), aim: mount.aim, spread: try @lamps.get(lamp) }

@@ -5,7 +5,7 @@ import ./wedge { Bearing }
 pub data Mount { pole: Size, aim: Bearing }
 pub Mount is Json
 
-// There's an entry for each lamp, which is none while that lamp is in the van.
+// There's an entry for each lamp, which is none while that lamp is in the tray.
 pub type Rig { pub readonly mounts: List<Mount?> }
   // Each pole holds at most one lamp.
   // allow(slow-guard): A district has only a handful of lamps.
@@ -36,7 +36,7 @@ pub fn Rig.lamp_on(self, pole: Size) -> Size? {
 
 pub fn Rig.first_spare(self) -> Size? { @mounts.find_where(mount => mount is none) }
 
-// If another lamp is on that pole, the two trade places, so it may go back to the van.
+// If another lamp is on that pole, the two trade places, so it may go back to the tray.
 pub fn Rig.hang(edit self, lamp: Size, mount: Mount) {
   require lamp < @mounts.size
   claim @mounts.size == old @mounts.size and @mounts[lamp] == mount
@@ -51,7 +51,7 @@ pub fn Rig.hang(edit self, lamp: Size, mount: Mount) {
   @mounts[lamp] = mount
 }
 
-// Turns one lamp where it hangs, and does nothing to one that's in the van.
+// Turns one lamp where it hangs, and does nothing to one that's in the tray.
 pub fn Rig.swivel(edit self, lamp: Size, aim: Bearing) {
   require lamp < @mounts.size
   claim @mounts.size == old @mounts.size

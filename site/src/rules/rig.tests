@@ -1,6 +1,6 @@
 fn on(pole: Size, aim: Bearing) -> Mount { Mount { pole, aim } }
 
-test "a lamp from the van sends the pole's old lamp back there" {
+test "a lamp from the tray sends the pole's old lamp back there" {
   var rig = Rig(2)
   rig.hang(0, on(4, 10))
   rig.hang(1, on(4, 20))

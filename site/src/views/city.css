@@ -58,13 +58,14 @@ nav {
 .lot {
   position: absolute;
   display: grid;
+  grid-template-columns: 100%;
   aspect-ratio: 1;
   translate: -50% -50%;
 }
 
 .lot > * {
   display: grid;
-  place-items: end center;
+  place-content: end center;
   padding: 3%;
   border-radius: 0.2rem;
   color: #fff3d6;
@@ -98,6 +99,24 @@ nav {
 
 .lot a:hover {
   box-shadow: 0 0 0 2px #fff3d6, 0 0 2rem #ffc44090;
+}
+
+/* On a small map, the names hang below their districts so as not to hide them. */
+@container (max-width: 34rem) {
+  .lot > * {
+    padding: 0;
+  }
+
+  .lot span {
+    padding-inline: 0.3em;
+    font-size: 0.58rem;
+    white-space: nowrap;
+    translate: 0 65%;
+  }
+
+  .lot small {
+    display: none;
+  }
 }
 
 @media (max-aspect-ratio: 1/1), (max-width: 36rem) {

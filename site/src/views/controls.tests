@@ -9,14 +9,14 @@ test "a lamp is hung, turned, moved and taken down with the keyboard alone" {
   tab.press_in("Lamp 2, 40°", "enter")
   tab.press_in("Pole D", "enter")
   for key in ["shift+left", "shift+left", "right", "right", "left"] { tab.press(key) }
-  expect places(tab) == ["In the van", "Pole D, facing 65°"]
+  expect places(tab) == ["In the tray", "Pole D, facing 65°"]
   expect tab.texts(css("output")) == ["Pole D, facing 65°"]
   tab.press("n")
   tab.press("n")
   tab.press_in("Pole A", "enter")
-  expect places(tab) == ["In the van", "Pole A, facing 229°"]
+  expect places(tab) == ["In the tray", "Pole A, facing 229°"]
   tab.press("backspace")
-  expect places(tab) == ["In the van", "In the van"]
+  expect places(tab) == ["In the tray", "In the tray"]
 }
 
 test "the buttons turn the chosen lamp, and are off while there's nothing to do" {
@@ -32,7 +32,7 @@ test "the buttons turn the chosen lamp, and are off while there's nothing to do"
   tab.click("Turn counterclockwise")
   expect places(tab) == ["Pole D, facing 83°", "Pole A, facing 230°"]
   tab.click("Take down")
-  expect places(tab) == ["In the van", "Pole A, facing 230°"]
+  expect places(tab) == ["In the tray", "Pole A, facing 230°"]
 }
 
 test "Undo brings back lamps that were all taken down, and Redo takes them again" {
@@ -42,7 +42,7 @@ test "Undo brings back lamps that were all taken down, and Redo takes them again
   tab.click("Undo")
   expect places(tab)[0] == "Pole B, facing 90°"
   tab.press("ctrl+shift+z")
-  expect places(tab)[0] == "In the van"
+  expect places(tab)[0] == "In the tray"
 }
 
 test "a key in the middle of a drag ends it, and letting go doesn't undo the key" {
@@ -54,7 +54,7 @@ test "a key in the middle of a drag ends it, and letting go doesn't undo the key
   tab.press("backspace")
   point_at(tab, 22.0, 104.0)
   tab.pointer_up()
-  expect places(tab) == ["In the van", "In the van"]
+  expect places(tab) == ["In the tray", "In the tray"]
 }
 
 test "keys don't reach the lamps while the help is open" {

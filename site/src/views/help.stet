@@ -23,7 +23,7 @@ pub view HelpButton() {
       </p>
       <ul>
         <li>
-          <b>"Tap an empty pole"</b> " to hang the next lamp, or drag a lamp there from the van."
+          <b>"Tap an empty pole"</b> " to hang the next lamp, or drag a lamp there from the tray."
         </li>
         <li>
           <b>"Drag a beam"</b>

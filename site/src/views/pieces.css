@@ -8,7 +8,7 @@
   border-radius: 50%;
   background: none;
   color: #dfe6fb;
-  font-size: calc(var(--board) * 0.019);
+  font-size: calc(var(--board) * 0.022);
   font-weight: 700;
 }
 

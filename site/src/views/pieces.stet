@@ -5,7 +5,7 @@ import ../rules/rig { Rig }
 import ../rules/wedge { Spread }
 import ../shapes/vector { Vector }
 import ./stage { Pinned }
-import ./van { WedgeIcon }
+import ./tray { WedgeIcon }
 import ./words
 
 // A pointer's presses are left to the stage, so these buttons only act for a keyboard.

@@ -9,7 +9,7 @@ pub fn pole_name(pole: Size) -> Text { "{Char(u8(65 + pole % 26))}" }
 pub fn lamp_place(rig: Rig, lamp: Size) -> Text {
   match rig.mounts[lamp] {
     some(mount) => "Pole {pole_name(mount.pole)}, facing {mount.aim}°"
-    none => "In the van"
+    none => "In the tray"
   }
 }
 
@@ -28,7 +28,7 @@ pub fn patches_left(count: Size) -> Text {
 pub fn advice(rig: Rig) -> Str {
   hung = rig.mounts.count(mount => mount is not none)
   if hung == 0 {
-    "Tap a lettered pole to hang a lamp on it, or drag one there from the van."
+    "Tap a lettered pole to hang a lamp on it, or drag one there from the tray."
   } else if hung < rig.mounts.size {
     "Drag a beam to swing it. No lamp can light its own back, so hang the next where it can see it."
   } else {

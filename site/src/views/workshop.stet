@@ -16,7 +16,7 @@ import ./help { HelpButton }
 import ./pieces { CarriedLamp, Poles }
 import ./score { Meter, Victory }
 import ./stage { Stage, pointer_of }
-import ./van { Van }
+import ./tray { Tray }
 import ./words
 
 const switch_on_ms = 1600.0
@@ -119,11 +119,11 @@ pub view Workshop(number: Size, district: District, next: Lot?) {
     </Stage>
     <aside>
       <Meter percent={darkness.percent_lit(@street_stones, @patches)} patch_count={@patches.size}/>
-      <Van
+      <Tray
         lamps={district.plan.lamps}
         rig={@rig}
         chosen={@bench.chosen}
-        on.lift={@session.press_van(value.0, pointer_of(value.1))}
+        on.lift={@session.press_tray(value.0, pointer_of(value.1))}
         on.pick={@session.interrupt().choose(value, is_picked: true)}
       />
       <LampControls bench={@bench} rig={@rig} on.run={run(value)}/>

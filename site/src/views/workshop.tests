@@ -6,7 +6,7 @@ import ./player { drag, hang, in_pixels, looks_like_ring, looks_lit, meter, plac
 
 with test_tabs
 
-test "a district starts as one dark patch, with its lamps in the van" {
+test "a district starts as one dark patch, with its lamps in the tray" {
   tab = open_tab("/?district=1")
   expect meter(tab) == ["0% lit", "1 dark patch"]
   expect tab.texts(css(".lamp")) == ["50° Spare", "40° Spare"]
@@ -16,16 +16,16 @@ test "a district starts as one dark patch, with its lamps in the van" {
 test "a lamp lights the street ahead of it, but not the houses or what's behind it" {
   tab = open_tab("/?district=1")
   tab.click("Pole A")
-  expect places(tab) == ["Pole A, facing 229°", "In the van"]
+  expect places(tab) == ["Pole A, facing 229°", "In the tray"]
   expect looks_lit(tab, 100.0, 80.0)
   expect not looks_lit(tab, 196.0, 20.0) and not looks_lit(tab, 100.0, 140.0)
 }
 
-test "the lamp that's picked in the van is the one that's hung" {
+test "the lamp that's picked in the tray is the one that's hung" {
   tab = open_tab("/?district=1")
   tab.click("Lamp 2, 40°")
   tab.click("Pole D")
-  expect places(tab) == ["In the van", "Pole D, facing 84°"]
+  expect places(tab) == ["In the tray", "Pole D, facing 84°"]
 }
 
 test "each dark patch is counted, and has a ring drawn on it" {
@@ -50,21 +50,21 @@ test "a beam follows a drag, and the picture follows the beam" {
   expect not looks_lit(tab, 130.0, 56.0) and looks_lit(tab, 72.0, 100.0)
 }
 
-test "a lamp is dragged from the van to a pole, on to another, and back to the van" {
+test "a lamp is dragged from the tray to a pole, on to another, and back to the tray" {
   tab = open_tab("/?district=1")
   tab.drag("Lamp 2, 40°", "Pole C")
-  expect places(tab) == ["In the van", "Pole C, facing 240°"]
+  expect places(tab) == ["In the tray", "Pole C, facing 240°"]
   tab.drag("Pole C", "Pole B")
-  expect places(tab) == ["In the van", "Pole B, facing 149°"]
+  expect places(tab) == ["In the tray", "Pole B, facing 149°"]
   tab.drag("Pole B", "Lamp 2, 40°")
-  expect places(tab) == ["In the van", "In the van"]
+  expect places(tab) == ["In the tray", "In the tray"]
 }
 
-test "a lamp that's dropped on a full pole sends the other one to the van" {
+test "a lamp that's dropped on a full pole sends the other one to the tray" {
   tab = open_tab("/?district=1")
   tab.drag("Lamp 1, 50°", "Pole C")
   tab.drag("Lamp 2, 40°", "Pole C")
-  expect places(tab) == ["In the van", "Pole C, facing 240°"]
+  expect places(tab) == ["In the tray", "Pole C, facing 240°"]
 }
 
 test "Escape gives up a drag, and the rest of it does nothing" {
@@ -88,7 +88,7 @@ test "a second finger is ignored, and an interrupted touch changes nothing" {
   tab.finger_move(stage, in_pixels(tab, 72.0), in_pixels(tab, 104.0))
   tab.finger_move(stage, in_pixels(tab, 150.0), in_pixels(tab, 54.0), finger: 2)
   tab.finger_up(finger: 2)
-  expect places(tab) == ["Pole B, facing 180°", "In the van"]
+  expect places(tab) == ["Pole B, facing 180°", "In the tray"]
   tab.cancel_touch()
-  expect places(tab) == ["In the van", "In the van"]
+  expect places(tab) == ["In the tray", "In the tray"]
 }

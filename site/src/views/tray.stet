@@ -6,14 +6,14 @@ import ../shapes/vector { Vector }
 import ./words
 
 // `on.lift` is for a pointer's press, which may become a drag, and `on.pick` is for the keyboard.
-pub view Van(
+pub view Tray(
   lamps: [Spread],
   rig: Rig,
   chosen: Size,
   on.lift: (Size, PointerEvent),
   on.pick: Size,
 ) {
-  <div class="van" role="group" aria-label="Lamps">
+  <div class="tray" role="group" aria-label="Lamps">
     for lamp, spread in lamps key lamp {
       <button
         class="plain lamp"

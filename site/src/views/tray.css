@@ -1,7 +1,7 @@
-.van {
+.tray {
   display: grid;
-  grid-template-columns: repeat(auto-fill, minmax(4rem, 1fr));
-  gap: 0.5rem;
+  grid-template-columns: repeat(auto-fill, minmax(3.5rem, 1fr));
+  gap: 0.4rem;
 }
 
 .lamp {
@@ -26,11 +26,11 @@
 }
 
 svg {
-  width: 2.75rem;
+  width: min(2.75rem, 100%);
   height: 2.125rem;
 }
 
-/* A lamp that's up on a pole leaves a pale outline of itself in the van. */
+/* A lamp that's up on a pole leaves a pale outline of itself in the tray. */
 .lamp:not(.spare) path {
   fill-opacity: 0.2;
   stroke: currentColor;
@@ -43,4 +43,20 @@ strong {
 small {
   color: var(--muted-foreground);
   font-size: 0.75rem;
+}
+
+/* Under the district, all the lamps share one row. */
+@media (max-aspect-ratio: 1/1), (max-width: 36rem) {
+  .tray {
+    grid-template-columns: none;
+    grid-auto-columns: minmax(0, 5rem);
+    grid-auto-flow: column;
+    gap: 0.3rem;
+    justify-content: center;
+  }
+
+  small {
+    font-size: 0.68rem;
+    white-space: nowrap;
+  }
 }
