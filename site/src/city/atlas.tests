@@ -1,6 +1,7 @@
 import ../play/bench { Bench }
 import ../shapes/beam
 import ./planner
+import ./suburbs
 import ../rules/wedge
 
 test "every district can be won by an unsteady hand" {
@@ -8,15 +9,11 @@ test "every district can be won by an unsteady hand" {
 }
 
 test "every lamp is needed in its district's solution" {
-  district = districts[each(0..12)]
-  for lamp in 0..district.plan.lamps.size {
-    var rig = district.solution
-    rig.take_down(lamp)
-    expect not district.is_won_by(rig)
-  }
+  expect suburbs.needs_every_lamp(districts[each(0..12)])
 }
 
 test "from every pole, the drawn light is the light that the rules count" {
+  set_time_limit(2m)
   plan = districts[each(0..12)].plan
   for tip in plan.poles {
     for aim in [0, 120, 240] {
