@@ -1,16 +1,13 @@
 // Wedges of Light. The address chooses between the city's map and one district, as in ?district=3.
-import ./city/atlas
 import ./city/lots { Lot }
 import ./saved
 import ./views/city { City }
 import ./views/workshop { Workshop }
 
-live all = lots.of(atlas.districts, saved.so_far)
-
 // An address that names no district, or one that the power hasn't reached, gets the map.
 fn lot_at(address: Str) -> Lot? {
   number = try address.to_int()
-  @all.first_where(lot => lot.number + 1 == number and lot.supply != :cut_off)
+  saved.all_lots.first_where(lot => lot.number + 1 == number and lot.supply != :cut_off)
 }
 
 view Page(district: Text = "") at "/" {
@@ -19,8 +16,8 @@ view Page(district: Text = "") at "/" {
       key={lot.number}
       number={lot.number}
       district={lot.district}
-      next={lots.easiest_waiting(@all)}
+      next={lots.easiest_waiting(saved.all_lots)}
     />
-    none => <City all={@all}/>
+    none => <City all={saved.all_lots}/>
   }
 }

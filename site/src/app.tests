@@ -1,4 +1,5 @@
 import test_tabs { BrowserTab, css, open_blank_tab, open_tab, wait }
+import ./city/atlas
 import ./shapes/townscape
 import ./views/player { meter, open_with_lit, places, solve }
 

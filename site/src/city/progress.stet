@@ -2,6 +2,8 @@
 import json { Json }
 import ../rules/district { District }
 import ../rules/rig { Rig }
+import ./draft { Draft }
+import ./old_city
 
 // Districts are numbered from 0, in rows of this many on the map.
 pub const columns = 4
@@ -11,6 +13,8 @@ pub const columns = 4
 pub type Progress {
   pub readonly lit: Map<Int, Rig> = Map(),
   pub readonly latest: Map<Int, Rig> = Map(),
+  // These are numbered on from the old city. They're only drafts, since saved text can be altered.
+  pub readonly suburbs: List<Draft> = [],
 }
 
 pub Progress is Json
@@ -30,13 +34,23 @@ pub fn Progress.record(edit self, number: Int, district: District, rig: Rig) {
   if district.is_won_by(rig) { @lit[number] = rig }
 }
 
+// This does nothing if another tab has already surveyed the suburb with that index.
+pub fn Progress.add_suburb(edit self, index: Size, take suburb: Draft) {
+  claim identical(@lit, old @lit)
+  claim every earlier, draft in old @suburbs { @suburbs.get(earlier) == draft }
+
+  if index == @suburbs.size { @suburbs.push(suburb) }
+}
+
 pub fn are_side_by_side(a: Size, b: Size) -> Bool {
   (a % columns - b % columns).abs() + (a / columns - b / columns).abs() == 1
 }
 
-// Power comes in at district 0, and spreads from each lit district to those beside it.
+// Power comes in at district 0, and spreads from each lit district to those beside it. A suburb has
+// a supply of its own.
 pub fn Progress.has_power(self, number: Size) -> Bool {
   number == 0
+    or number >= old_city.drafts.size
     or @lit.has(number)
     or @lit.any(
       (other, _) => other >= 0 and other <= number + columns and are_side_by_side(number, other)

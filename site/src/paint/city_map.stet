@@ -13,21 +13,21 @@ import ./strokes { Pen, circle, fill, glow, lines, outline, stroke }
 // A lit district's power reaches the houses that are this many meters from its middle.
 const power_reach = 185.0
 
-pub fn draw(pen: Pen, lots: [Lot]) {
+pub fn draw(pen: Pen, all: [Lot]) {
   scale = F64(pen.canvas.width) / townscape.width
   pen.reset()
   pen.scale(scale, scale)
 
-  glowing = lots.filter(lot => lot.is_lit()).map(lot => townscape.middle_of(lot.number))
-  outskirts(pen, lots.size, glowing)
+  glowing = all.filter(lot => lot.is_lit()).map(lot => townscape.middle_of(lot.number))
+  outskirts(pen, lots.extent(all), glowing)
   river(pen)
-  fade_edges(pen, townscape.height(lots.size))
-  for lot in lots { roads(pen, lot, lots) }
-  for lot in lots {
+  fade_edges(pen, townscape.height(lots.extent(all)))
+  for lot in all { roads(pen, lot, all) }
+  for lot in all {
     if lot.is_lit() { sky_glow(pen, lot) }
   }
 
-  for lot in lots { district(pen, lot) }
+  for lot in all { district(pen, lot) }
 }
 
 fn outskirts(pen: Pen, district_count: Size, glowing: [Vector]) {
@@ -85,9 +85,9 @@ fn fade_edges(pen: Pen, height: F64) {
 }
 
 // A road joins each pair of neighbors, and its lights come on when either of them is lit.
-fn roads(pen: Pen, lot: Lot, lots: [Lot]) {
-  for other in lots[..lot.number] {
-    if not are_side_by_side(lot.number, other.number) { continue }
+fn roads(pen: Pen, lot: Lot, all: [Lot]) {
+  for other in all {
+    if other.number > lot.number or not are_side_by_side(lot.number, other.number) { continue }
     road = Edge { start: townscape.middle_of(lot.number), end: townscape.middle_of(other.number) }
     lines(pen, [road])
     stroke(pen, "#2a3354", 13.0)

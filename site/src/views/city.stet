@@ -6,6 +6,7 @@ import ../rules/geometry
 import ../shapes/townscape
 import ./searchlights { Searchlights }
 import ./sharp_canvas { SharpCanvas }
+import ./survey { SurveyButton }
 
 pub view City(all: [Lot]) {
   lit_count = all.count(lot => lot.is_lit())
@@ -30,6 +31,7 @@ pub view City(all: [Lot]) {
           "Light {next.district.name}"
         </a>
       }
+      if lots.can_survey(all) { <SurveyButton/> }
     </header>
     <Map all={all}/>
   </main>
@@ -46,7 +48,7 @@ view Map(all: [Lot]) {
     city_map.draw(document.element("canvas#map").get_context("2d") else return, all)
   }
 
-  height = townscape.height(all.size)
+  height = townscape.height(lots.extent(all))
 
   <nav aria-label="Districts">
     <SharpCanvas

@@ -1,0 +1,40 @@
+// The button that adds a suburb to the city.
+import icons { Icon }
+import random
+import router
+import ../city/old_city
+import ../city/suburbs
+import ../saved
+
+// About four tries in five succeed.
+const most_tries = 30
+
+pub view SurveyButton() {
+  var has_failed = false
+
+  action survey() {
+    skip if running
+
+    @has_failed = false
+    index = saved.so_far.suburbs.size
+    var rng = random.new(Random.below(1_000_000_000))
+    for _ in 0..most_tries {
+      // A try keeps the page busy for a moment, so let it draw first.
+      await sleep(40ms)
+      suburb = suburbs.survey(index, edit rng) else continue
+      saved.add_suburb(index, suburb)
+      router.push("?district={old_city.drafts.size + index + 1}")
+      return
+    }
+
+    @has_failed = true
+  }
+
+  <button class="ghost" aria-busy={survey.running} on.click={survey()}>
+    <Icon name={icons.compass}/>
+    if survey.running { "Surveying…" } else { "Survey a new suburb" }
+  </button>
+  if @has_failed {
+    <p role="alert">"The surveyors found nowhere that could be lit. Try again."</p>
+  }
+}

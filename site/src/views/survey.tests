@@ -1,0 +1,43 @@
+import json
+import test_tabs { BrowserTab, becomes_true, css, open_tab }
+import ../city/draft { Draft }
+import ../city/progress { Progress }
+import ./player { open_with_lit, solve }
+
+with test_tabs
+
+const button = "Survey a new suburb"
+
+fn stored(tab: BrowserTab) -> Progress {
+  json.try_decode<Progress>(tab.stored(:local, "progress") else "") else panic("nothing is saved")
+}
+
+test "a suburb is surveyed, survives a reload, and joins the map once it's lit" {
+  set_time_limit(2m)
+  tab = open_with_lit("/", [0])
+  tab.double_click(button)
+  expect becomes_true(2s, () => tab.texts(css("h1")) == ["Alder Green"])
+  [suburb] = stored(tab).suburbs else panic("there should be just one")
+
+  tab.visit("/")
+  expect tab.is_visible("1 of 13 districts lit") and not tab.is_visible(button)
+  tab.click("Alder Green, {suburb.lamps.size} lamps")
+  solve(tab, suburb.checked() else panic("it has no full lighting"))
+  tab.click("See it on the map")
+  expect tab.is_visible("2 of 13 districts lit") and tab.is_visible(button)
+}
+
+test "a newcomer isn't offered a suburb" { expect not open_tab("/").is_visible(button) }
+
+test "a saved suburb is offered only if its lighting passes the check" {
+  tab = open_with_lit("/", [0])
+  sound = old_city.drafts[1]
+  var progress = stored(tab)
+  progress.add_suburb(0, Draft { ..sound, name: "Short End", lamps: sound.lamps[1..].list() })
+  progress.add_suburb(1, Draft { ..sound, name: "Sound End" })
+  tab.store(:local, "progress", json.encode(progress))
+  expect tab.texts(css(".waiting")).last() == "Sound End 3 lamps"
+  expect not tab.has_text(css("nav"), "Short End")
+  tab.visit("/?district=13")
+  expect tab.is_visible("1 of 13 districts lit")
+}
