@@ -37,7 +37,9 @@ pub fn of(districts: [District?], progress: Progress) -> List<Lot> {
 }
 
 // How many places the map needs, counting any gaps.
-pub fn extent(lots: [Lot]) -> Size { lots.last().map(lot => lot.number + 1) else 0 }
+pub fn extent(lots: [Lot]) -> Size {
+  if lots.last() is some(lot) { lot.number + 1 } else { 0 }
+}
 
 fn supply_of(progress: Progress, number: Size) -> Supply {
   if progress.lit.get(number) is some(rig) { return :lit(rig) }

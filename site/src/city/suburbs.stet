@@ -36,14 +36,15 @@ pub fn needs_every_lamp(district: District) -> Bool {
   true
 }
 
-// Drives a few broad streets through solid houses, each through the largest block that's left.
+// Drives a few broad streets through solid houses, each across the largest block that's left.
 fn street_plan(edit rng: Rng) -> List<Building> {
   var blocks: List<Polygon> = [Polygon.whole_district()]
   for _ in 0..3 + rng.below(2) {
     blocks.sort_by(block => block.area())
     largest = blocks.pop() else break
     through = largest.middle() + Vector.along(360.0 * rng.float()) * 25.0
-    direction = Vector.along(360.0 * rng.float())
+    lengthwise = largest.longest_edge().direction().degrees()
+    direction = Vector.along(lengthwise + 90.0 * (rng.float() - 0.5))
     blocks.extend(largest.cut(through, direction, gap: 28.0 + 16.0 * rng.float()))
   }
 

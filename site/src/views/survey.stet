@@ -6,7 +6,7 @@ import ../city/old_city
 import ../city/suburbs
 import ../saved
 
-// About four tries in five succeed.
+// Most tries succeed, so this is only a backstop.
 const most_tries = 30
 
 pub view SurveyButton() {
@@ -30,7 +30,7 @@ pub view SurveyButton() {
     @has_failed = true
   }
 
-  <button class="ghost" aria-busy={survey.running} on.click={survey()}>
+  <button aria-busy={survey.running} on.click={survey()}>
     <Icon name={icons.compass}/>
     if survey.running { "Surveying…" } else { "Survey a new suburb" }
   </button>

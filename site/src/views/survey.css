@@ -1,0 +1,4 @@
+button {
+  min-height: 2.6rem;
+  background: var(--line);
+}
