@@ -3,6 +3,7 @@ import icons { Icon }
 import ../play/bench { Bench }
 import ../play/command { Command }
 import ../rules/rig { Rig }
+import ../sound
 import ./words
 
 // `rig` is the one that's drawn, which differs from the bench's during a drag.
@@ -34,6 +35,14 @@ pub view Toolbar(bench: Bench, on.run: Command, children: view()) {
     </CommandButton>
     children()
   </div>
+}
+
+pub view SoundButton() {
+  label = if sound.is_muted { "Turn sound on" } else { "Turn sound off" }
+
+  <button class="ghost icon" aria-label={label} data-tip={label} on.click={sound.toggle()}>
+    <Icon name={if sound.is_muted { icons.volume_x } else { icons.volume_2 }}/>
+  </button>
 }
 
 view CommandButton(command: Command, bench: Bench, on.run: Command, children: view()) {

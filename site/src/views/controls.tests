@@ -85,3 +85,10 @@ test "hints name a pole and then an aim, and doing as they say wins" {
   hang(tab, at(188, 24), 243)
   expect tab.is_visible("Lamplighter's Row is lit")
 }
+
+test "turning the sound off is remembered" {
+  tab = open_tab("/?district=1")
+  tab.click("Turn sound off")
+  tab.reload()
+  expect tab.is_visible("Turn sound on")
+}

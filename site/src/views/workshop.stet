@@ -11,7 +11,8 @@ import ../play/session { Session }
 import ../rules/darkness
 import ../rules/district { District }
 import ../saved
-import ./controls { LampControls, Toolbar }
+import ../sound
+import ./controls { LampControls, SoundButton, Toolbar }
 import ./help { HelpButton }
 import ./pieces { CarriedLamp, Poles }
 import ./score { Meter, Victory }
@@ -45,15 +46,23 @@ pub view Workshop(number: Size, district: District, next: Lot?) {
     power: @power,
   }
 
-  fn save() {
-    if @session.bench.rig == @last_saved { return }
-    @last_saved = @session.bench.rig
-    saved.record(number, district, @last_saved)
+  // Every handler that may have moved a lamp ends with this.
+  fn commit() {
+    if @settled == @last_saved { return }
+    before = replace(edit @last_saved, @settled)
+    saved.record(number, district, @settled)
+
+    pole = @settled.mounts[@bench.chosen]?.pole
+    if @is_won and not district.is_won_by(before) {
+      sound.district_lit(district.plan.lamps.size)
+    } else if pole is not none and pole != before.mounts[@bench.chosen]?.pole {
+      sound.lamp_hung(@bench.chosen)
+    }
   }
 
   fn run(chosen: Command) {
     chosen.run(edit @session.interrupt())
-    save()
+    commit()
   }
 
   fn press_key(event: KeyEvent) {
@@ -89,7 +98,7 @@ pub view Workshop(number: Size, district: District, next: Lot?) {
     on.pointermove={if @session.is_dragging() { @session.move(pointer_of(event)) }}
     on.pointerup={
       @session.release(event.id)
-      save()
+      commit()
     }
     on.pointercancel={@session.cancel()}
     on.keydown={press_key(event)}
@@ -110,7 +119,7 @@ pub view Workshop(number: Size, district: District, next: Lot?) {
         rig={@rig}
         on.use={
           @session.interrupt().use_pole(value)
-          save()
+          commit()
         }
       />
       if @session.in_the_air() is some((lamp, at)) {
@@ -135,6 +144,7 @@ pub view Workshop(number: Size, district: District, next: Lot?) {
         </p>
       }
       <Toolbar bench={@bench} on.run={run(value)}>
+        <SoundButton/>
         <HelpButton/>
         <button
           class="hint"
