@@ -91,3 +91,10 @@ test "the map and the largest district fit a phone, held either way" {
   board = tab.bounding_box(css("#board"))
   expect board.width > 320.0 and board.y >= 0.0 and board.y + board.height <= F64(height)
 }
+
+test "clicking and typing at random breaks nothing" {
+  set_time_limit(3m)
+  tab = open_with_lit(each("/", "/?district=2"), [0])
+  tab.set_frame_rate(2)
+  tab.run_random_steps(40)
+}

@@ -22,6 +22,8 @@ pub fn patches(plan: Plan, rig: Rig) -> List<Patch> {
   }
 
   claim every patch in result { patch.stones.any(stone => patch.ring.encloses(stone)) }
+  claim never panics
+  claim terminates
 
   groups = group_touching(stones_that_prevent_win(plan, rig))
   groups.map(stones => Patch { stones, ring: ring.around(stones) })
@@ -58,6 +60,8 @@ fn label_touching(stones: [Stone]) -> List<Stone?> {
   for first in stones {
     var reached: List<Stone> = [first]
     while reached.pop() is some(stone) {
+      decreases (is_waiting.count(waits => waits), reached.size)
+
       if not is_waiting[stone] { continue }
       is_waiting[stone] = false
       labels[stone] = first

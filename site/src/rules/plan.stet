@@ -36,6 +36,15 @@ pub fn Plan.is_lit(self, rig: Rig, point: Point) -> Bool {
     }
   }
 
+  // Nor does it fail to reach a point that a lamp faces and no building blocks.
+  claim every lamp in 0..@lamps.size {
+    if @wedge_of(rig, lamp) is some(wedge)
+        and wedge.contains(point)
+        and @is_clear(wedge.tip, point) {
+      result
+    }
+  }
+
   for lamp in 0..@lamps.size {
     wedge = @wedge_of(rig, lamp) else continue
     if wedge.contains(point) and @is_clear(wedge.tip, point) { return true }

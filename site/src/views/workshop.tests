@@ -2,7 +2,9 @@ import test_tabs { css, open_tab }
 import ../city/atlas
 import ../rules/darkness
 import ../rules/samples { at, rig_of }
-import ./player { drag, hang, in_pixels, looks_like_ring, looks_lit, meter, places, point_at }
+import ./player {
+  color_at, drag, hang, in_pixels, looks_like_ring, looks_lit, meter, places, point_at,
+}
 
 with test_tabs
 
@@ -91,4 +93,21 @@ test "a second finger is ignored, and an interrupted touch changes nothing" {
   expect places(tab) == ["Pole B, facing 180°", "In the tray"]
   tab.cancel_touch()
   expect places(tab) == ["In the tray", "In the tray"]
+}
+
+// The street covers 14,688 square meters. From pole B, 50 degrees due south makes a triangle with
+// sides of 58.8 and 87.5 meters, which is 1,971 of them.
+test "the meter gives the share of the street that's lit" {
+  tab = open_tab("/?district=1")
+  hang(tab, at(72, 54), 180)
+  expect meter(tab)[0] == "13% lit"
+}
+
+test "dark stones are dotted, and lit ones aren't" {
+  tab = open_tab("/?district=1")
+  tab.resize(1280, 800, pixel_ratio: 3.0)
+  hang(tab, at(72, 54), 180)
+  (dot, between) = (color_at(tab, 141.0, 51.0), color_at(tab, 142.0, 52.0))
+  expect dot.b > 60 and between.b < 30
+  expect color_at(tab, 73.0, 101.0).b < color_at(tab, 73.0, 101.0).r / 2
 }
