@@ -51,10 +51,7 @@ pub fn Building.blocks(self, from: Point, to: Point) -> Bool {
 
   for entry in @walls {
     if entry.depth_of(from) >= 0 { continue }
-    if entry.depth_of(to) < 0 {
-      proof walls_keep_line_out(self, entry, entry, from, to)
-      return false
-    }
+    if entry.depth_of(to) < 0 { return false }
 
     for exit in @walls {
       if leaves_before_entering(entry, exit, from, to) {

@@ -3,8 +3,7 @@ part of geometry
 
 proof fn walls_keep_line_out(building: Building, entry: Wall, exit: Wall, from: Point, to: Point) {
   require building.walls.has(entry) and building.walls.has(exit)
-  require entry.depth_of(from) < 0 and exit.depth_of(to) < 0
-  require entry == exit or leaves_before_entering(entry, exit, from, to)
+  require entry.depth_of(from) < 0 and leaves_before_entering(entry, exit, from, to)
   claim is_missed(building, from, to)
 
   prove every steps: Int {
@@ -19,15 +18,15 @@ proof fn walls_keep_line_out(building: Building, entry: Wall, exit: Wall, from: 
 }
 
 proof fn step_is_outside(entry: Wall, exit: Wall, from: Point, to: Point, taken: Int, steps: Int) {
-  require entry.depth_of(from) < 0 and exit.depth_of(to) < 0
-  require entry == exit or leaves_before_entering(entry, exit, from, to)
+  require entry.depth_of(from) < 0 and leaves_before_entering(entry, exit, from, to)
   claim if steps > 0 and 0 <= taken <= steps {
     is_outside(entry, from, to, taken, steps) or is_outside(exit, from, to, taken, steps)
   }
 
+  // At each step, a wall's depth is a mix of its depths at the two ends of the line.
   depth_changes_evenly(entry, from, to, taken, steps)
   depth_changes_evenly(exit, from, to, taken, steps)
-  if entry != exit and steps > 0 and 0 <= taken <= steps {
+  if steps > 0 and 0 <= taken <= steps {
     (a, b) = (entry.depth_of(from), entry.depth_of(to))
     (c, d) = (exit.depth_of(from), exit.depth_of(to))
     one_mix_is_negative(a, b, c, d, steps - taken, taken)
