@@ -10,7 +10,7 @@ There are twelve districts, and the page can survey up to 24 suburbs of its own 
 ## How to play
 
 - **Tap an empty pole** to hang the next lamp, or drag a lamp there from the tray.
-- **Drag a beam** to swing it. A tap in the dark swings the chosen lamp just far enough to light that spot.
+- **Drag a beam** to swing it. A tap in the dark swings the chosen lamp just far enough to face that spot.
 - **Drag a lamp** to another pole to move it, or off the district to take it down.
 - **Hint** chalks up one lamp's pole, and then its aim.
 - With a keyboard, Tab and Enter choose lamps and poles, and the left and right arrows turn. The **?** button lists the rest.

@@ -1,18 +1,23 @@
-import test_tabs { BrowserTab, css, open_blank_tab, open_tab, wait }
+import test_tabs { BrowserTab, TestColor, css, open_blank_tab, open_tab, wait }
 import ./city/atlas
+import ./rules/samples { at }
 import ./shapes/townscape
-import ./views/player { meter, open_with_lit, places, solve }
+import ./views/player { hang, meter, open_with_lit, places, solve }
 
 with test_tabs
 
 fn offered(tab: BrowserTab) -> List<Text> { tab.texts(css(".waiting")) }
 
-// Whether the map shows light at this many meters east and south of a district's middle.
-fn glows(tab: BrowserTab, number: Size, east: F64, south: F64) -> Bool {
+// The map's color at this many meters east and south of a district's middle.
+fn color_near(tab: BrowserTab, number: Size, east: F64, south: F64) -> TestColor {
   wait(100ms)
   scale = tab.bounding_box(css("#map")).width / townscape.width
   middle = townscape.middle_of(number)
-  tab.color_at(css("#map"), (middle.x + east) * scale, (middle.y + south) * scale).r > 120
+  tab.color_at(css("#map"), (middle.x + east) * scale, (middle.y + south) * scale)
+}
+
+fn glows(tab: BrowserTab, number: Size, east: F64, south: F64) -> Bool {
+  color_near(tab, number, east, south).r > 120
 }
 
 test "a won district glows on the map, and its neighbors are offered" {
@@ -26,6 +31,21 @@ test "a won district glows on the map, and its neighbors are offered" {
   expect tab.is_visible("1 of 12 districts lit")
   expect offered(tab) == ["Market Square 3 lamps", "Corn Exchange 3 lamps"]
   expect glows(tab, 0, 0.0, -30.0) and not glows(tab, 1, 0.0, 0.0)
+}
+
+test "the map shows the player's own lighting, and not the one that was checked" {
+  tab = open_tab("/?district=1")
+  hang(tab, at(188, 24), 243)
+  hang(tab, at(12, 110), 65)
+  tab.click("See it on the map")
+
+  // With the lamps this way round, the street's west end is gold and its east end is rose.
+  (west, east) = (color_near(tab, 0, -90.0, 35.0), color_near(tab, 0, 90.0, -48.0))
+  expect west.g > east.g and west.b < east.b
+}
+
+test "the district that's suggested is the waiting one with the fewest lamps" {
+  expect open_with_lit("/", [0, 1]).texts(css("header .button")) == ["Light Corn Exchange"]
 }
 
 test "the next district starts afresh, and Back returns to the one that was won" {

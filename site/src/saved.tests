@@ -33,6 +33,9 @@ test "the lamps are where they were left after a reload" {
   tab.press_in("Pole D", "enter")
   tab.reload()
   expect places(tab) == ["Pole B, facing 91°", "Pole D, facing 84°"]
+  tab.press("backspace")
+  tab.reload()
+  expect places(tab) == ["In the tray", "Pole D, facing 84°"]
 }
 
 test "saved lamps that make no sense are left in the tray" {

@@ -3,7 +3,8 @@ import ../city/atlas
 import ../rules/darkness
 import ../rules/samples { at, rig_of }
 import ./player {
-  color_at, drag, hang, in_pixels, looks_like_ring, looks_lit, meter, places, point_at,
+  color_at, drag, hang, in_pixels, looks_like_ring, looks_lit, meter, open_with_lit, places,
+  point_at,
 }
 
 with test_tabs
@@ -110,4 +111,29 @@ test "dark stones are dotted, and lit ones aren't" {
   (dot, between) = (color_at(tab, 141.0, 51.0), color_at(tab, 142.0, 52.0))
   expect dot.b > 60 and between.b < 30
   expect color_at(tab, 73.0, 101.0).b < color_at(tab, 73.0, 101.0).r / 2
+}
+
+test "a building's shadow is drawn across the street behind it" {
+  tab = open_with_lit("/?district=3", [0, 1])
+  hang(tab, atlas.districts[2].plan.poles[0], 135)
+  expect looks_lit(tab, 40.0, 44.0) and looks_lit(tab, 30.0, 110.0)
+  expect not looks_lit(tab, 164.0, 168.0)
+}
+
+test "a lamp's icon is as wide as its wedge" {
+  tab = open_tab("/?district=1")
+  for icon in tab.bounding_boxes(css(".lamp:first-child path")) {
+    half_angle = (icon.width / 2.0 / icon.height).asin().to_degrees()
+    expect half_angle.round() == 25.0
+  }
+}
+
+test "leaving for another window gives up a drag" {
+  tab = open_tab("/?district=1")
+  point_at(tab, 72.0, 54.0)
+  tab.pointer_down()
+  expect places(tab)[0] == "Pole B, facing 149°"
+  tab.hide()
+  tab.show()
+  expect places(tab)[0] == "In the tray"
 }
