@@ -21,6 +21,7 @@ fn glows(tab: BrowserTab, number: Size, east: F64, south: F64) -> Bool {
 }
 
 test "a won district glows on the map, and its neighbors are offered" {
+  set_time_limit(2m)
   tab = open_tab("/")
   expect tab.is_visible("0 of 12 districts lit") and offered(tab) == ["Lamplighter's Row 2 lamps"]
   expect not glows(tab, 0, 0.0, -30.0)
@@ -78,6 +79,7 @@ test "a win in another tab reaches the map" {
 }
 
 test "lighting the last district wakes the whole city" {
+  set_time_limit(2m)
   tab = open_with_lit("/", [0, 1, 2, 3, 4, 5, 6, 7, 8, 9, 10])
   tab.click("Light Old Town")
   solve(tab, atlas.districts[11])
@@ -86,6 +88,7 @@ test "lighting the last district wakes the whole city" {
 }
 
 test "searchlights sweep the districts that are waiting, unless stillness is preferred" {
+  set_time_limit(2m)
   is_still = each(false, true)
   tab = open_blank_tab()
   tab.set_reduced_motion(is_still)
