@@ -26,23 +26,51 @@ pub fn Wall.depth_of(self, point: Point) -> Int {
 // A building is convex, so it's exactly the ground that lies on or behind all of its walls. Other
 // shapes are made by standing several side by side.
 pub type Building { pub readonly walls: List<Wall> }
-  claim @walls.size >= 3 and is_convex(@walls)
+  claim @walls.size >= 3 and is_convex(@walls) and is_one_loop(@walls)
 
+// Some corner has to be well behind each wall. Otherwise the corners could all be in a line or on
+// one spot, and the ground that's on or behind every wall would have no end.
 fn is_convex(walls: [Wall]) -> Bool {
-  walls.all(wall => walls.all(other => wall.depth_of(other.start) >= 0))
+  walls.all(wall => {
+    walls.all(other => wall.depth_of(other.start) >= 0)
+      and walls.any(other => wall.depth_of(other.start) > 0)
+  })
 }
 
-// Returns none unless the corners go clockwise round a convex shape.
+// Whether just one wall ends at each corner, and just one starts there.
+fn is_one_loop(walls: [Wall]) -> Bool {
+  walls.all(wall => {
+    walls.count(other => other.end == wall.start) == 1
+      and walls.count(other => other.start == wall.end) == 1
+  })
+}
+
+// Returns none unless the corners go once clockwise round a convex shape that has some area.
 pub fn Building.of(corners: [Point]) -> Building? {
+  claim if result is some(building) { building.corners() == corners }
+
   count = corners.size
   walls = List.filled_by(count, i => Wall { start: corners[i], end: corners[(i + 1) % count] })
-  if count < 3 or not is_convex(walls) { return none }
+  if count < 3 or not is_convex(walls) or not is_one_loop(walls) { return none }
   Building { walls }
 }
 
 pub fn Building.corners(self) -> List<Point> { @walls.map(wall => wall.start) }
 
-pub fn Building.covers(self, point: Point) -> Bool { @walls.all(wall => wall.depth_of(point) >= 0) }
+pub fn Building.covers(self, point: Point) -> Bool {
+  // No ground counts as built on, and so as needing no light, beyond the building's corners.
+  claim if result { is_among_corners(self, point) } by { covered_ground_is_bounded(self, point) }
+
+  @walls.all(wall => wall.depth_of(point) >= 0)
+}
+
+// Whether the point is in the smallest box that holds all of the building's corners.
+pub spec fn is_among_corners(building: Building, point: Point) -> Bool {
+  building.walls.any(wall => wall.start.x <= point.x)
+    and building.walls.any(wall => wall.start.x >= point.x)
+    and building.walls.any(wall => wall.start.y <= point.y)
+    and building.walls.any(wall => wall.start.y >= point.y)
+}
 
 // Whether the straight line between two points touches the building anywhere. A line that only
 // grazes a corner counts, so no light slips between two buildings that share a wall.

@@ -12,6 +12,19 @@ test "a building has to be convex, with its corners in clockwise order" {
   expect Building.of([]) is none
 }
 
+test "corners that enclose no ground, or that go round twice, make no building" {
+  expect Building.of([at(5, 5), at(5, 5), at(5, 5)]) is none
+  expect Building.of([at(5, 5), at(9, 9), at(5, 5)]) is none
+  expect Building.of([at(1, 1), at(5, 5), at(9, 9)]) is none
+  expect Building.of([at(0, 0), at(9, 0), at(9, 0), at(0, 9)]) is none
+  expect Building.of([at(0, 0), at(9, 0), at(0, 9), at(0, 0), at(9, 0), at(0, 9)]) is none
+}
+
+// Rounding a suburb's corners can leave one like this, and such suburbs may have been saved.
+test "a corner may lie partway along a straight wall" {
+  expect Building.of([at(0, 0), at(4, 0), at(9, 0), at(0, 9)]) is not none
+}
+
 test "a building covers its walls and what's inside them" {
   expect diamond().covers(at(10, 10)) and diamond().covers(at(13, 7))
   expect not diamond().covers(at(14, 7))

@@ -1,6 +1,7 @@
-// Why two walls are enough to show that a whole line misses a building.
+// The proofs of geometry's claims.
 part of geometry
 
+// Why two walls are enough to show that a whole line misses a building.
 proof fn walls_keep_line_out(building: Building, entry: Wall, exit: Wall, from: Point, to: Point) {
   require building.walls.has(entry) and building.walls.has(exit)
   require entry.depth_of(from) < 0 and leaves_before_entering(entry, exit, from, to)
@@ -48,4 +49,113 @@ proof fn one_mix_is_negative(a: Int, b: Int, c: Int, d: Int, left: Int, taken: I
     prove (b * taken) * (c * left) >= (-a * left) * (-d * taken)
     prove (a * d - c * b) * (left * taken) > 0
   }
+}
+
+// Why a building ends at its corners. Looking in any of the four directions, there's a farthest
+// corner, and the two walls that meet there shut out all that's beyond it.
+proof fn covered_ground_is_bounded(building: Building, point: Point) {
+  claim if building.walls.all(wall => wall.depth_of(point) >= 0) {
+    is_among_corners(building, point)
+  }
+
+  if building.walls.all(wall => wall.depth_of(point) >= 0) {
+    some_corner_is_as_far(building, point, :east)
+    some_corner_is_as_far(building, point, :south)
+    some_corner_is_as_far(building, point, :west)
+    some_corner_is_as_far(building, point, :north)
+  }
+}
+
+type Heading = east | south | west | north
+
+spec fn ahead(heading: Heading, point: Point) -> Int {
+  match heading {
+    :east => point.x
+    :south => point.y
+    :west => -point.x
+    :north => -point.y
+  }
+}
+
+spec fn aside(heading: Heading, point: Point) -> Int {
+  match heading {
+    :east => point.y
+    :south => -point.x
+    :west => -point.y
+    :north => point.x
+  }
+}
+
+// No two points have the same rank, and one that's farther ahead has a higher one.
+spec fn rank(heading: Heading, point: Point) -> Int {
+  ahead(heading, point) * 1000 + aside(heading, point)
+}
+
+proof fn some_corner_is_as_far(building: Building, point: Point, heading: Heading) {
+  require building.walls.all(wall => wall.depth_of(point) >= 0)
+  claim building.walls.any(wall => ahead(heading, wall.start) >= ahead(heading, point))
+
+  walls = building.walls
+  if walls.max_by(wall => rank(heading, wall.start)) is some(leaving) {
+    prove walls.any(wall => wall.end == leaving.start)
+    prove walls.any(wall => wall.start == leaving.end)
+    if walls.first_where(wall => wall.end == leaving.start) is some(arriving)
+        and walls.first_where(wall => leaving.depth_of(wall.start) > 0) is some(far) {
+      prove arriving.depth_of(far.start) >= 0
+      prove arriving.start != arriving.end
+      corner_shuts_out(arriving, leaving, far.start, point, heading)
+    }
+  }
+}
+
+// `inner` is a corner that's well behind `leaving`, which shows that the two walls aren't in line.
+proof fn corner_shuts_out(
+  arriving: Wall,
+  leaving: Wall,
+  inner: Point,
+  point: Point,
+  heading: Heading,
+) {
+  require arriving.end == leaving.start and leaving.depth_of(arriving.start) >= 0
+  require rank(heading, arriving.start) < rank(heading, leaving.start)
+  require rank(heading, leaving.end) <= rank(heading, leaving.start)
+  require arriving.depth_of(inner) >= 0 and leaving.depth_of(inner) > 0
+  require arriving.depth_of(point) >= 0 and leaving.depth_of(point) >= 0
+  claim ahead(heading, point) <= ahead(heading, leaving.start)
+
+  (a, b) =
+    (offset(heading, leaving.start, arriving.start), offset(heading, leaving.start, leaving.end))
+  (i, p) = (offset(heading, leaving.start, inner), offset(heading, leaving.start, point))
+  prove leaving.depth_of(arriving.start) == cross(b, a) by { cases heading }
+  prove leaving.depth_of(inner) == cross(b, i) by { cases heading }
+  prove leaving.depth_of(point) == cross(b, p) by { cases heading }
+  prove arriving.depth_of(inner) == cross(i, a) by { cases heading }
+  prove arriving.depth_of(point) == cross(p, a) by { cases heading }
+  between_points_back(a, b, i, p)
+}
+
+spec data Offset { ahead: Int, aside: Int }
+
+spec fn offset(heading: Heading, from: Point, to: Point) -> Offset {
+  Offset {
+    ahead: ahead(heading, to) - ahead(heading, from),
+    aside: aside(heading, to) - aside(heading, from),
+  }
+}
+
+spec fn cross(a: Offset, b: Offset) -> Int { a.ahead * b.aside - a.aside * b.ahead }
+
+// What lies between two offsets is a mix of them. So if neither points ahead, nor does it.
+proof fn between_points_back(a: Offset, b: Offset, inner: Offset, point: Offset) {
+  require a.ahead < 0 or (a.ahead == 0 and a.aside < 0)
+  require b.ahead < 0 or (b.ahead == 0 and b.aside <= 0)
+  require cross(b, a) >= 0
+  require cross(inner, a) >= 0 and cross(b, inner) > 0
+  require cross(point, a) >= 0 and cross(b, point) >= 0
+  claim point.ahead <= 0
+
+  prove cross(b, a) * inner.ahead == cross(b, inner) * a.ahead + cross(inner, a) * b.ahead
+  prove cross(b, a) * inner.aside == cross(b, inner) * a.aside + cross(inner, a) * b.aside
+  prove cross(b, a) > 0
+  prove cross(b, a) * point.ahead == cross(b, point) * a.ahead + cross(point, a) * b.ahead
 }
