@@ -17,8 +17,16 @@ pub Draft is Json
 
 fn points(spots: [Spot]) -> List<Point> { spots.map(((x, y)) => Point { x, y }) }
 
-// Returns none if a building isn't convex, or the lamps don't light every street.
+// Returns none if some corners make no building, or the plan fails a district's check.
 pub fn Draft.checked(self) -> District? {
+  // What's checked and offered is the whole draft, with no building, pole or lamp left out.
+  claim if result is some(district) {
+    district.plan.buildings.size == @buildings.size
+      and every i, corners in @buildings { district.plan.buildings[i].corners() == points(corners) }
+      and district.plan.poles == points(@poles)
+      and district.plan.lamps == @lamps.map(lamp => lamp.spread)
+  }
+
   if @lamps.is_empty() { return none }
   var buildings = List<Building>()
   for corners in @buildings { buildings.push(try Building.of(points(corners))) }

@@ -1,7 +1,7 @@
 // A district is a plan that's known to have a full lighting. The page only ever offers a District,
 // and the one way to make one is to have its lighting checked here.
 import ./darkness
-import ./paving { Stone, middle_of, stone_count }
+import ./paving { Stone, middle_of, neighbors, stone_count, touch }
 import ./plan { Plan }
 import ./rig { Rig }
 
@@ -10,9 +10,26 @@ pub type District { pub readonly name: Text, pub readonly plan: Plan, pub readon
   claim every stone: Stone { not @plan.is_dark(@solution, middle_of(stone)) }
   // No two poles stand on one spot, which would be a way to put two lamps there.
   claim has_separate_poles(@plan)
+  claim every pole in @plan.poles { @plan.is_street(pole) }
+  claim has_street_to_light(@plan)
 
 fn has_separate_poles(plan: Plan) -> Bool {
   plan.poles.all(pole => plan.poles.count(other => other == pole) == 1)
+}
+
+// One stone by itself would be forgiven, so it takes two that touch.
+fn has_street_to_light(plan: Plan) -> Bool {
+  claim result == any stone: Stone {
+    plan.is_street(middle_of(stone))
+      and any other: Stone { touch(stone, other) and plan.is_street(middle_of(other)) }
+  }
+
+  for stone in 0..stone_count {
+    if not plan.is_street(middle_of(stone)) { continue }
+    if neighbors(stone).any(other => plan.is_street(middle_of(other))) { return true }
+  }
+
+  false
 }
 
 // Returns none unless `solution` lights every stone of every street. That's a little more than a
@@ -22,6 +39,10 @@ pub fn District.checked(name: Str, plan: Plan, solution: Rig) -> District? {
   claim if result is some(district) { district.plan == plan and district.solution == solution }
 
   if not plan.fits(solution) or not has_separate_poles(plan) { return none }
+  if not plan.poles.all(pole => plan.is_street(pole)) or not has_street_to_light(plan) {
+    return none
+  }
+
   for stone in 0..stone_count {
     if plan.is_dark(solution, middle_of(stone)) { return none }
   }
@@ -32,6 +53,8 @@ pub fn District.checked(name: Str, plan: Plan, solution: Rig) -> District? {
 spec fn is_sound(plan: Plan, solution: Rig) -> Bool {
   plan.fits(solution)
     and has_separate_poles(plan)
+    and plan.poles.all(pole => plan.is_street(pole))
+    and has_street_to_light(plan)
     and every stone: Stone { not plan.is_dark(solution, middle_of(stone)) }
 }
 
@@ -44,3 +67,8 @@ pub fn District.is_won_by(self, rig: Rig) -> Bool {
 
 // Nobody is ever set a district that can't be won.
 pub proof fn can_be_won(district: District) { claim district.is_won_by(district.solution) }
+
+// Nor is anyone set a district that's won before a lamp has been hung.
+pub proof fn needs_a_lamp(district: District, rig: Rig) {
+  claim if rig.mounts.all(mount => mount is none) { not district.is_won_by(rig) }
+}

@@ -1,6 +1,6 @@
 import json
 import test_tabs { BrowserTab, becomes_true, css, open_tab }
-import ../city/draft { Draft }
+import ../city/draft { Draft, Lamp, Spot }
 import ../city/progress { Progress }
 import ./player { open_with_lit, solve }
 
@@ -40,4 +40,16 @@ test "a saved suburb is offered only if its lighting passes the check" {
   expect not tab.has_text(css("nav"), "Short End")
   tab.visit("/?district=13")
   expect tab.is_visible("1 of 13 districts lit")
+}
+
+test "a saved suburb that has no street isn't offered" {
+  corners: List<Spot> = each([(5, 5), (5, 5), (5, 5)], [(0, 0), (200, 0), (200, 200), (0, 200)])
+  lamp = Lamp { spread: 40, pole: 0, aim: 0 }
+  solid = Draft { name: "Solid End", buildings: [corners], poles: [(100, 100)], lamps: [lamp] }
+  tab = open_with_lit("/", [0])
+  var progress = stored(tab)
+  progress.add_suburb(0, solid)
+  tab.store(:local, "progress", json.encode(progress))
+  tab.visit("/?district=13")
+  expect tab.is_visible("1 of 12 districts lit") and not tab.has_text(css("main"), "Solid End")
 }
