@@ -33,6 +33,14 @@ test "a wedge that splits the dark leaves a patch on each side" {
   expect dark.map(patch => patch.ring.middle.x < 100) == [true, false]
 }
 
+test "stones that meet at a corner are one patch, and a gap of one stone makes two" {
+  // Stone 101 is southeast of stone 0, and stone 103 is two to the east of that.
+  expect group_touching([0, 101, 103, 104]) == [[0, 101], [103, 104]]
+
+  // The arms of a U are only found to be one patch by going round the bottom.
+  expect group_touching([0, 2, 100, 102, 201]).size == 1
+}
+
 fn is_joined_up(stones: [Stone]) -> Bool {
   members = Set.of(stones)
   var reached = Set.of(stones[..1]), edge: List<Stone> = [stones[0]]

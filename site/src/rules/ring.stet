@@ -22,12 +22,18 @@ pub fn Ring.encloses(self, stone: Stone) -> Bool {
 
 fn Ring.encloses_all(self, stones: [Stone]) -> Bool { stones.all(stone => @encloses(stone)) }
 
+pub spec fn Ring.points_out(self, stones: [Stone]) -> Bool {
+  stones.any(stone => @encloses(stone))
+    and if is_sliver(stones) {
+      every stone in stones { @encloses(stone) }
+    }
+}
+
 // A sliver is circled whole. A circle round a sprawling patch would point at nothing in particular,
 // so that gets a small ring at its heart.
 pub fn around(stones: [Stone]) -> Ring {
   require not stones.is_empty()
-  claim stones.any(stone => result.encloses(stone))
-  claim if is_sliver(stones) { result.encloses_all(stones) }
+  claim result.points_out(stones)
 
   middle = middle_of_bounds(stones)
   var ring = Ring { middle, radius: largest_radius }
@@ -78,6 +84,7 @@ fn halfway(values: [geometry.Coordinate]) -> geometry.Coordinate {
 }
 
 // Of the stones that are well inside the patch, the one that's nearest to its center of mass.
+// A tie goes to the lowest number, so the order of the stones doesn't matter.
 fn heart_of(stones: [Stone]) -> Stone {
   claim stones.has(result)
 
@@ -88,7 +95,7 @@ fn heart_of(stones: [Stone]) -> Stone {
 
   depths = paving.depths(stones)
   stones.min_by(
-    stone => (-min(depths[stone], deep_enough), center.squared_distance(middle_of(stone)))
+    stone => (-min(depths[stone], deep_enough), center.squared_distance(middle_of(stone)), stone)
   ) else panic("a patch is never empty")
 }
 
