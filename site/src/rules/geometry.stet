@@ -58,6 +58,8 @@ pub fn Building.of(corners: [Point]) -> Building? {
 pub fn Building.corners(self) -> List<Point> { @walls.map(wall => wall.start) }
 
 pub fn Building.covers(self, point: Point) -> Bool {
+  claim result == not is_missed(self, point, point) by { spot_is_missed(self, point) }
+
   // No ground counts as built on, and so as needing no light, beyond the building's corners.
   claim if result { is_among_corners(self, point) } by { covered_ground_is_bounded(self, point) }
 
@@ -75,9 +77,11 @@ pub spec fn is_among_corners(building: Building, point: Point) -> Bool {
 // Whether the straight line between two points touches the building anywhere. A line that only
 // grazes a corner counts, so no light slips between two buildings that share a wall.
 pub fn Building.blocks(self, from: Point, to: Point) -> Bool {
-  claim result or is_missed(self, from, to)
+  claim result == not is_missed(self, from, to)
 
-  for entry in @walls {
+  for at, entry in @walls {
+    invariant every wall in @walls[..at] { lets_line_in(self, wall, from, to) }
+
     if entry.depth_of(from) >= 0 { continue }
     if entry.depth_of(to) < 0 { return false }
 
@@ -89,6 +93,7 @@ pub fn Building.blocks(self, from: Point, to: Point) -> Bool {
     }
   }
 
+  proof line_gets_in(self, from, to)
   true
 }
 

@@ -51,6 +51,112 @@ proof fn one_mix_is_negative(a: Int, b: Int, c: Int, d: Int, left: Int, taken: I
   }
 }
 
+// Why a line touches the building if no two walls keep it out: it's behind all of them at the
+// moment when it gets behind the last.
+proof fn line_gets_in(building: Building, from: Point, to: Point) {
+  require every wall in building.walls { lets_line_in(building, wall, from, to) }
+  claim not is_missed(building, from, to)
+
+  match last_entered(building.walls, from, to) {
+    some(entry) => {
+      prove lets_line_in(building, entry, from, to)
+      (taken, steps) = (-entry.depth_of(from), entry.depth_of(to) - entry.depth_of(from))
+      prove every wall in building.walls { not is_outside(wall, from, to, taken, steps) } by {
+        depth_changes_evenly(wall, from, to, taken, steps)
+        prove not leaves_before_entering(entry, wall, from, to)
+        mix_is_not_negative(
+          entry.depth_of(from),
+          entry.depth_of(to),
+          wall.depth_of(from),
+          wall.depth_of(to),
+        )
+      }
+
+      step_touches(building, from, to, taken, steps)
+    }
+    none => step_touches(building, from, to, 0, 1)
+  }
+}
+
+spec fn lets_line_in(building: Building, entry: Wall, from: Point, to: Point) -> Bool {
+  if entry.depth_of(from) < 0 {
+    entry.depth_of(to) >= 0
+      and every exit in building.walls { not leaves_before_entering(entry, exit, from, to) }
+  }
+}
+
+proof fn step_touches(building: Building, from: Point, to: Point, taken: Int, steps: Int) {
+  require 0 <= taken <= steps and 0 < steps <= Int.max_value()
+  require every wall in building.walls { not is_outside(wall, from, to, taken, steps) }
+  claim not is_missed(building, from, to)
+}
+
+proof fn mix_is_not_negative(a: Int, b: Int, c: Int, d: Int) {
+  require a < 0 and b >= 0 and if c < 0 or d < 0 { a * d <= c * b }
+  claim c * b + d * -a >= 0
+}
+
+spec fn is_entered(wall: Wall, from: Point, to: Point) -> Bool {
+  wall.depth_of(from) < 0 and wall.depth_of(to) >= 0
+}
+
+// For two walls that the line gets behind, whether it does so no later for the first.
+spec fn is_no_later(first: Wall, second: Wall, from: Point, to: Point) -> Bool {
+  second.depth_of(from) * first.depth_of(to) <= first.depth_of(from) * second.depth_of(to)
+}
+
+spec fn last_entered(walls: [Wall], from: Point, to: Point) -> Wall? {
+  claim if result is some(last) { walls.has(last) and is_entered(last, from, to) }
+  claim every wall in walls {
+    if is_entered(wall, from, to) { result is some(last) and is_no_later(wall, last, from, to) }
+  }
+
+  newest = walls.last() else return none
+  earlier = last_entered(walls[..walls.size - 1], from, to)
+  if not is_entered(newest, from, to) { return earlier }
+  best = earlier else return newest
+  if is_no_later(newest, best, from, to) { return best }
+  prove every wall in walls {
+    if is_entered(wall, from, to) and is_no_later(wall, best, from, to) {
+      is_no_later(wall, newest, from, to)
+    }
+  } by {
+    shares_are_ordered(
+      wall.depth_of(from),
+      wall.depth_of(to),
+      best.depth_of(from),
+      best.depth_of(to),
+      newest.depth_of(from),
+      newest.depth_of(to),
+    )
+  }
+
+  newest
+}
+
+proof fn shares_are_ordered(a: Int, b: Int, c: Int, d: Int, e: Int, f: Int) {
+  require a < 0 and c < 0 and e < 0 and c * b <= a * d and e * d <= c * f
+  claim e * b <= a * f
+
+  prove -c * (a * f - e * b) == -e * (a * d - c * b) + -a * (c * f - e * d)
+}
+
+// A line that goes nowhere misses a building just when its one spot is outside a wall.
+proof fn spot_is_missed(building: Building, point: Point) {
+  claim is_missed(building, point, point) == building.walls.any(wall => wall.depth_of(point) < 0)
+
+  match building.walls.first_where(wall => wall.depth_of(point) < 0) {
+    some(wall) => prove every steps: Int {
+      every taken: Int {
+        if steps > 0 { is_outside(wall, point, point, taken, steps) }
+      }
+    } by {
+      depth_changes_evenly(wall, point, point, taken, steps)
+    }
+    none => step_touches(building, point, point, 0, 1)
+  }
+}
+
 // Why a building ends at its corners. Looking in any of the four directions, there's a farthest
 // corner, and the two walls that meet there shut out all that's beyond it.
 proof fn covered_ground_is_bounded(building: Building, point: Point) {

@@ -12,6 +12,17 @@ pub fn middle_of(stone: Stone) -> Point {
   Point { x: stone % across * stone_size + 1, y: stone / across * stone_size + 1 }
 }
 
+// The stones pave the whole district, so no part of it goes unjudged.
+pub proof fn paves_everything(point: Point) { claim is_on(stone_under(point), point) }
+
+spec fn is_on(stone: Stone, point: Point) -> Bool {
+  (middle_of(stone).x - point.x).abs() <= 1 and (middle_of(stone).y - point.y).abs() <= 1
+}
+
+spec fn stone_under(point: Point) -> Stone {
+  min(point.y / stone_size, across - 1) * across + min(point.x / stone_size, across - 1)
+}
+
 // Whether two different stones meet, at a side or at a corner.
 pub spec fn touch(first: Stone, second: Stone) -> Bool {
   (a, b) = (middle_of(first), middle_of(second))

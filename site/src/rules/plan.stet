@@ -16,34 +16,39 @@ pub fn Plan.is_clear(self, from: Point, to: Point) -> Bool {
 
 // Whether a rig is made of just this plan's lamps and poles.
 pub fn Plan.fits(self, rig: Rig) -> Bool {
+  claim result
+    == (rig.mounts.size == @lamps.size
+      and every pole: Size { pole < @poles.size or rig.lamp_on(pole) is none })
+
   rig.mounts.size == @lamps.size
     and rig.mounts.all(mount => mount is not some(hung) or hung.pole < @poles.size)
 }
 
 // This is none for a lamp that's in the tray.
 pub fn Plan.wedge_of(self, rig: Rig, lamp: Size) -> Wedge? {
+  claim if @fits(rig) and lamp < @lamps.size {
+    match rig.mounts[lamp] {
+      some(mount) => result
+        == Wedge { tip: @poles[mount.pole], aim: mount.aim, spread: @lamps[lamp] }
+      none => result is none
+    }
+  }
+
   mount = try try rig.mounts.get(lamp)
   Wedge { tip: try @poles.get(mount.pole), aim: mount.aim, spread: try @lamps.get(lamp) }
 }
 
-pub fn Plan.is_lit(self, rig: Rig, point: Point) -> Bool {
-  // Light never passes through a building: some lamp faces the point, with nothing in between.
-  claim if result {
-    any lamp in 0..@lamps.size {
-      @wedge_of(rig, lamp) is some(wedge)
-        and wedge.contains(point)
-        and every building in @buildings { geometry.is_missed(building, wedge.tip, point) }
-    }
+// Light never passes through a building: some lamp faces the point, with nothing in between.
+pub spec fn is_in_beam(plan: Plan, rig: Rig, point: Point) -> Bool {
+  any lamp in 0..plan.lamps.size {
+    plan.wedge_of(rig, lamp) is some(wedge)
+      and wedge.contains(point)
+      and every building in plan.buildings { geometry.is_missed(building, wedge.tip, point) }
   }
+}
 
-  // Nor does it fail to reach a point that a lamp faces and no building blocks.
-  claim every lamp in 0..@lamps.size {
-    if @wedge_of(rig, lamp) is some(wedge)
-        and wedge.contains(point)
-        and @is_clear(wedge.tip, point) {
-      result
-    }
-  }
+pub fn Plan.is_lit(self, rig: Rig, point: Point) -> Bool {
+  claim result == is_in_beam(self, rig, point)
 
   for lamp in 0..@lamps.size {
     wedge = @wedge_of(rig, lamp) else continue
@@ -54,5 +59,9 @@ pub fn Plan.is_lit(self, rig: Rig, point: Point) -> Bool {
 }
 
 pub fn Plan.is_dark(self, rig: Rig, point: Point) -> Bool {
+  claim result
+    == (not is_in_beam(self, rig, point)
+      and every building in @buildings { geometry.is_missed(building, point, point) })
+
   @is_street(point) and not @is_lit(rig, point)
 }
