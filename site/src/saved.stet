@@ -7,7 +7,7 @@ import ./city/progress { Progress }
 import ./rules/district { District }
 import ./rules/rig { Rig }
 
-live slot = storage.slot("progress", Progress())
+live slot = storage.slot("progress", Progress(), from_text: Progress.read)
 
 pub live so_far = @slot.value
 

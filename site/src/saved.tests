@@ -1,7 +1,8 @@
-import test_tabs { css, open_blank_tab, open_tab }
+import json
+import test_tabs { BrowserTab, css, open_blank_tab, open_tab }
 import ./city/atlas
 import ./rules/samples { at }
-import ./views/player { hang, meter, places, point_at, solve }
+import ./views/player { hang, meter, places, point_at, solve, with_lit }
 
 with test_tabs
 
@@ -38,12 +39,65 @@ test "the lamps are where they were left after a reload" {
   expect places(tab) == ["In the tray", "Pole D, facing 84°"]
 }
 
-test "saved lamps that make no sense are left in the tray" {
+// This is the first district's rig as it's saved, with these mounts.
+fn first_rig(mounts: Str) -> Text { `[0,{"mounts":[` + mounts + `]}]` }
+
+const nonsense = [
+  `{"pole":99,"aim":0},null`,
+  `{"pole":1,"aim":0},{"pole":1,"aim":9}`,
+  `{"pole":1,"aim":360},null`,
+  `{"pole":1,"aim":0}`,
+  `"oops"`,
+  `oops`,
+]
+
+fn open_with_text(address: Str, text: Str) -> BrowserTab {
   tab = open_blank_tab()
-  mounts = each(`{"pole":99,"aim":0},null`, `{"pole":1,"aim":0},{"pole":1,"aim":9}`, `oops`)
-  tab.store(:local, "progress", `{"lit":{},"latest":{"0":{"mounts":[` + mounts + `]}}}`)
-  tab.visit("/?district=1")
+  tab.store(:local, "progress", text)
+  tab.visit(address)
+  tab
+}
+
+fn open_with_lamps(mounts: Str) -> BrowserTab {
+  open_with_text("/?district=1", `{"lit":[],"latest":[` + first_rig(mounts) + `]}`)
+}
+
+// Without this, the next test would pass even if its text were refused for its shape.
+test "saved lamps that make sense are hung" {
+  tab = open_with_lamps(`{"pole":1,"aim":0},{"pole":2,"aim":9}`)
+  expect places(tab) == ["Pole B, facing 0°", "Pole C, facing 9°"]
+}
+
+test "saved lamps that make no sense are left in the tray" {
+  tab = open_with_lamps(nonsense[each(0..nonsense.size)])
   expect places(tab) == ["In the tray", "In the tray"]
+}
+
+test "saved lamps that make no sense take no win off the map, even after the next save" {
+  set_time_limit(2m)
+  wins = json.encode(with_lit([0, 1, 2, 3, 4]).lit)
+  text = `{"lit":` + wins + `,"latest":[` + first_rig(nonsense[each(0, 1)]) + `]}`
+  tab = open_with_text("/", text)
+  expect tab.is_visible("5 of 12 districts lit")
+  tab.click("Lamplighter's Row, lit")
+  hang(tab, at(72, 54), 90)
+  tab.visit("/")
+  expect tab.is_visible("5 of 12 districts lit")
+}
+
+test "text that couldn't all be read is kept aside when it's saved over" {
+  text = `{"latest":[` + first_rig(each(`"oops"`, `oops`)) + `]}`
+  tab = open_with_text("/?district=1", text)
+  hang(tab, at(72, 54), 90)
+  expect tab.stored_keys(:local).any(key => key != "progress" and tab.stored(:local, key) == text)
+}
+
+test "a district whose win was damaged rejoins the map when its winning lamps are seen" {
+  text = `{"lit":[` + first_rig(`"oops"`) + `],"latest":` + json.encode(with_lit([0]).latest) + `}`
+  tab = open_with_text("/?district=1", text)
+  expect tab.is_visible(won)
+  tab.click("See it on the map")
+  expect tab.is_visible("1 of 12 districts lit")
 }
 
 test "a district can still be won when the browser won't save" {

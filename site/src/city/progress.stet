@@ -5,6 +5,8 @@ import ../rules/rig { Rig }
 import ./draft { Draft }
 import ./old_city
 
+part progress_reading
+
 // Districts are numbered from 0, in rows of this many on the map.
 pub const columns = 4
 

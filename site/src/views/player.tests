@@ -62,15 +62,23 @@ pub fn solve(tab: BrowserTab, district: District) {
   }
 }
 
-// Opens the page as someone who has already lit these districts, which are numbered from 0.
-pub fn open_with_lit(address: Str, numbers: [Int]) -> BrowserTab {
+// The progress of someone who has already lit these districts, which are numbered from 0.
+pub fn with_lit(numbers: [Int]) -> Progress {
   var progress = Progress()
   for number in numbers {
     progress.record(number, atlas.districts[number], atlas.districts[number].solution)
   }
 
+  progress
+}
+
+pub fn open_with(address: Str, progress: Progress) -> BrowserTab {
   tab = open_blank_tab()
   tab.store(:local, "progress", json.encode(progress))
   tab.visit(address)
   tab
+}
+
+pub fn open_with_lit(address: Str, numbers: [Int]) -> BrowserTab {
+  open_with(address, with_lit(numbers))
 }

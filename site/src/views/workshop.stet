@@ -70,6 +70,11 @@ pub view Workshop(number: Size, district: District, next: Lot?) {
     if @keys.press(event, command.all_shortcuts) is some(chosen) { run(chosen) }
   }
 
+  // The saved lamps may win a district whose saved win was damaged.
+  task restore_win {
+    if @is_won and not saved.so_far.lit.has(number) { saved.record(number, district, @settled) }
+  }
+
   task switch_on {
     restart on @is_won
 
