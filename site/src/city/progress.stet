@@ -32,6 +32,12 @@ pub fn Progress.record(edit self, number: Int, district: District, rig: Rig) {
   // Nothing that a player does afterward puts a district back in the dark.
   claim every other, _ in old @lit { @lit.has(other) }
 
+  // The lamps are kept as they were left, win or not, and no suburb is lost.
+  claim @latest.get(number) == rig and identical(@suburbs, old @suburbs)
+  claim every other: Int {
+    other == number or @latest.get(other) == (old @latest).get(other)
+  }
+
   @latest[number] = rig
   if district.is_won_by(rig) { @lit[number] = rig }
 }
@@ -39,6 +45,7 @@ pub fn Progress.record(edit self, number: Int, district: District, rig: Rig) {
 // This does nothing if another tab has already surveyed the suburb with that index.
 pub fn Progress.add_suburb(edit self, index: Size, take suburb: Draft) {
   claim identical(@lit, old @lit)
+  claim if index == old @suburbs.size { @suburbs.get(index) == old suburb }
   claim every earlier, draft in old @suburbs { @suburbs.get(earlier) == draft }
 
   if index == @suburbs.size { @suburbs.push(suburb) }

@@ -72,6 +72,10 @@ pub fn with_lit(numbers: [Int]) -> Progress {
   progress
 }
 
+pub fn stored(tab: BrowserTab) -> Progress {
+  json.try_decode<Progress>(tab.stored(:local, "progress") else "") else panic("nothing is saved")
+}
+
 pub fn open_with(address: Str, progress: Progress) -> BrowserTab {
   tab = open_blank_tab()
   tab.store(:local, "progress", json.encode(progress))

@@ -1,16 +1,11 @@
 import json
-import test_tabs { BrowserTab, becomes_true, css, open_tab }
+import test_tabs { becomes_true, css, open_tab }
 import ../city/draft { Draft, Lamp, Spot }
-import ../city/progress { Progress }
-import ./player { open_with_lit, solve }
+import ./player { open_with_lit, solve, stored }
 
 with test_tabs
 
 const button = "Survey a new suburb"
-
-fn stored(tab: BrowserTab) -> Progress {
-  json.try_decode<Progress>(tab.stored(:local, "progress") else "") else panic("nothing is saved")
-}
 
 test "a suburb is surveyed, survives a reload, and joins the map once it's lit" {
   set_time_limit(2m)

@@ -46,8 +46,19 @@ pub view Workshop(number: Size, district: District, next: Lot?) {
     power: @power,
   }
 
+  // No move goes unrecorded. Lamps are moved only by these three functions, and each then commits.
+  claim never uses Bench.settle except [run, use_pole, let_go]
+  claim never uses Bench.nudge except [run]
+  claim never uses Bench.undo except [run]
+  claim never uses Bench.redo except [run]
+
+  // This is for any way of moving a lamp that's added later.
+  tested claim @last_saved == @settled
+
   // Every handler that may have moved a lamp ends with this.
   fn commit() {
+    claim if old @settled != old @last_saved { saved.record called }
+
     if @settled == @last_saved { return }
     before = replace(edit @last_saved, @settled)
     saved.record(number, district, @settled)
@@ -61,7 +72,23 @@ pub view Workshop(number: Size, district: District, next: Lot?) {
   }
 
   fn run(chosen: Command) {
+    claim commit called
+
     chosen.run(edit @session.interrupt())
+    commit()
+  }
+
+  fn use_pole(pole: Size) {
+    claim commit called
+
+    @session.interrupt().use_pole(pole)
+    commit()
+  }
+
+  fn let_go(pointer_id: Int) {
+    claim commit called
+
+    @session.release(pointer_id)
     commit()
   }
 
@@ -101,10 +128,7 @@ pub view Workshop(number: Size, district: District, next: Lot?) {
     class="workshop dark"
     class.dragging={@session.is_dragging()}
     on.pointermove={if @session.is_dragging() { @session.move(pointer_of(event)) }}
-    on.pointerup={
-      @session.release(event.id)
-      commit()
-    }
+    on.pointerup={let_go(event.id)}
     on.pointercancel={@session.cancel()}
     on.keydown={press_key(event)}
   >
@@ -119,14 +143,7 @@ pub view Workshop(number: Size, district: District, next: Lot?) {
       on.pointerdown={if event.button == 0 { @session.press_district(pointer_of(event)) }}
       on.pointermove={}
     >
-      <Poles
-        plan={district.plan}
-        rig={@rig}
-        on.use={
-          @session.interrupt().use_pole(value)
-          commit()
-        }
-      />
+      <Poles plan={district.plan} rig={@rig} on.use={use_pole(value)}/>
       if @session.in_the_air() is some((lamp, at)) {
         <CarriedLamp lamp={lamp} spread={district.plan.lamps[lamp]} at={at}/>
       }
