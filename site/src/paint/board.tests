@@ -1,0 +1,183 @@
+// Reads the district's canvas back, and holds it to the rules.
+import test_tabs { BrowserTab, TestColor, wait }
+import ../city/atlas
+import ../rules/darkness
+import ../rules/geometry { Point }
+import ../rules/paving { middle_of }
+import ../rules/wedge { bearing }
+import ../shapes/vector { Vector }
+import ../views/player { hang, meter, open_with, point_at, with_lit }
+import ./probes { Look, is_plainly, shadow_of }
+
+with test_tabs
+
+// A dot is half a meter wide, so this takes a screen with small pixels.
+fn open_district(number: Size, rig: Rig) -> BrowserTab {
+  var progress = with_lit([0, 1, 2, 3, 4, 5, 6, 7, 8, 9, 10, 11])
+  progress.record(number, atlas.districts[number], rig)
+  tab = open_with("/?district={number + 1}", progress)
+  tab.resize(900, 540, pixel_ratio: 3.0)
+  tab
+}
+
+data Canvas { tab: BrowserTab, scale: F64 }
+
+fn Canvas.of(tab: BrowserTab) -> Canvas {
+  wait(50ms)
+  Canvas { tab, scale: tab.bounding_box(player.board()).width / 208.0 }
+}
+
+fn Canvas.color_at(self, spot: Vector) -> TestColor {
+  @tab.color_at(player.board(), (spot.x + 4.0) * @scale, (spot.y + 4.0) * @scale)
+}
+
+fn Canvas.look_at(self, point: Point) -> Look {
+  color = @color_at(Vector.of(point))
+  brightest = max(color.r, max(color.g, color.b))
+  if brightest > 120 { return :lit }
+  if brightest < 22 { return :bare }
+  if color.g - color.r > 40 { :dotted } else { :roof }
+}
+
+// Whether a point is clear of the poles, the lamps' knobs and the rings, which are drawn over it.
+fn is_uncovered(plan: Plan, rig: Rig, patches: [Patch], point: Point) -> Bool {
+  for pole, tip in plan.poles {
+    distance = F64(tip.squared_distance(point)).sqrt()
+    if distance < 7.0 or (rig.lamp_on(pole) is not none and (distance - 16.0).abs() < 3.5) {
+      return false
+    }
+  }
+
+  patches.all(patch => distance_from_ring(patch, Vector.of(point)) > 1.5)
+}
+
+fn distance_from_ring(patch: Patch, spot: Vector) -> F64 {
+  ((spot - Vector.of(patch.ring.middle)).length() - F64(patch.ring.radius)).abs()
+}
+
+fn expect_ringed(canvas: Canvas, patches: [Patch]) {
+  for patch in patches {
+    around = [0.0, 90.0, 180.0, 270.0, 45.0, 225.0].map(degrees => {
+      Vector.of(patch.ring.middle) + Vector.along(degrees) * F64(patch.ring.radius)
+    })
+
+    // Where two rings cross, the dark edge of one hides the other.
+    spots = around.filter(spot => {
+      -3.0 < min(spot.x, spot.y)
+        and max(spot.x, spot.y) < 203.0
+        and patches.count(other => distance_from_ring(other, spot) < 1.5) == 1
+    })
+
+    expect not spots.is_empty()
+    for spot in spots {
+      expect canvas.color_at(spot) == TestColor { r: 111, g: 244, b: 255, a: 255 }
+    }
+  }
+}
+
+// A sliver's stones may be too near a beam's edge to read, so it only has to show one dot.
+fn expect_dotted(canvas: Canvas, plan: Plan, rig: Rig, patches: [Patch]) {
+  for patch in patches {
+    points = patch.stones.map(middle_of).filter(point => is_uncovered(plan, rig, patches, point))
+    plain = points.filter(point => is_plainly(plan, rig, point, :dotted))
+    for point in [plain.first(), plain.last()].filter_map(point => point) {
+      expect (point, canvas.look_at(point)) == (point, Look.dotted)
+    }
+
+    expect points.any(point => canvas.look_at(point) == :dotted)
+  }
+}
+
+// This reads a scattering of stones, and one for each building and each beam.
+fn expect_ground(canvas: Canvas, plan: Plan, rig: Rig, patches: [Patch]) {
+  points = probes.scattered().filter(point => is_uncovered(plan, rig, patches, point))
+  for look in [Look.lit, :dotted, :roof] {
+    for i, point in points.filter(point => is_plainly(plan, rig, point, look)) {
+      if i % 40 == 0 { expect (point, canvas.look_at(point)) == (point, look) }
+    }
+  }
+
+  for building in plan.buildings {
+    expect canvas.look_at(Polygon.of(building).middle().rounded()) == :roof
+  }
+
+  for lamp in 0..plan.lamps.size {
+    point =
+      probes.lit_only_by(plan, rig, lamp, points) else panic("lamp {lamp} lights nothing alone")
+    expect (lamp, canvas.look_at(point)) == (lamp, Look.lit)
+  }
+}
+
+// Returns how many patches there are.
+fn expect_true_picture(tab: BrowserTab, plan: Plan, rig: Rig) -> Size {
+  (canvas, patches) = (Canvas.of(tab), darkness.patches(plan, rig))
+  expect_ground(canvas, plan, rig, patches)
+  expect_ringed(canvas, patches)
+  expect_dotted(canvas, plan, rig, patches)
+  patches.size
+}
+
+// A district's solution, with its lamps turned right and left by turns. The angles are picked to
+// leave several patches, and to leave each lamp some ground that no other lights.
+fn askew(number: Size) -> Rig {
+  degrees = match number {
+    6 => -14
+    11 => 18
+    else => 14
+  }
+
+  var rig = atlas.districts[number].solution
+  for lamp, mount in atlas.districts[number].solution.mounts {
+    aim = mount?.aim else panic("a solution uses every lamp")
+    rig.swivel(lamp, bearing(aim + (if lamp % 2 == 0 { degrees } else { -degrees })))
+  }
+
+  if number == 11 { rig.swivel(6, 180) }
+  rig
+}
+
+// The Gasworks has seven patches, and one of them is just two stones.
+const patch_counts = [1, 2, 5, 3, 3, 3, 4, 5, 2, 3, 7, 7]
+
+test "every beam and building is drawn, and every patch is ringed, dotted and counted" {
+  set_time_limit(3m)
+  number = each(0..12)
+  tab = open_district(number, askew(number))
+  expect expect_true_picture(tab, atlas.districts[number].plan, askew(number))
+    == patch_counts[number]
+  expect meter(tab)[1] == patch_counts[number].with_noun("dark patch", "dark patches")
+}
+
+test "the beams, rings and dots follow a drag before it's let go" {
+  set_time_limit(2m)
+  var rig = askew(11)
+  rig.take_down(6)
+  tab = open_district(11, rig)
+
+  // This hangs the last lamp on pole G, and points it due south.
+  point_at(tab, 31.0, 97.0)
+  tab.pointer_down()
+  point_at(tab, 31.0, 150.0)
+  expect expect_true_picture(tab, atlas.districts[11].plan, askew(11)) == patch_counts[11]
+}
+
+// How many of each district's buildings cast a shadow that's wide enough to read.
+const shadow_counts = [0, 4, 1, 2, 1, 3, 1, 2, 6, 5, 4, 4]
+
+test "no light is drawn through any building of any district" {
+  set_time_limit(3m)
+  number = each(1..12)
+  plan = atlas.districts[number].plan
+  shadows =
+    List.filled_by(plan.buildings.size, index => shadow_of(plan, index)).filter_map(found => found)
+  expect shadows.size == shadow_counts[number]
+
+  tab = open_district(number, Rig(plan.lamps.size))
+  for shadow in shadows {
+    hang(tab, shadow.wedge.tip, shadow.wedge.aim)
+    canvas = Canvas.of(tab)
+    expect (shadow, canvas.look_at(shadow.lit)) == (shadow, Look.lit)
+    expect (shadow, canvas.look_at(shadow.hidden)) == (shadow, Look.dotted)
+    tab.click("Take all down")
+  }
+}
