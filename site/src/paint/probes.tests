@@ -1,5 +1,4 @@
 // Picks the points at which a picture is read, by the rules alone.
-import ../rules/darkness
 import ../rules/geometry { Point }
 import ../rules/paving { middle_of, stone_count }
 import ../rules/plan { Plan }
@@ -67,4 +66,25 @@ pub fn shadow_of(plan: Plan, index: Size) -> Shadow? {
 fn is_away_from_poles(plan: Plan, tip: Point, point: Point) -> Bool {
   tip.squared_distance(point) > 20 * 20
     and plan.poles.all(pole => pole.squared_distance(point) > 7 * 7)
+}
+
+// A point for each mix of lamps that lights some stretch of street, clear of the poles and knobs.
+pub fn one_in_each_mix(plan: Plan, rig: Rig) -> List<Point> {
+  var found = Map<List<Bool>, Point>()
+  for point in scattered() {
+    if not plan.poles.all(pole => is_away_from_poles(plan, pole, point)) { continue }
+    mix = lamps_on(plan, rig, point)
+    if found.has(mix) or not mix.has(true) { continue }
+    if nearby(point).all(near => lamps_on(plan, rig, near) == mix) { found[mix] = point }
+  }
+
+  found.values()
+}
+
+fn lamps_on(plan: Plan, rig: Rig, point: Point) -> List<Bool> {
+  List.filled_by(plan.lamps.size, lamp => {
+    plan.wedge_of(rig, lamp) is some(wedge)
+      and wedge.contains(point)
+      and plan.is_clear(wedge.tip, point)
+  })
 }
