@@ -29,18 +29,33 @@ pub fn cast(buildings: [Building], wedge: Wedge) -> Beam {
   Beam { tip, rim: hits.map(hit => hit.spot), lit_walls }
 }
 
-// The rim only bends at a corner, so those are the only rays that are needed, besides the edges.
+// The rim only bends at a corner, or where the walls of overlapping buildings cross. So those are
+// the only rays that are needed, besides the edges.
 fn ray_bearings(wedge: Wedge, walls: [Edge]) -> List<F64> {
   (left, spread) = (F64(wedge.left_edge()), F64(wedge.spread))
 
   // Even the edges are a hair inside the wedge, so that neither meets a corner exactly.
   var turns: List<F64> = [hair, spread - hair]
-  for wall in walls {
-    turn = ((wall.start - Vector.of(wedge.tip)).degrees() - left).floor_mod(360.0)
+  for bend in walls.map(wall => wall.start) + crossings(walls) {
+    turn = ((bend - Vector.of(wedge.tip)).degrees() - left).floor_mod(360.0)
     turns.extend([turn - hair, turn + hair].filter(near => 0.0 < near < spread))
   }
 
   turns.sorted().map(turn => left + turn)
+}
+
+fn crossings(walls: [Edge]) -> List<Vector> {
+  var found = List<Vector>()
+  for index, wall in walls {
+    for other in walls[..index] {
+      (start, end) = (other.offset_of(wall.start), other.offset_of(wall.end))
+      if start * end < 0.0 and wall.offset_of(other.start) * wall.offset_of(other.end) < 0.0 {
+        found.push(wall.start + (wall.end - wall.start) * (start / (start - end)))
+      }
+    }
+  }
+
+  found
 }
 
 fn first_hit(tip: Vector, degrees: F64, walls: [Edge]) -> Hit? {

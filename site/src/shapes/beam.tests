@@ -1,3 +1,4 @@
+import ../rules/geometry { Point }
 import ../rules/paving { middle_of, stone_count }
 import ../rules/plan { Plan }
 import ../rules/samples { at, block, rig_of }
@@ -41,6 +42,35 @@ test "the drawn light is the light that the rules count" (
   buildings = [block(80, 80, 120, 120), block(120, 90, 200, 110), block(0, 0, 40, 30), triangle]
   if buildings.any(building => building.covers(at(x, y))) { return }
   expect_drawn_truly(buildings, Wedge { tip: at(x, y), aim, spread })
+}
+
+type Triangles = List<(Point, Point, Point)> where it.size <= 5
+
+// A saved suburb can have buildings that overlap, and a pole anywhere in the street.
+test "the drawn light is true among any buildings" (
+  triangles: Triangles,
+  tip: Point,
+  aim: Bearing,
+  spread: Spread,
+) {
+  buildings = triangles
+    .filter_map(((a, b, c)) => Building.of([a, b, c]) else Building.of([c, b, a]))
+    .filter(building => not building.covers(tip))
+  expect_drawn_truly(buildings, Wedge { tip, aim, spread })
+}
+
+test "light reaches right into the corner where two buildings overlap" {
+  buildings = [block(20, 120, 180, 140), block(120, 20, 140, 180)]
+  expect_drawn_truly(buildings, Wedge { tip: at(50, 70), aim: 135, spread: 90 })
+
+  thin = [[at(3, 0), at(0, 6), at(0, 0)], [at(2, 5), at(0, 1), at(0, 0)]]
+  splinters = thin.map(corners => Building.of(corners) else panic("it's convex"))
+  expect_drawn_truly(splinters, Wedge { tip: at(0, 24), aim: 0, spread: 10 })
+}
+
+test "a lamp on the district's edge is drawn truly, whichever way it faces" {
+  tip = each(at(0, 0), at(0, 100), at(200, 200), at(100, 200))
+  expect_drawn_truly([block(80, 80, 120, 120)], Wedge { tip, aim: each(0..8) * 45, spread: 120 })
 }
 
 test "only the wall that faces the lamp is lit" {

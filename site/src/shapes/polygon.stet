@@ -7,6 +7,11 @@ pub data Edge { start: Vector, end: Vector }
 pub fn Edge.length(self) -> F64 { (@end - @start).length() }
 pub fn Edge.direction(self) -> Vector { (@end - @start) / @length() }
 
+// This has one sign on each side of the edge's line, and grows in step with the distance from it.
+pub fn Edge.offset_of(self, spot: Vector) -> F64 {
+  (@end.x - @start.x) * (spot.y - @start.y) - (@end.y - @start.y) * (spot.x - @start.x)
+}
+
 pub data Polygon { corners: List<Vector> }
 
 pub fn Polygon.of(building: Building) -> Polygon {
