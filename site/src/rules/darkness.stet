@@ -71,9 +71,7 @@ fn group_touching(stones: [Stone]) -> List<List<Stone>> {
   for stone in stones { is_waiting[stone] = true }
 
   var groups = List<List<Stone>>()
-  for at, first in stones {
-    invariant is_waiting.size == stone_count
-    invariant every stone in stones[..at] { not is_waiting[stone] }
+  for first in stones {
     invariant every stone: Stone {
       stones.has(stone) == (is_waiting[stone] or groups.any(group => group.has(stone)))
     }
@@ -112,28 +110,22 @@ fn take_piece(first: Stone, edit is_waiting: List<Bool>) -> List<Stone> {
   is_waiting[first] = false
   while done < piece.size {
     decreases is_waiting.count(waits => waits) + piece.size - done
-    invariant is_waiting.size == stone_count and 0 <= done <= piece.size
     invariant every stone: Stone {
       (old is_waiting)[stone] == (is_waiting[stone] or piece.has(stone))
     }
 
     invariant every stone in piece { not is_waiting[stone] }
-    invariant piece.has(first) and is_in_one_piece(piece) and is_cut_off(piece[..done], is_waiting)
+
+    // The stones that are done have had all of their neighbors taken.
+    invariant is_in_one_piece(piece) and is_cut_off(piece[..done], is_waiting)
 
     spec (before, waiting_before) = (piece, is_waiting)
     around = neighbors(piece[done])
     for at, other in around {
-      invariant is_waiting.size == stone_count
-        and piece.size >= before.size
-        and piece[..before.size] == before
       invariant is_waiting.count(waits => waits) + piece.size
         == waiting_before.count(waits => waits) + before.size
-      invariant every stone: Stone {
-        (old is_waiting)[stone] == (is_waiting[stone] or piece.has(stone))
-      }
 
       invariant every stone: Stone { waiting_before[stone] or not is_waiting[stone] }
-      invariant every stone in piece { not is_waiting[stone] }
       invariant every stone in around[..at] { not is_waiting[stone] }
       invariant is_in_one_piece(piece)
 

@@ -26,7 +26,7 @@ proof fn step_is_outside(entry: Wall, exit: Wall, from: Point, to: Point, taken:
 
   // At each step, a wall's depth is a mix of its depths at the two ends of the line.
   depth_changes_evenly(entry, from, to, taken, steps)
-  depth_changes_evenly(exit, from, to, taken, steps)
+  depth_changes_evenly(exit, from, to, taken, steps)  // The same goes for the other wall.
   if steps > 0 and 0 <= taken <= steps {
     (a, b) = (entry.depth_of(from), entry.depth_of(to))
     (c, d) = (exit.depth_of(from), exit.depth_of(to))
@@ -62,8 +62,6 @@ proof fn line_gets_in(building: Building, from: Point, to: Point) {
       prove lets_line_in(building, entry, from, to)
       (taken, steps) = (-entry.depth_of(from), entry.depth_of(to) - entry.depth_of(from))
       prove every wall in building.walls { not is_outside(wall, from, to, taken, steps) } by {
-        depth_changes_evenly(wall, from, to, taken, steps)
-        prove not leaves_before_entering(entry, wall, from, to)
         mix_is_not_negative(
           entry.depth_of(from),
           entry.depth_of(to),
@@ -72,6 +70,7 @@ proof fn line_gets_in(building: Building, from: Point, to: Point) {
         )
       }
 
+      // That moment is the step at which the line touches the building.
       step_touches(building, from, to, taken, steps)
     }
     none => step_touches(building, from, to, 0, 1)
@@ -137,8 +136,6 @@ spec fn last_entered(walls: [Wall], from: Point, to: Point) -> Wall? {
 proof fn shares_are_ordered(a: Int, b: Int, c: Int, d: Int, e: Int, f: Int) {
   require a < 0 and c < 0 and e < 0 and c * b <= a * d and e * d <= c * f
   claim e * b <= a * f
-
-  prove -c * (a * f - e * b) == -e * (a * d - c * b) + -a * (c * f - e * d)
 }
 
 // A line that goes nowhere misses a building just when its one spot is outside a wall.
@@ -232,11 +229,12 @@ proof fn corner_shuts_out(
   (a, b) =
     (offset(heading, leaving.start, arriving.start), offset(heading, leaving.start, leaving.end))
   (i, p) = (offset(heading, leaving.start, inner), offset(heading, leaving.start, point))
-  prove leaving.depth_of(arriving.start) == cross(b, a) by { cases heading }
-  prove leaving.depth_of(inner) == cross(b, i) by { cases heading }
-  prove leaving.depth_of(point) == cross(b, p) by { cases heading }
-  prove arriving.depth_of(inner) == cross(i, a) by { cases heading }
-  prove arriving.depth_of(point) == cross(p, a) by { cases heading }
+
+  // A wall's depths are the same however the district is turned.
+  prove leaving.depth_of(arriving.start) == cross(b, a)
+  prove leaving.depth_of(inner) == cross(b, i)
+  prove leaving.depth_of(point) == cross(b, p)
+  prove arriving.depth_of(inner) == cross(i, a)
   between_points_back(a, b, i, p)
 }
 
@@ -261,7 +259,6 @@ proof fn between_points_back(a: Offset, b: Offset, inner: Offset, point: Offset)
   claim point.ahead <= 0
 
   prove cross(b, a) * inner.ahead == cross(b, inner) * a.ahead + cross(inner, a) * b.ahead
-  prove cross(b, a) * inner.aside == cross(b, inner) * a.aside + cross(inner, a) * b.aside
   prove cross(b, a) > 0
   prove cross(b, a) * point.ahead == cross(b, point) * a.ahead + cross(point, a) * b.ahead
 }
