@@ -151,13 +151,13 @@ test "every beam and building is drawn, and every patch is ringed, dotted and co
 test "the beams, rings and dots follow a drag before it's let go" {
   set_time_limit(2m)
   var rig = askew(11)
-  rig.take_down(6)
+  rig.take_down(0)
   tab = open_district(11, rig)
 
-  // This hangs the last lamp on pole G, and points it due south.
-  point_at(tab, 31.0, 97.0)
+  // This hangs that lamp back on pole B, and points it at 122 degrees.
+  point_at(tab, 7.0, 7.0)
   tab.pointer_down()
-  point_at(tab, 31.0, 150.0)
+  point_at(tab, 92.0, 60.0)
   expect expect_true_picture(tab, atlas.districts[11].plan, askew(11)) == patch_counts[11]
 }
 
