@@ -15,7 +15,7 @@ There are twelve districts, and the page can survey up to 24 suburbs of its own 
 - **Hint** chalks up one lamp's pole, and then its aim.
 - With a keyboard, Tab and Enter choose lamps and poles, and the left and right arrows turn. The **?** button lists the rest.
 
-Your lamps, wins and suburbs are saved in the browser.
+Your lamps, wins and suburbs are saved in the browser. If one of those entries is damaged, only that one is lost. If the text isn't JSON at all, the page starts afresh. Either way, the next save keeps the damaged text aside, under another key.
 
 ## What counts as dark
 
@@ -25,19 +25,23 @@ Every stone of a patch is dotted. A sliver is circled whole, and a sprawling pat
 
 ## The rules, and how they're kept
 
-The rules are in site/src/rules, in whole numbers. `stet prove` proves their claims for every input.
+The rules are in site/src/rules, in whole numbers. `stet prove` proves their claims for every input. No proof reaches the canvas or the browser's storage.
 
 | Rule | Proved | Only tested |
 |-|-|-|
-| Light never passes through a building. | A point counts as lit only if it's in a lamp's wedge, and no point of the line from that lamp is on or in a building. | That a line which misses every building is let through. That a wedge has its lamp's pole, aim and angle. That the beams on the canvas, which are worked out separately, cover the same stones. |
-| Each pole holds at most one lamp. | No arrangement can have two lamps on one pole, and no two of a district's poles stand on one spot. | That saved text which breaks this is refused. |
-| Every dark patch that prevents a win is pointed out. | The patches that are found hold exactly the stones that prevent a win, and finding them always finishes. Each patch's ring encloses at least one of its stones, and all of them if their middles fit in a 34-meter square. The meter's figure is 100 only when there's no patch. | That each patch is in one piece, and so has a ring to itself. That the rings and dots are drawn. |
-| A district is offered only after a full lighting has been checked. | A `District` can't exist without an arrangement of its own lamps that leaves no stone dark, and that arrangement wins. The check refuses nothing that's sound. | That the screens offer nothing else, though they take only a `District`. That the planner finds lightings. |
-| Each completed district joins the map. | Recording a move marks its district as lit only if the move wins or it was lit already, always does so for a win, and never unmarks one. The map's list shows as lit just those that are marked. | That each move is recorded and saved, and the map's picture. |
+| Light never passes through a building. | A point counts as lit exactly when it's in a lamp's wedge, and no point of the line from that lamp is on or in a building. Each wedge has its lamp's pole, aim and angle. | That a wedge holds the points within half its angle of its aim. That a beam's outline, which is worked out separately, covers the same stones, among any buildings. That the board, the map and the searchlights draw those outlines. |
+| Each pole holds at most one lamp. | No arrangement can have two lamps on one pole, and no two of a district's poles stand on one spot. | That a saved arrangement which breaks this is dropped, and takes nothing else with it. |
+| Every dark patch that prevents a win is pointed out. | The stones pave the whole district, and one is dark exactly when its middle is neither lit nor built on. The patches hold exactly the stones that prevent a win, and finding them always finishes. Each patch is in one piece, touches no other, and has its own ring. That ring encloses at least one of its stones, and all of them if their middles fit in a 34-meter square. The meter's figure is 100 only when there's no patch. | That every patch's ring and dots are drawn, even during a drag. That a sprawling patch's ring is at its heart. The meter's other figures. |
+| A district is offered only after a full lighting has been checked. | A `District` can't exist without an arrangement of its own lamps that leaves no stone dark, and that arrangement wins. No district is won with no lamp hung, and no pole is on or in a building. No building covers ground outside the box round its corners. The check is given all of a draft's buildings, poles and lamps, and refuses no plan that's sound. | That the screens offer nothing else, though they take only a `District`. That sound corners are accepted as a building. That the planner finds lightings. |
+| Each completed district joins the map. | Recording a move keeps its lamps, marks its district as lit only if the move wins or it was lit already, always does so for a win, and never unmarks one. The map's list shows as lit just those that are marked. Each of the three handlers that move lamps calls `commit`, which calls `saved.record` whenever the lamps have changed. | That `commit` comes after the move, and records the lamps that are shown. That a record is saved, and survives a reload, a second tab and damage to other entries. The map's picture. |
 
-The twelve districts are checked as the page is built. A suburb is checked when it's made, and again whenever it's read from storage. A saved win is trusted, and isn't checked again.
+The twelve districts are checked as the page is built. A suburb is checked when it's made, and again whenever it's read from storage. Saved lamps are checked as they're read. A saved win is trusted, and isn't checked again.
 
-Page tests cover the mouse, fingers and keys, drags that are interrupted, Undo, hints, reloads, a second tab and a phone's screen. Nothing tests how the sounds sound.
+The claims about handlers rest on Stet's experimental model of a page. They name today's ways of moving a lamp, so a `tested claim` also checks, after every event of every page test, that no move is waiting to be recorded.
+
+The pictures are tested by reading pixels back at points that the rules pick, and not at every stone. In each of the twelve districts, that's every beam, building, ring and patch of one arrangement, and a shadow of each building that casts a wide one. A suburb's beams are tested only as outlines.
+
+Page tests also cover the mouse, fingers and keys, drags that are interrupted, Undo, hints and a phone's screen. Nothing tests how the sounds sound. Two tabs that save within a few milliseconds of each other can lose one of the two moves, since the browser has no lock on that storage.
 
 ## Where things are, in site/src
 
@@ -47,7 +51,7 @@ Page tests cover the mouse, fingers and keys, drags that are interrupted, Undo, 
 | city/ | the twelve districts, the planner that chose their poles and lamps, suburbs, and progress |
 | play/ | what presses, drags, keys and hints do, with no page in it |
 | shapes/ | the outlines of beams, roofs and the map |
-| paint/ | drawing those on a canvas |
+| paint/ | drawing those on a canvas, and the tests that read it back |
 | views/ | the two screens and their parts |
 
 Of Stet's own parts, the page uses the look, icons, dialog, tooltips, shortcuts and extra/undo. It leaves out extra/zoomable and extra/gestures, since a district always fits the screen and every drag on it already moves a lamp or a beam. It leaves out toasts, since a win's message has to stay, and mustn't cover the district.
