@@ -39,6 +39,14 @@ test "the lamps are where they were left after a reload" {
   expect places(tab) == ["In the tray", "Pole D, facing 84°"]
 }
 
+test "a move in one tab keeps the lamps that another tab has hung in that district" {
+  (first, second) = (open_tab("/?district=1"), open_tab("/?district=1"))
+  hang(first, at(72, 54), 90)
+  second.press_in("Pole D", "enter")
+  first.reload()
+  expect places(first) == ["Pole B, facing 90°", "Pole D, facing 84°"]
+}
+
 // This is the first district's rig as it's saved, with these mounts.
 fn first_rig(mounts: Str) -> Text { `[0,{"mounts":[` + mounts + `]}]` }
 
