@@ -107,14 +107,18 @@ fn take_step(tab: BrowserTab, step: Step) {
 
 fn places_in(rig: Rig) -> List<Text> { [0, 1].map(lamp => words.lamp_place(rig, lamp)) }
 
-// After each step, what's saved is what's shown, and the map has the last lamps that were shown to
-// win. Returns how many different lightings won.
-fn play(steps: [Step]) -> Size {
-  tab = open_aimed_at(238)
+// The tabs take turns, of three steps each. After each step, what's saved is what they all show,
+// and the map has the last lamps that were shown to win. Returns how many different lightings won.
+fn play(steps: [Step], tab_count: Size = 1) -> Size {
+  var tabs: List<BrowserTab> = [open_aimed_at(238)]
+  while tabs.size < tab_count { tabs.push(open_tab("/?district=1")) }
+
   var last_win: List<Text>? = none, wins = Set<List<Text>>()
-  for step in steps {
+  for index, step in steps {
+    tab = tabs[index / 3 % tab_count]
     take_step(tab, step)
     shown = places(tab)
+    for other in tabs { expect places(other) == shown }
     if tab.is_visible(won) {
       last_win = shown
       wins.add(shown)
@@ -162,4 +166,11 @@ test "whatever is done, what's saved is what's shown" {
   var rng = random.new(each(0..3)), steps = List<Step>()
   for _ in 0..30 { steps.push(random_step(edit rng)) }
   expect play(steps) > 0
+}
+
+test "whatever is done in either of two tabs, both show what's saved" {
+  set_time_limit(3m)
+  var rng = random.new(each(3..5)), steps = List<Step>()
+  for _ in 0..30 { steps.push(random_step(edit rng)) }
+  expect play(steps, tab_count: 2) > 0
 }
