@@ -28,6 +28,17 @@ pub fn Bench.new(take plan: Plan, take saved: Rig? = none) -> Bench {
   Bench { plan, rig }
 }
 
+// Takes over the lamps that another tab has saved. What could be undone is forgotten, since Undo
+// would erase that tab's work.
+pub fn Bench.follow(edit self, rig: Rig) {
+  claim @rig == (if @plan.fits(rig) { rig } else { old @rig })
+
+  if not @plan.fits(rig) { return }
+  @rig = rig
+  @history.clear()
+  @is_nudging = false
+}
+
 pub fn Bench.can_undo(self) -> Bool { @history.can_undo() }
 pub fn Bench.can_redo(self) -> Bool { @history.can_redo() }
 

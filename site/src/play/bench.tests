@@ -40,6 +40,16 @@ test "a saved rig from some other plan is ignored" {
   expect Bench(courtyard(), Rig(9)).rig == Rig(3)
 }
 
+test "Undo goes back to the lamps that another tab saved, and no further" {
+  var bench = Bench(courtyard(), rig_of(courtyard(), [(0, 10)]))
+  bench.nudge(1)
+  theirs = rig_of(courtyard(), [(1, 20), (2, 30)])
+  bench.follow(theirs)
+  bench.nudge(1)
+  bench.undo()
+  expect bench.rig == theirs and not bench.can_undo()
+}
+
 type Few = Int where 0 <= it < 3
 type Move = use(Few) | pick(Few) | nudge(i8) | take_down | clear | undo | redo
 

@@ -32,6 +32,7 @@ pub view Workshop(number: Size, district: District, next: Lot?) {
 
   live bench = @session.bench
   live settled = @session.bench.rig
+  live newest_saved = saved.so_far.latest.get(number)
   live is_won = district.is_won_by(@settled)
   live rig = @session.rig()
   live street_stones = darkness.street_stone_count(district.plan)
@@ -46,7 +47,7 @@ pub view Workshop(number: Size, district: District, next: Lot?) {
     power: @power,
   }
 
-  // No move goes unrecorded. Lamps are moved only by these three functions, and each then commits.
+  // No move goes unrecorded. A player moves lamps only by these three functions, and each commits.
   claim never uses Bench.settle except [run, use_pole, let_go]
   claim never uses Bench.nudge except [run]
   claim never uses Bench.undo except [run]
@@ -95,6 +96,16 @@ pub view Workshop(number: Size, district: District, next: Lot?) {
   fn press_key(event: KeyEvent) {
     if event.key == "Escape" { @session.cancel() }
     if @keys.press(event, command.all_shortcuts) is some(chosen) { run(chosen) }
+  }
+
+  // Otherwise the next move here would be saved over what another tab has done in this district.
+  task follow_other_tabs {
+    restart on @newest_saved
+
+    if @newest_saved is some(theirs) and theirs != @last_saved {
+      @session.interrupt().follow(theirs)
+      @last_saved = @settled
+    }
   }
 
   // The saved lamps may win a district whose saved win was damaged.
