@@ -1,7 +1,8 @@
 import json
 import test_tabs { becomes_true, css, open_tab }
 import ../city/draft { Draft, Lamp, Spot }
-import ./player { open_with_lit, solve, stored }
+import ../city/progress { Progress }
+import ./player { open_with, open_with_lit, places, solve, stored, with_lit }
 
 with test_tabs
 
@@ -47,4 +48,17 @@ test "a saved suburb that has no street isn't offered" {
   tab.store(:local, "progress", json.encode(progress))
   tab.visit("/?district=13")
   expect tab.is_visible("1 of 12 districts lit") and not tab.has_text(css("main"), "Solid End")
+}
+
+// The first suburb has the streets and lamps of that district of the old city.
+fn with_suburb_like(number: Size) -> Progress {
+  var progress = with_lit([0])
+  progress.add_suburb(0, Draft { ..old_city.drafts[number], name: "Alder Green" })
+  progress
+}
+
+test "a suburb that another tab has surveyed afresh is played with its own lamps" {
+  tab = open_with("/?district=13", with_suburb_like(1))
+  tab.store(:local, "progress", json.encode(with_suburb_like(11)))
+  expect places(tab) == List.filled(7, "In the tray".text())
 }
