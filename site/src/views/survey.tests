@@ -1,5 +1,5 @@
 import json
-import test_tabs { becomes_true, css, open_tab }
+import test_tabs { BrowserTab, TestColor, becomes_true, css, open_blank_tab, open_tab, wait }
 import ../city/draft { Draft, Lamp, Spot }
 import ../city/progress { Progress }
 import ./player { open_with, open_with_lit, places, solve, stored, with_lit }
@@ -61,4 +61,30 @@ test "a suburb that another tab has surveyed afresh is played with its own lamps
   tab = open_with("/?district=13", with_suburb_like(1))
   tab.store(:local, "progress", json.encode(with_suburb_like(11)))
   expect places(tab) == List.filled(7, "In the tray".text())
+}
+
+// The colors of a canvas, on a grid of six points by six.
+fn picture(tab: BrowserTab, canvas: Str) -> List<TestColor> {
+  wait(100ms)
+  step = tab.bounding_box(canvas).width / 7.0
+  List.filled_by(36, i => tab.color_at(canvas, F64(1 + i % 6) * step, F64(1 + i / 6) * step))
+}
+
+test "whichever suburb replaces another, each screen shows just what it would if loaded afresh" {
+  set_time_limit(3m)
+  (address, canvas) = each(("/?district=13", "#board"), ("/", "[href='?district=13'] canvas"))
+
+  // The new suburb has as many lamps as the old one, or fewer, or more.
+  (before, after) = each((1, 4), (11, 0), (0, 9))
+  tab = open_blank_tab()
+  tab.set_reduced_motion(true)
+  tab.store(:local, "progress", json.encode(with_suburb_like(before)))
+  tab.visit(address)
+  old_picture = picture(tab, css(canvas))
+
+  tab.store(:local, "progress", json.encode(with_suburb_like(after)))
+  (words, new_picture) = (tab.screen(), picture(tab, css(canvas)))
+  expect new_picture != old_picture
+  tab.reload()
+  expect tab.screen() == words and picture(tab, css(canvas)) == new_picture
 }

@@ -47,6 +47,9 @@ pub view Workshop(number: Size, district: District, next: Lot?) {
     power: @power,
   }
 
+  // The lamps that are moved are those of the district that's shown and judged.
+  tested claim @bench.plan == district.plan
+
   // No move goes unrecorded. A player moves lamps only by these three functions, and each commits.
   claim never uses Bench.settle except [run, use_pole, let_go]
   claim never uses Bench.nudge except [run]
