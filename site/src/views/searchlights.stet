@@ -13,6 +13,7 @@ const pixels = 400
 
 pub view Searchlights(plan: Plan) {
   <canvas
+    key={plan}
     aria-hidden="true"
     width={pixels}
     height={pixels}
