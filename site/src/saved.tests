@@ -1,5 +1,5 @@
 import json
-import test_tabs { BrowserTab, css, open_blank_tab, open_tab }
+import test_tabs { BrowserTab, becomes_true, css, open_blank_tab, open_tab }
 import ./city/atlas
 import ./rules/samples { at }
 import ./views/player { hang, meter, places, point_at, solve, with_lit }
@@ -106,6 +106,22 @@ test "a district whose win was damaged rejoins the map when its winning lamps ar
   expect tab.is_visible(won)
   tab.click("See it on the map")
   expect tab.is_visible("1 of 12 districts lit")
+}
+
+test "a saved win whose lamps leave the streets dark isn't on the map" {
+  tab = open_with_text("/", `{"lit":[` + first_rig(`{"pole":3,"aim":65},null`) + `]}`)
+  expect tab.texts(css(".tally")) == ["0 of 12 districts lit"]
+}
+
+test "a new suburb doesn't inherit the win of one that's missing from what's saved" {
+  set_time_limit(2m)
+  var progress = with_lit([0])
+  progress.record(12, atlas.districts[1], atlas.districts[1].solution)
+  tab = open_with_text("/", json.encode(progress))
+  tab.click("Survey a new suburb")
+  expect becomes_true(2s, () => tab.texts(css("h1")) == ["Alder Green"])
+  tab.click("City map")
+  expect tab.texts(css(".tally")) == ["1 of 13 districts lit"]
 }
 
 test "a district can still be won when the browser won't save" {
