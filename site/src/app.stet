@@ -14,7 +14,7 @@ view Page(district: Text = "") at "/" {
   // A number isn't enough for the key, since another tab may have surveyed its suburb afresh.
   match lot_at(district) {
     some(lot) => <Workshop
-      key={(lot.number, lot.district.plan)}
+      key={(lot.number, copy lot.district.plan)}
       number={lot.number}
       district={lot.district}
       next={lots.easiest_waiting(saved.all_lots)}
