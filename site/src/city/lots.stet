@@ -7,7 +7,13 @@ import ./suburbs
 
 pub type Supply = cut_off | waiting | lit(Rig)
 
-pub data Lot { key number: Size, district: District, supply: Supply }
+pub type Lot {
+  pub readonly key number: Size,
+  pub readonly district: District,
+  pub readonly supply: Supply,
+}
+  // Whatever was saved, a district glows only with lamps that win it.
+  claim if @supply is :lit(rig) { @district.is_won_by(rig) }
 
 pub fn Lot.is_lit(self) -> Bool { @supply is :lit(_) }
 
