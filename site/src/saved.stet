@@ -11,11 +11,15 @@ live slot = storage.slot("progress", Progress(), from_text: Progress.read)
 
 pub live so_far = @slot.value
 
-// The suburbs are checked afresh whenever they're read, and not each time that a lamp is moved.
+// The suburbs and the wins are checked afresh when they change, and not each time that a lamp
+// moves.
 live drafts = @so_far.suburbs
+live saved_wins = @so_far.lit
 live suburbs = @drafts.map(draft => draft.checked())
 
-pub live all_lots = lots.of(atlas.districts.map(district => some(district)) + @suburbs, @so_far)
+pub live all_lots = lots.of(atlas.districts.map(district => some(district)) + @suburbs, @saved_wins)
+
+pub fn is_lit(number: Size) -> Bool { @all_lots.any(lot => lot.number == number and lot.is_lit()) }
 
 pub fn add_suburb(index: Size, suburb: Draft) { @slot.change(it => it.add_suburb(index, suburb)) }
 

@@ -101,7 +101,8 @@ test "text that couldn't all be read is kept aside when it's saved over" {
 }
 
 test "a district whose win was damaged rejoins the map when its winning lamps are seen" {
-  text = `{"lit":[` + first_rig(`"oops"`) + `],"latest":` + json.encode(with_lit([0]).latest) + `}`
+  damaged = first_rig(each(`"oops"`, `{"pole":3,"aim":65},null`))
+  text = `{"lit":[` + damaged + `],"latest":` + json.encode(with_lit([0]).latest) + `}`
   tab = open_with_text("/?district=1", text)
   expect tab.is_visible(won)
   tab.click("See it on the map")

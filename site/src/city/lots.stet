@@ -2,7 +2,7 @@
 import ../rules/district { District }
 import ../rules/rig { Rig }
 import ./old_city
-import ./progress { Progress }
+import ./progress { are_side_by_side }
 import ./suburbs
 
 pub type Supply = cut_off | waiting | lit(Rig)
@@ -17,8 +17,9 @@ pub type Lot {
 
 pub fn Lot.is_lit(self) -> Bool { @supply is :lit(_) }
 
-// A none is a saved suburb that failed its check, which leaves a gap in the map.
-pub fn of(districts: [District?], progress: Progress) -> List<Lot> {
+// A none is a saved suburb that failed its check, which leaves a gap in the map. Saved text can be
+// damaged, so each of `saved_wins` counts only if it does win.
+pub fn of(districts: [District?], saved_wins: Map<Int, Rig>) -> List<Lot> {
   claim every number, district in districts {
     district is none or result.any(lot => lot.number == number)
   }
@@ -27,29 +28,46 @@ pub fn of(districts: [District?], progress: Progress) -> List<Lot> {
 
   // Every district that's been won glows, with the lamps that won it, and no other does.
   claim every lot in result {
-    match progress.lit.get(lot.number) {
-      some(rig) => lot.supply == :lit(rig)
-      none => not lot.is_lit()
+    match saved_wins.get(lot.number) {
+      some(rig) if lot.district.is_won_by(rig) => lot.supply == :lit(rig)
+      else => not lot.is_lit()
     }
   }
 
+  wins = List.filled_by(districts.size, number => checked_win(districts, saved_wins, number))
   var lots = List<Lot>()
   for number, found in districts {
     district = found else continue
-    lots.push(Lot { number, district, supply: supply_of(progress, number) })
+    lots.push(Lot { number, district, supply: supply_of(wins, number) })
   }
 
   lots
 }
 
+fn checked_win(districts: [District?], saved_wins: Map<Int, Rig>, number: Size) -> Rig? {
+  (district, rig) = (try districts[number], try saved_wins.get(number))
+  if district.is_won_by(rig) { rig } else { none }
+}
+
+fn supply_of(wins: [Rig?], number: Size) -> Supply {
+  if wins[number] is some(rig) { return :lit(rig) }
+  if has_power(wins, number) { :waiting } else { :cut_off }
+}
+
+// Power comes in at district 0, and spreads from each lit district to those beside it. A suburb has
+// a supply of its own.
+fn has_power(wins: [Rig?], number: Size) -> Bool {
+  if number == 0 or number >= old_city.drafts.size { return true }
+  for other, win in wins {
+    if win is not none and are_side_by_side(number, other) { return true }
+  }
+
+  false
+}
+
 // How many places the map needs, counting any gaps.
 pub fn extent(lots: [Lot]) -> Size {
   if lots.last() is some(lot) { lot.number + 1 } else { 0 }
-}
-
-fn supply_of(progress: Progress, number: Size) -> Supply {
-  if progress.lit.get(number) is some(rig) { return :lit(rig) }
-  if progress.has_power(number) { :waiting } else { :cut_off }
 }
 
 // The district to suggest: of those that are waiting, the one that has the fewest lamps.

@@ -1,4 +1,4 @@
-// Which districts have been lit, and which ones the power can reach next.
+// What a player has done so far, as it's saved.
 import json { Json }
 import ../rules/district { District }
 import ../rules/rig { Rig }
@@ -53,15 +53,4 @@ pub fn Progress.add_suburb(edit self, index: Size, take suburb: Draft) {
 
 pub fn are_side_by_side(a: Size, b: Size) -> Bool {
   (a % columns - b % columns).abs() + (a / columns - b / columns).abs() == 1
-}
-
-// Power comes in at district 0, and spreads from each lit district to those beside it. A suburb has
-// a supply of its own.
-pub fn Progress.has_power(self, number: Size) -> Bool {
-  number == 0
-    or number >= old_city.drafts.size
-    or @lit.has(number)
-    or @lit.any(
-      (other, _) => other >= 0 and other <= number + columns and are_side_by_side(number, other)
-    )
 }

@@ -113,7 +113,7 @@ pub view Workshop(number: Size, district: District, next: Lot?) {
 
   // The saved lamps may win a district whose saved win was damaged.
   task restore_win {
-    if @is_won and not saved.so_far.lit.has(number) { saved.record(number, district, @settled) }
+    if @is_won and not saved.is_lit(number) { saved.record(number, district, @settled) }
   }
 
   task switch_on {
