@@ -23,6 +23,15 @@ test "a suburb is surveyed, survives a reload, and joins the map once it's lit" 
   expect tab.is_visible("2 of 13 districts lit") and tab.is_visible(button)
 }
 
+test "someone who leaves for a district during a survey stays in that district" {
+  set_time_limit(2m)
+  tab = open_with_lit("/", [0])
+  tab.click(button)
+  tab.click("Light Market Square")
+  wait(2s)
+  expect tab.texts(css("h1")) == ["Market Square"]
+}
+
 test "a newcomer isn't offered a suburb" { expect not open_tab("/").is_visible(button) }
 
 test "a saved suburb is offered only if its lighting passes the check" {
