@@ -32,6 +32,25 @@ test "someone who leaves for a district during a survey stays in that district" 
   expect tab.texts(css("h1")) == ["Market Square"]
 }
 
+test "whatever is pressed on the map just before leaving it, the player stays where they went" {
+  set_time_limit(3m)
+  leaves_by_back = each(false, true)
+  tab = open_with_lit("/?district=1", [0])
+  tab.set_frame_rate(4)
+  tab.click("City map")
+  buttons = tab.texts(css("main button"))
+  expect buttons.has(button)
+  for label in buttons { tab.click(label) }
+
+  if leaves_by_back { tab.back() } else { tab.click("Lamplighter's Row, lit") }
+  always(() => tab.address() == "/?district=1", () => wait(5s))
+
+  // Nor does anything that was left half done stop the buttons from working next time.
+  tab.click("City map")
+  tab.click(button)
+  expect becomes_true(2s, () => tab.texts(css("h1")) == ["Alder Green"])
+}
+
 test "a newcomer isn't offered a suburb" { expect not open_tab("/").is_visible(button) }
 
 test "a saved suburb is offered only if its lighting passes the check" {
