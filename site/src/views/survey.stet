@@ -10,10 +10,12 @@ import ../saved
 const most_tries = 30
 
 pub view SurveyButton() {
+  var is_surveying = false
   var has_failed = false
 
-  action survey() {
-    skip if running
+  // Unlike an action, a task stops when the player leaves the map, so it can't pull them back.
+  task survey {
+    run while @is_surveying
 
     @has_failed = false
     index = saved.so_far.suburbs.size
@@ -24,15 +26,16 @@ pub view SurveyButton() {
       suburb = suburbs.survey(index, edit rng) else continue
       saved.add_suburb(index, suburb)
       router.push("?district={old_city.drafts.size + index + 1}")
+      @is_surveying = false
       return
     }
 
-    @has_failed = true
+    (@is_surveying, @has_failed) = (false, true)
   }
 
-  <button aria-busy={survey.running} on.click={survey()}>
+  <button aria-busy={@is_surveying} on.click={@is_surveying = true}>
     <Icon name={icons.compass}/>
-    if survey.running { "Surveying…" } else { "Survey a new suburb" }
+    if @is_surveying { "Surveying…" } else { "Survey a new suburb" }
   </button>
   if @has_failed {
     <p role="alert">"The surveyors found nowhere that could be lit. Try again."</p>
