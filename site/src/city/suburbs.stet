@@ -1,7 +1,7 @@
 // Makes up new districts, for someone who wants more than the old city has.
 import random { Rng }
 import ../rules/district { District }
-import ../rules/geometry { Building }
+import ../rules/geometry { Building, Point }
 import ../shapes/polygon { Polygon }
 import ../shapes/vector { Vector }
 import ./draft { Draft }
@@ -20,6 +20,12 @@ fn name_of(index: Size) -> Text {
 // Makes one try at the suburb with that index. Some tries come to nothing, so call it until one
 // works.
 pub fn survey(index: Size, edit rng: Rng) -> Draft? {
+  // Its lighting leaves no ground dark at any whole meter, between the stones' middles or on them.
+  claim if result is some(draft) {
+    draft.checked() is some(district)
+      and every point: Point { not district.plan.is_dark(district.solution, point) }
+  }
+
   lamp_count = 4 + rng.below(3)
   order = Order { name: name_of(index), lamp_count, pole_count: lamp_count * 2 + 1, steps: 100 }
   draft = try planner.propose(street_plan(edit rng), order, edit rng)
