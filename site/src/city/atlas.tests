@@ -2,10 +2,23 @@ import ../play/bench { Bench }
 import ../shapes/beam
 import ./planner
 import ./suburbs
+import ../rules/samples { at }
 import ../rules/wedge
 
 test "every district can be won by an unsteady hand" {
   planner.expect_playable(districts[each(0..12)])
+}
+
+test "the solutions light every whole meter, but for a speck in Crooked Lane and one in Six Ways" {
+  set_time_limit(2m)
+  number = each(0..12)
+  points = List.filled_by(201 * 201, i => at(i % 201, i / 201))
+  dark = points.filter(point => districts[number].plan.is_dark(districts[number].solution, point))
+  expect dark == (match number {
+    5 => [at(174, 200)]
+    8 => [at(150, 173)]
+    else => []
+  })
 }
 
 test "every lamp is needed in its district's solution" {

@@ -1,7 +1,7 @@
 // Makes up new districts, for someone who wants more than the old city has.
 import random { Rng }
 import ../rules/district { District }
-import ../rules/geometry { Building, Point }
+import ../rules/geometry { Building, Point, side }
 import ../shapes/polygon { Polygon }
 import ../shapes/vector { Vector }
 import ./draft { Draft }
@@ -29,7 +29,29 @@ pub fn survey(index: Size, edit rng: Rng) -> Draft? {
   lamp_count = 4 + rng.below(3)
   order = Order { name: name_of(index), lamp_count, pole_count: lamp_count * 2 + 1, steps: 100 }
   draft = try planner.propose(street_plan(edit rng), order, edit rng)
-  if needs_every_lamp(try draft.checked()) { draft } else { none }
+  district = try draft.checked()
+  if is_lit_throughout(district) and needs_every_lamp(district) { draft } else { none }
+}
+
+// The planner sees only the stones' middles, so it can miss a thin shadow or a narrow alley.
+fn is_lit_throughout(district: District) -> Bool {
+  claim result == every point: Point { not district.plan.is_dark(district.solution, point) }
+
+  for y in 0..=side {
+    invariant every point: Point {
+      point.y >= y or not district.plan.is_dark(district.solution, point)
+    }
+
+    for x in 0..=side {
+      invariant every point: Point {
+        point.y != y or point.x >= x or not district.plan.is_dark(district.solution, point)
+      }
+
+      if district.plan.is_dark(district.solution, Point { x, y }) { return false }
+    }
+  }
+
+  true
 }
 
 pub fn needs_every_lamp(district: District) -> Bool {
