@@ -43,6 +43,14 @@ test "a tap in the dark swings the chosen lamp just far enough to light it" {
   expect bench.rig == bench_with([(0, 136)]).rig and bench.plan.is_lit(bench.rig, at(20, 100))
 }
 
+// The beam's right edge is due east, and the spot is 0.4 degrees past that.
+test "a tap on a sliver of dark at the beam's very edge lights it" {
+  var bench = bench_with([(0, 45)])
+  expect bench.plan.is_dark(bench.rig, at(161, 21))
+  drag(edit bench, (161.0, 21.0), (161.0, 21.0))
+  expect bench.plan.is_lit(bench.rig, at(161, 21))
+}
+
 test "with no lamp up, there's nothing in the street to take hold of" {
   expect Grip.in_district(bench_with([]), mouse(50.0, 50.0)) is none
 }
