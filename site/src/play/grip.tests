@@ -51,6 +51,34 @@ test "a tap on a sliver of dark at the beam's very edge lights it" {
   expect bench.plan.is_lit(bench.rig, at(161, 21))
 }
 
+// Half of the beam is 45 degrees, and a spot can be anywhere round its lamp, to a hundredth of one.
+type Hundredths = Int where 0 <= it < 36_000
+
+test "a tap leaves the lamp facing that spot, and turns it no more than it has to" (
+  aim: Bearing,
+  direction: Hundredths,
+) {
+  plan = Plan { buildings: [], poles: [at(100, 100)], lamps: [90] }
+  var bench = Bench(plan, rig_of(plan, [(0, aim)]))
+
+  // No spot is on a whole degree, where it could be exactly on the beam's edge.
+  degrees = (F64(direction) + 0.5) / 100.0
+  spot = Vector.of(at(100, 100)) + Vector.along(degrees) * 90.0
+  drag(edit bench, (spot.x, spot.y), (spot.x, spot.y))
+
+  after = bench.rig.mounts[0]?.aim else panic("the lamp is still up")
+  if angle_between(aim, degrees) < 45.0 {
+    expect after == aim
+  } else {
+    expect 43.0 < angle_between(after, degrees) < 45.0
+    expect F64(turn_between(aim, after).abs()) < angle_between(aim, degrees) - 43.0
+  }
+}
+
+fn angle_between(aim: Bearing, degrees: F64) -> F64 {
+  Vector.along(F64(aim)).dot(Vector.along(degrees)).acos().to_degrees()
+}
+
 test "with no lamp up, there's nothing in the street to take hold of" {
   expect Grip.in_district(bench_with([]), mouse(50.0, 50.0)) is none
 }
