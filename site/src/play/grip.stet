@@ -45,21 +45,26 @@ fn on_beam(bench: Bench, pointer: Pointer, lamp: Size) -> Grip? {
   wedge = try bench.plan.wedge_of(bench.rig, lamp)
   off_aim = turn_between((pointer.at - Vector.of(wedge.tip)).bearing(), wedge.aim)
   half = wedge.spread / 2
-  offset = if off_aim.abs() <= half { off_aim } else { off_aim.clamp(1 - half, half - 1) }
+  offset = if is_facing(wedge, pointer.at) { off_aim } else { off_aim.clamp(1 - half, half - 1) }
 
   var grip = Grip { pointer, lamp, rig: bench.rig, hold: :swinging(offset) }
   grip.move_to(bench, pointer.at)
   grip
 }
 
+// Nothing is rounded here, since the last of the dark is often a sliver right beside a beam.
+fn is_facing(wedge: Wedge, at: Vector) -> Bool {
+  degrees = (at - Vector.of(wedge.tip)).degrees()
+  (degrees - F64(wedge.left_edge())).floor_mod(360.0) <= F64(wedge.spread)
+}
+
 // The chosen lamp is the answer where it's one of several, and where there's none.
 fn lamp_shining_on(bench: Bench, at: Vector) -> Size {
-  point = at.rounded()
   lamps = [bench.chosen] + List.filled_by(bench.plan.lamps.size, lamp => Size(lamp))
   shining = lamps.first_where(lamp => {
     bench.plan.wedge_of(bench.rig, lamp) is some(wedge)
-      and wedge.contains(point)
-      and bench.plan.is_clear(wedge.tip, point)
+      and is_facing(wedge, at)
+      and bench.plan.is_clear(wedge.tip, at.rounded())
   })
 
   shining else bench.chosen

@@ -51,6 +51,12 @@ test "a tap on a sliver of dark at the beam's very edge lights it" {
   expect bench.plan.is_lit(bench.rig, at(161, 21))
 }
 
+test "a tap in the dark beside another lamp's beam still swings the chosen one" {
+  var bench = bench_with([(1, 225), (0, 45)])
+  drag(edit bench, (100.0, 20.4), (100.0, 20.4))
+  expect bench.rig == bench_with([(1, 289), (0, 45)]).rig
+}
+
 // Half of the beam is 45 degrees, and a spot can be anywhere round its lamp, to a hundredth of one.
 type Hundredths = Int where 0 <= it < 36_000
 
