@@ -96,6 +96,17 @@ test "a second finger is ignored, and an interrupted touch changes nothing" {
   expect places(tab) == ["In the tray", "In the tray"]
 }
 
+test "a stray touch that's interrupted doesn't end the mouse's drag" {
+  tab = open_tab("/?district=1")
+  point_at(tab, 72.0, 54.0)
+  tab.pointer_down()
+  point_at(tab, 72.0, 104.0)
+  tab.finger_down(css(".advice"), 20.0, 20.0)
+  tab.cancel_touch()
+  tab.pointer_up()
+  expect places(tab)[0] == "Pole B, facing 180°"
+}
+
 // The street covers 14,688 square meters. From pole B, 50 degrees due south makes a triangle with
 // sides of 58.8 and 87.5 meters, which is 1,971 of them.
 test "the meter gives the share of the street that's lit" {
