@@ -107,6 +107,26 @@ test "a stray touch that's interrupted doesn't end the mouse's drag" {
   expect places(tab)[0] == "Pole B, facing 180°"
 }
 
+test "wherever another pointer lands, and however it ends, a drag comes out the same" {
+  set_time_limit(2m)
+  is_canceled = each(false, true)
+  tab = open_tab("/?district=1")
+  point_at(tab, 72.0, 54.0)
+  tab.pointer_down()
+  point_at(tab, 72.0, 104.0)
+
+  for target in ["#stage", "[aria-label='Pole D']", ".lamp:last-child", ".advice", "h1"] {
+    tab.finger_down(css(target), 20.0, 20.0)
+    tab.finger_move(css(target), 60.0, 90.0)
+    if is_canceled { tab.cancel_touch() } else { tab.finger_up() }
+    expect (target, places(tab)) == (target, ["Pole B, facing 180°", "In the tray"])
+  }
+
+  point_at(tab, 122.0, 54.0)
+  tab.pointer_up()
+  expect places(tab) == ["Pole B, facing 90°", "In the tray"]
+}
+
 // The street covers 14,688 square meters. From pole B, 50 degrees due south makes a triangle with
 // sides of 58.8 and 87.5 meters, which is 1,971 of them.
 test "the meter gives the share of the street that's lit" {
