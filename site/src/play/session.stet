@@ -40,6 +40,11 @@ pub fn Session.release(edit self, pointer_id: Int) {
   if @grip.take() is some(grip) { grip.let_go(edit @bench) }
 }
 
+// The browser has taken this pointer over, as it does a finger that starts to scroll.
+pub fn Session.lose_pointer(edit self, pointer_id: Int) {
+  if @grip?.pointer.id == pointer_id { @cancel() }
+}
+
 pub fn Session.cancel(edit self) { @grip = none }
 
 // Any other change ends the drag first, which would otherwise overwrite it on being let go.

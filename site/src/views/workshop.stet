@@ -143,7 +143,7 @@ pub view Workshop(number: Size, district: District, next: Lot?) {
     class.dragging={@session.is_dragging()}
     on.pointermove={if @session.is_dragging() { @session.move(pointer_of(event)) }}
     on.pointerup={let_go(event.id)}
-    on.pointercancel={@session.cancel()}
+    on.pointercancel={@session.lose_pointer(event.id)}
     on.keydown={press_key(event)}
   >
     <header>
