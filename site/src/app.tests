@@ -115,6 +115,12 @@ test "the map and the largest district fit a phone, held either way" {
   expect board.width > 320.0 and board.y >= 0.0 and board.y + board.height <= F64(height)
 }
 
+test "a district is large enough to play on a small phone that's held sideways" {
+  tab = open_tab("/?district=1")
+  tab.resize(568, 320)
+  expect tab.bounding_box(css("#stage")).width >= 200.0
+}
+
 test "clicking and typing at random breaks nothing" {
   set_time_limit(3m)
   tab = open_with_lit(each("/", "/?district=2"), [0])
