@@ -121,6 +121,46 @@ test "a district is large enough to play on a small phone that's held sideways" 
   expect tab.bounding_box(css("#stage")).width >= 200.0
 }
 
+// These lie on both sides of each size at which the layout changes.
+fn windows() -> List<(Int, Int)> {
+  [320, 400, 576, 577, 680, 1280].flat_map(width => {
+    [220, 280, 360, 512, 513, 800].map(height => (width, height))
+  })
+}
+
+// Whatever sticks out of <main> is cut off, and can't be scrolled to.
+fn expect_nothing_cut_off(tab: BrowserTab, window: (Int, Int)) {
+  main = tab.bounding_box(css("main"))
+  for box in tab.bounding_boxes(css("main :is(h1, a, button)")) {
+    is_across = main.x <= box.x and box.x + box.width <= main.x + main.width
+    is_down = main.y <= box.y and box.y + box.height <= main.y + main.height
+    expect (window, is_across and is_down) == (window, true)
+  }
+}
+
+test "in any window, all of the district shows at a size that can be played" {
+  set_time_limit(3m)
+  tab = open_with_lit("/?district=12", [7])
+  for (width, height) in windows() {
+    tab.resize(width, height)
+    stage = tab.bounding_box(css("#stage"))
+    is_large = stage.width >= min(200.0, 0.75 * F64(min(width, height)))
+    is_whole = stage.y >= 0.0 and stage.y + stage.height <= F64(height)
+    expect (width, height, is_large, is_whole) == (width, height, true, true)
+    expect_nothing_cut_off(tab, (width, height))
+  }
+}
+
+test "in any window, the map's title, links and buttons can all be reached" {
+  set_time_limit(3m)
+  tab = open_with_lit("/", [0])
+  tab.set_frame_rate(4)
+  for (width, height) in windows() {
+    tab.resize(width, height)
+    expect_nothing_cut_off(tab, (width, height))
+  }
+}
+
 test "clicking and typing at random breaks nothing" {
   set_time_limit(3m)
   tab = open_with_lit(each("/", "/?district=2"), [0])
