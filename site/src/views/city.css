@@ -14,7 +14,7 @@ header {
   gap: 1.25rem;
   align-self: start;
   align-content: center;
-  height: 100dvh;
+  min-height: 100dvh;
 }
 
 h1 {
@@ -131,7 +131,7 @@ nav {
     gap: 0.8rem;
     justify-self: center;
     max-width: 30rem;
-    height: auto;
+    min-height: 0;
     padding: 2rem 1.25rem 1rem;
     text-align: center;
   }

@@ -61,7 +61,9 @@ aside {
 
 @media (max-aspect-ratio: 1/1), (max-width: 36rem) {
   .workshop {
-    --board: min(100vw - 0.5rem, 100dvh - 16rem);
+    /* In a short window the district comes first, and the controls are scrolled to. */
+    --least-board: min(18rem, 100dvh - 3rem);
+    --board: min(100vw - 0.5rem, max(100dvh - 16rem, var(--least-board)));
     grid-template: "header" "board" "panel" / minmax(var(--board), min(30rem, 100%));
     gap: 0.4rem;
     align-content: start;
