@@ -44,8 +44,9 @@ pub fn Progress.record(edit self, number: Int, district: District, rig: Rig) {
 
 // This does nothing if another tab has already surveyed the suburb with that index.
 pub fn Progress.add_suburb(edit self, index: Size, take suburb: Draft) {
-  claim identical(@lit, old @lit)
+  claim identical(@lit, old @lit) and identical(@latest, old @latest)
   claim if index == old @suburbs.size { @suburbs.get(index) == old suburb }
+  claim @suburbs.size == (if index == old @suburbs.size { index + 1 } else { old @suburbs.size })
   claim every earlier, draft in old @suburbs { @suburbs.get(earlier) == draft }
 
   if index == @suburbs.size { @suburbs.push(suburb) }
