@@ -9,13 +9,15 @@ pub type District { pub readonly name: Text, pub readonly plan: Plan, pub readon
   claim @plan.fits(@solution)
   claim every stone: Stone { not @plan.is_dark(@solution, middle_of(stone)) }
   // No two poles stand on one spot, which would be a way to put two lamps there.
-  claim every i, pole in @plan.poles {
-    every j in 0..i { @plan.poles[j] != pole }
-  }
+  claim has_separate_poles(@plan)
   claim every pole in @plan.poles { @plan.is_street(pole) }
   claim has_street_to_light(@plan)
 
 fn has_separate_poles(plan: Plan) -> Bool {
+  claim result == every i, pole in plan.poles {
+    every j in 0..i { plan.poles[j] != pole }
+  }
+
   plan.poles.all(pole => plan.poles.count(other => other == pole) == 1)
 }
 
