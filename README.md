@@ -7,6 +7,13 @@ There are twelve districts, and the page can survey up to 24 suburbs of its own 
     stet run --watch    # serves it at http://127.0.0.1:8080
     stet release        # writes the site to site/dist
 
+## Questions for the owner
+
+1. **Should less dark be forgiven?** Only touching stones prevent a win (see "What counts as dark"), so a district can be won with thin shadows left, and no ring on them. The most that a search found was about 40 square meters in all, in The Gasworks. Counting every dark stone would be stricter, and so would smaller stones. Either would take some players' saved wins off the map.
+2. **Should a sprawling patch have more than one ring?** It has one small ring at its heart, and only dots on the rest, however far its arms reach.
+3. **Should the player be told when saved text can't be read?** If it isn't JSON, as when it's been cut short, the page starts afresh without a word. The text is kept, but nothing on the page can bring it back.
+4. **Is it enough that the last save wins?** If two tabs save within a few milliseconds, one move can be lost, since the browser has no lock on that storage. A tab that hasn't yet heard of another's move in the same district also saves over it. Keeping a record for each district would narrow the first of those to one district, but would change what's saved.
+
 ## How to play
 
 - **Tap an empty pole** to hang the next lamp, or drag a lamp there from the tray.
@@ -15,7 +22,9 @@ There are twelve districts, and the page can survey up to 24 suburbs of its own 
 - **Hint** chalks up one lamp's pole, and then its aim.
 - With a keyboard, Tab and Enter choose lamps and poles, and the left and right arrows turn. The **?** button lists the rest.
 
-Your lamps, wins and suburbs are saved in the browser. If one of those entries is damaged, only that one is lost. If the text isn't JSON at all, the page starts afresh. Either way, the next save keeps the damaged text aside, under another key.
+Your lamps, wins and suburbs are saved in the browser. Two tabs on one district show the same lamps, and a move in one clears the other's Undo. Leaving the map stops a survey that's under way.
+
+If a saved entry is damaged, only that one is lost, along with any power that it passed on. A damaged suburb takes its win with it. If the text isn't JSON at all, the page starts afresh. The next save keeps any text that couldn't all be read aside, under another key.
 
 ## What counts as dark
 
@@ -31,17 +40,17 @@ The rules are in site/src/rules, in whole numbers. `stet prove` proves their cla
 |-|-|-|
 | Light never passes through a building. | A point counts as lit exactly when it's in a lamp's wedge, and no point of the line from that lamp is on or in a building. Each wedge has its lamp's pole, aim and angle. | That a wedge holds the points within half its angle of its aim. That a beam's outline, which is worked out separately, covers the same stones, among any buildings. That the board, the map and the searchlights draw those outlines. |
 | Each pole holds at most one lamp. | No arrangement can have two lamps on one pole, and no two of a district's poles stand on one spot. | That a saved arrangement which breaks this is dropped, and takes nothing else with it. |
-| Every dark patch that prevents a win is pointed out. | The stones pave the whole district, and one is dark exactly when its middle is neither lit nor built on. The patches hold exactly the stones that prevent a win, and finding them always finishes. Each patch is in one piece, touches no other, and has its own ring. That ring encloses at least one of its stones, and all of them if their middles fit in a 34-meter square. The meter's figure is 100 only when there's no patch. | That every patch's ring and dots are drawn, even during a drag. That a sprawling patch's ring is at its heart. The meter's other figures. |
-| A district is offered only after a full lighting has been checked. | A `District` can't exist without an arrangement of its own lamps that leaves no stone dark, and that arrangement wins. No district is won with no lamp hung, and no pole is on or in a building. No building covers ground outside the box round its corners. The check is given all of a draft's buildings, poles and lamps, and refuses no plan that's sound. | That the screens offer nothing else, though they take only a `District`. That sound corners are accepted as a building. That the planner finds lightings. |
-| Each completed district joins the map. | Recording a move keeps its lamps, marks its district as lit only if the move wins or it was lit already, always does so for a win, and never unmarks one. The map's list shows as lit just those that are marked. Each of the three handlers that move lamps calls `commit`, which calls `saved.record` whenever the lamps have changed. | That `commit` comes after the move, and records the lamps that are shown. That a record is saved, and survives a reload, a second tab and damage to other entries. The map's picture. |
+| Every dark patch that prevents a win is pointed out. | The stones pave the whole district, and one is dark exactly when its middle is neither lit nor built on. The patches hold exactly the stones that prevent a win, and finding them always finishes. Each patch is in one piece, touches no other, and has its own ring. That ring encloses at least one of its stones, and all of them if their middles fit in a 34-meter square. The meter's figure is 100 only when there's no patch. | The formula for whether a ring encloses a stone, which the claim shares with the code. That every patch's ring and dots are drawn, even during a drag. That a sprawling patch's ring is at its heart. The meter's other figures. |
+| A district is offered only after a full lighting has been checked. | A `District` can't exist without an arrangement of its own lamps that leaves no stone dark, and that arrangement wins. No district is won with no lamp hung, and no pole is on or in a building. No building covers ground outside the box round its corners. The check is given all of a draft's buildings, poles and lamps, and refuses no plan that's sound. A newly surveyed suburb's lighting leaves no ground dark at any whole meter, which is checked on every survey. | That the screens offer nothing else, though they take only a `District`. That sound corners are accepted as a building. That the planner finds lightings. That the twelve districts' lightings also reach every whole meter, but for one point in Crooked Lane and one in Six Ways. |
+| Each completed district joins the map. | Recording a move keeps its lamps, marks its district as lit only if the move wins or it was lit already, always does so for a win, and never unmarks one. The map's list shows as lit just those that are marked, and whose saved lamps do win them. Each of the three handlers that move lamps calls `commit`, which calls `saved.record` whenever the lamps have changed. | That `commit` comes after the move, and records the lamps that are shown. That a record is saved, and survives a reload, a second tab and damage to other entries. Which districts the power has reached. The map's picture. |
 
-The twelve districts are checked as the page is built. A suburb is checked when it's made, and again whenever it's read from storage. Saved lamps are checked as they're read. A saved win is trusted, and isn't checked again.
+The twelve districts are checked as the page is built. A suburb is checked when it's made, and again whenever it's read from storage. Saved lamps are checked as they're read, and so are saved wins. So a change to a district, or to what counts as dark, takes off the map any win that no longer holds.
 
-The claims about handlers rest on Stet's experimental model of a page. They name today's ways of moving a lamp, so a `tested claim` also checks, after every event of every page test, that no move is waiting to be recorded.
+The claims about handlers rest on Stet's experimental model of a page. They name today's ways of moving a lamp, so a `tested claim` also checks, after every event of every page test, that no move is waiting to be recorded. Another checks that the lamps being moved are those of the district that's shown.
 
 The pictures are tested by reading pixels back at points that the rules pick, and not at every stone. In each of the twelve districts, that's every beam, building, ring and patch of one arrangement, and a shadow of each building that casts a wide one. A suburb's beams are tested only as outlines.
 
-Page tests also cover the mouse, fingers and keys, drags that are interrupted, Undo, hints and a phone's screen. Nothing tests how the sounds sound. Two tabs that save within a few milliseconds of each other can lose one of the two moves, since the browser has no lock on that storage.
+Page tests also cover the mouse, fingers and keys, drags that are interrupted, Undo, hints, two tabs that take turns, and windows down to 320 by 220 pixels. Nothing tests how the sounds sound.
 
 ## Where things are, in site/src
 
