@@ -78,8 +78,10 @@ test "a saved suburb that has no street isn't offered" {
   expect tab.is_visible("1 of 12 districts lit") and not tab.has_text(css("main"), "Solid End")
 }
 
+type OldDistrict = Int where 0 <= it < 12
+
 // The first suburb has the streets and lamps of that district of the old city.
-fn with_suburb_like(number: Size) -> Progress {
+fn with_suburb_like(number: OldDistrict) -> Progress {
   var progress = with_lit([0])
   progress.add_suburb(0, Draft { ..old_city.drafts[number], name: "Alder Green" })
   progress
