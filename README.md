@@ -7,19 +7,12 @@ There are twelve districts, and the page can survey up to 24 suburbs of its own 
     stet run --watch    # serves it at http://127.0.0.1:8080
     stet release        # writes the site to site/dist
 
-## Questions for the owner
-
-1. **Should less dark be forgiven?** Only touching stones prevent a win (see "What counts as dark"), so a district can be won with thin shadows left, and no ring on them. The most that a search found was about 40 square meters in all, in The Gasworks. Counting every dark stone would be stricter, and so would smaller stones. Either would take some players' saved wins off the map.
-2. **Should a sprawling patch have more than one ring?** It has one small ring at its heart, and only dots on the rest, however far its arms reach.
-3. **Should the player be told when saved text can't be read?** If it isn't JSON, as when it's been cut short, the page starts afresh without a word. The text is kept, but nothing on the page can bring it back.
-4. **Is it enough that the last save wins?** If two tabs save within a few milliseconds, one move can be lost, since the browser has no lock on that storage. A tab that hasn't yet heard of another's move in the same district also saves over it. Keeping a record for each district would narrow the first of those to one district, but would change what's saved.
-
 ## How to play
 
 - **Tap an empty pole** to hang the next lamp, or drag a lamp there from the tray.
 - **Drag a beam** to swing it. A tap in the dark swings the chosen lamp just far enough to face that spot.
 - **Drag a lamp** to another pole to move it, or off the district to take it down.
-- **Hint** chalks up one lamp's pole, and then its aim.
+- **Hint** says whether your poles can win, and then chalks up one step at a time. A first win with no hint earns a star.
 - With a keyboard, Tab and Enter choose lamps and poles, and the left and right arrows turn. The **?** button lists the rest.
 
 Your lamps, wins and suburbs are saved in the browser. Two tabs on one district show the same lamps, and a move in one clears the other's Undo. Leaving the map stops a survey that's under way.
@@ -30,7 +23,37 @@ If a saved entry is damaged, only that one is lost, along with any power that it
 
 The brief leaves this open. A district is 200 meters square and is paved with 2-meter stones, and a stone is lit if light reaches its middle. One dark stone by itself is forgiven. Two or more that touch, even at a corner, are a patch, and any patch prevents a win. So a hairline of shadow that runs between the stones' middles doesn't count.
 
-Every stone of a patch is dotted. A sliver is circled whole, and a sprawling patch gets a ring at its heart.
+Every stone of a patch is dotted. A sliver is circled whole, and a sprawling patch gets a ring at its heart. A ring that would run off the picture is flattened along its edge, so it's always a closed line.
+
+## Hints
+
+**The verdict.** When every lamp is hung, the first hint says only whether turning can win from these poles. That's exact, over all whole-degree aims, and counts a win that leaves a forgiven stone dark. With a lamp in the tray, hints begin with a step.
+
+**The goal** is a winning lighting that's chosen from the lamps as they stand, by the first of these that works:
+
+1. Turning one lamp.
+2. Turning several.
+3. Hanging one lamp on an empty pole, or having two hung lamps trade poles, and then turning.
+4. The district's checked lighting, with lamps of equal angle standing in for each other so that the fewest move.
+
+A lamp stays in the tray if the goal can do without it. A lamp is turned only if the goal would fail with it left as it is, and that's asked again at each hint, so a harmless nudge isn't sent back.
+
+**The steps.** Each further hint gives one step, in words and in chalk, and all poles come before any aim. A trade is one step. The words are those of the latest step that's still to do. A step is done when its lamp is let go on that pole, or at exactly that aim, and then its chalk goes. A win hides any chalk that's left.
+
+Turning lamps keeps the goal. Hanging a lamp off the goal's pole for it, or taking one down, clears the chalk and the verdict, even by Undo or in another tab. A lamp that's displaced by one going to its goal's pole doesn't count. The verdict goes as soon as any lamp changes poles, since it was about the old ones. A hint is dropped, and costs nothing, if the lamps move while it's being worked out. Chalk doesn't survive a reload.
+
+With a keyboard, Enter on a taken pole only chooses the lamp that's there, unless the lamp that's picked in the tray is chalked for that pole.
+
+## Stars
+
+A district or suburb that's first won with no hint shown in it, not even a verdict, earns a star. Hints are saved as they're shown, so no reload, Undo or second tab wipes one out. Hints after the win cost nothing, and wins from before there were stars have theirs. If the saved list of hints is damaged, nobody can say where they were taken, so every district there is counts as hinted. The wins are kept.
+
+## Limits
+
+- **Some dark is forgiven.** A district can be won with thin shadows left, and no ring on them. The most that a search found was about 40 square meters in all, in The Gasworks.
+- **A patch has one ring,** however far its arms reach. The rest of it is only dotted.
+- **Saved text that isn't JSON starts the page afresh,** without a word. The text is kept, but nothing on the page can bring it back.
+- **The last save wins.** If two tabs save within a few milliseconds, one change can be lost, since the browser has no lock on that storage. A tab that hasn't yet heard of another's move in the same district also saves over it.
 
 ## The rules, and how they're kept
 
