@@ -25,7 +25,11 @@ pub fn forgiven_stone() -> Case { case_of(6, ["A 233", "F 80", "D 167", "J 45"])
 pub fn trade() -> Case { case_of(2, ["G 342", "I 274", "A 100", "B 199"]) }
 pub fn one_move() -> Case { case_of(6, ["J 16", "A 240", "C 200", "D 171"]) }
 pub fn one_in_tray() -> Case { case_of(6, ["J 16", "A 240", "tray", "D 171"]) }
-pub fn two_moves() -> Case { case_of(9, ["G 55", "K 330", "A 220", "D 191", "B 184", "H 102"]) }
+
+pub fn two_moves() -> Case {
+  case_of(9, ["G 55", "K 330", "A 220", "D 191", "B 184", "H 102"])
+}
+
 pub fn all_in_tray() -> Case { Case { number: 11, rig: Rig(7) } }
 
 // A district's checked lighting, after this many careless moves.

@@ -4,7 +4,7 @@
 // tens of thousands of those, but a few dozen settle the matter. So the search meets the needs that
 // it knows of, looks for two stones that are still dark, and adds them as one more.
 import ../rules/darkness
-import ../rules/district { District }
+import ../rules/district { wins }
 import ../rules/geometry { Point }
 import ../rules/paving { Stone, middle_of, neighbors, stone_count, touch }
 import ../rules/plan { Plan }
@@ -21,29 +21,27 @@ pub spec fn is_turning(rig: Rig, turned: Rig, only: Size?) -> Bool {
   }
 }
 
-pub spec fn can_win(district: District, rig: Rig, only: Size?) -> Bool {
-  any turned: Rig { is_turning(rig, turned, only) and district.is_won_by(turned) }
+pub spec fn can_win(plan: Plan, rig: Rig, only: Size?) -> Bool {
+  any turned: Rig { is_turning(rig, turned, only) and wins(plan, turned) }
 }
 
 // A way to win by turning, which keeps a lamp's aim where it easily can.
-pub fn to_win(district: District, rig: Rig, only: Size? = none) -> Rig? {
-  proved require district.plan.fits(rig)
+pub fn to_win(plan: Plan, rig: Rig, only: Size? = none) -> Rig? {
+  proved require plan.fits(rig)
   claim match result {
-    some(turned) => is_turning(rig, turned, only) and district.is_won_by(turned)
-    none => not can_win(district, rig, only)
+    some(turned) => is_turning(rig, turned, only) and wins(plan, turned)
+    none => not can_win(plan, rig, only)
   }
 
   open = open_aims(rig, only)
   var known = List<Need>(), turned = rig
-  while dark_pair(district.plan, turned) is some((first, second)) {
+  while dark_pair(plan, turned) is some((first, second)) {
     invariant is_turning(rig, turned, only)
-    invariant every need in known { is_needed(need, district, rig) }
+    invariant every need in known { is_needed(need, plan, rig) }
 
-    known.push(need_of(district, rig, first, second))
+    known.push(need_of(plan, rig, first, second))
     prove every won: Rig {
-      if is_turning(rig, won, only) and district.is_won_by(won) {
-        needs.is_answer(known, open, won)
-      }
+      if is_turning(rig, won, only) and wins(plan, won) { needs.is_answer(known, open, won) }
     } by {
       prove is_turning(rig, won, none) and needs.allows(open, won)
     }
@@ -101,26 +99,25 @@ pub fn dark_pair(plan: Plan, rig: Rig) -> (Stone, Stone)? {
 }
 
 // Whether every turning that wins meets the need.
-spec fn is_needed(need: Need, district: District, rig: Rig) -> Bool {
+spec fn is_needed(need: Need, plan: Plan, rig: Rig) -> Bool {
   need.by_lamp.size == rig.mounts.size and every turned: Rig {
-    if is_turning(rig, turned, none) and district.is_won_by(turned) { need.is_met_by(turned) }
+    if is_turning(rig, turned, none) and wins(plan, turned) { need.is_met_by(turned) }
   }
 }
 
-fn need_of(district: District, rig: Rig, first: Stone, second: Stone) -> Need {
-  proved require district.plan.fits(rig) and touch(first, second)
-  proved require district.plan.is_street(middle_of(first))
-  proved require district.plan.is_street(middle_of(second))
-  claim is_needed(result, district, rig)
+fn need_of(plan: Plan, rig: Rig, first: Stone, second: Stone) -> Need {
+  proved require plan.fits(rig) and touch(first, second)
+  proved require plan.is_street(middle_of(first))
+  proved require plan.is_street(middle_of(second))
+  claim is_needed(result, plan, rig)
 
-  plan = district.plan
   by_lamp = List.filled_by(plan.lamps.size, lamp => aims_that_light(plan, rig, lamp, [
     middle_of(first),
     middle_of(second),
   ]))
   need = Need { by_lamp }
   prove every turned: Rig {
-    if is_turning(rig, turned, none) and district.is_won_by(turned) { need.is_met_by(turned) }
+    if is_turning(rig, turned, none) and wins(plan, turned) { need.is_met_by(turned) }
   } by {
     prove not darkness.prevents_win(plan, turned, first)
     prove plan.is_lit(turned, middle_of(first)) or plan.is_lit(turned, middle_of(second))

@@ -1,27 +1,28 @@
 import random
 import ../city/atlas
+import ../rules/district { District }
 import ./cases { case_of, muddled }
 
 test "one lamp's turn wins Lamplighter's Row, and the other's can't" {
   case = cases.one_turn()
-  turned = to_win(case.district(), case.rig, only: 1) else panic("it can win")
+  turned = to_win(case.district().plan, case.rig, only: 1) else panic("it can win")
   expect turned.mounts[0] == case.rig.mounts[0] and 61 <= (turned.mounts[1]?.aim else 0) <= 71
-  expect to_win(case.district(), case.rig, only: 0) is none
+  expect to_win(case.district().plan, case.rig, only: 0) is none
 }
 
 test "a win that leaves a forgiven stone dark is found" {
   case = cases.forgiven_stone()
   district = case.district()
   expect district.is_won_by(case_of(6, ["A 235", "F 85", "D 167", "J 47"]).rig)
-  for lamp in 0..4 { expect to_win(district, case.rig, only: lamp) is none }
+  for lamp in 0..4 { expect to_win(district.plan, case.rig, only: lamp) is none }
 
-  turned = to_win(district, case.rig) else panic("it can win")
+  turned = to_win(district.plan, case.rig) else panic("it can win")
   expect district.is_won_by(turned) and District.checked("", district.plan, turned) is none
 }
 
 test "no turning wins from poles that leave only a little dark" {
   case = each(cases.trade(), cases.one_move(), cases.one_in_tray(), cases.two_moves())
-  expect to_win(case.district(), case.rig) is none
+  expect to_win(case.district().plan, case.rig) is none
 }
 
 // Tries each aim of one lamp. Only the patches that the other lamps leave can prevent a win.
@@ -47,7 +48,7 @@ test "turning one lamp wins just when trying all of its aims does" {
     rig = muddled(district, moves, edit rng)
     for lamp in 0..rig.mounts.size {
       aims = winning_aims(district.plan, rig, lamp)
-      match to_win(district, rig, only: lamp) {
+      match to_win(district.plan, rig, only: lamp) {
         some(turned) => expect district.is_won_by(turned) and not aims.is_empty()
         none => expect aims.is_empty()
       }
@@ -65,5 +66,5 @@ test "on any two poles of Lamplighter's Row, turning wins just when trying every
     not winning_aims(district.plan, turned, 1).is_empty()
   })
 
-  expect (to_win(district, rig) is not none) == can_be_won
+  expect (to_win(district.plan, rig) is not none) == can_be_won
 }

@@ -1,6 +1,7 @@
 // A district is a plan that's known to have a full lighting. The page only ever offers a District,
 // and the one way to make one is to have its lighting checked here.
 import ./darkness
+import ./geometry { Point }
 import ./paving { Stone, middle_of, neighbors, stone_count, touch }
 import ./plan { Plan }
 import ./rig { Rig }
@@ -62,9 +63,12 @@ spec fn is_sound(plan: Plan, solution: Rig) -> Bool {
     and every stone: Stone { not plan.is_dark(solution, middle_of(stone)) }
 }
 
+pub spec fn wins(plan: Plan, rig: Rig) -> Bool {
+  plan.fits(rig) and every stone: Stone { not darkness.prevents_win(plan, rig, stone) }
+}
+
 pub fn District.is_won_by(self, rig: Rig) -> Bool {
-  claim result
-    == (@plan.fits(rig) and every stone: Stone { not darkness.prevents_win(@plan, rig, stone) })
+  claim result == wins(@plan, rig)
 
   @plan.fits(rig) and darkness.patches(@plan, rig).is_empty()
 }
@@ -75,4 +79,20 @@ pub proof fn can_be_won(district: District) { claim district.is_won_by(district.
 // Nor is anyone set a district that's won before a lamp has been hung.
 pub proof fn needs_a_lamp(district: District, rig: Rig) {
   claim if rig.mounts.all(mount => mount is none) { not district.is_won_by(rig) }
+}
+
+// Lamps that throw every wedge of a win also win, whichever lamp throws which.
+pub proof fn more_light_wins(streets: Plan, won: Rig, other: Rig) {
+  require wins(streets, won) and streets.fits(other)
+  require every lamp in 0..won.mounts.size {
+    won.mounts[lamp] is none or any stand_in in 0..other.mounts.size {
+      streets.wedge_of(other, stand_in) == streets.wedge_of(won, lamp)
+    }
+  }
+
+  claim wins(streets, other)
+
+  prove every point: Point {
+    if plan.is_in_beam(streets, won, point) { plan.is_in_beam(streets, other, point) }
+  }
 }
