@@ -32,8 +32,12 @@ fn changes_of_poles(plan: Plan, rig: Rig) -> List<Rig> {
   var found = List<Rig>()
   for lamp, mount in rig.mounts {
     for pole in 0..plan.poles.size {
-      // A trade takes two hung lamps, and is listed once, for the later of them.
-      if rig.lamp_on(pole) is some(holder) and (mount is none or holder >= lamp) { continue }
+      // A trade takes two hung lamps, and is listed once, for the wider of them. Lamps of equal
+      // angle would gain nothing by it.
+      if rig.lamp_on(pole) is some(holder) {
+        if mount is none or plan.lamps[holder] >= plan.lamps[lamp] { continue }
+      }
+
       var changed = rig
       changed.hang(lamp, Mount { pole, aim: mount?.aim else 0 })
       found.push(changed)

@@ -81,12 +81,19 @@ test "the goal is one change away if any such can win, or else no farther than t
   }
 }
 
-test "every change of poles is tried, wherever the lamps are" (seed: u8, careless_moves: u8) {
+fn angles_on_poles(plan: Plan, poles: [Size?]) -> List<Int?> {
+  List.filled_by(plan.poles.size, pole => poles.find(pole).map(lamp => Int(plan.lamps[lamp])))
+}
+
+test "every change that could alter the light is tried" (seed: u8, careless_moves: u8) {
   var rng = random.new(seed)
   district = atlas.districts[rng.below(12)]
   rig = muddled(district, careless_moves, edit rng)
   tried = changes_of_poles(district.plan, rig).map(poles_of)
-  allowed = after_one_change(district.plan, rig).filter(poles => poles != poles_of(rig))
+  allowed = after_one_change(district.plan, rig).filter(poles => {
+    angles_on_poles(district.plan, poles) != angles_on_poles(district.plan, poles_of(rig))
+  })
+
   expect tried.all(poles => allowed.has(poles)) and allowed.all(poles => tried.has(poles))
 }
 

@@ -1,8 +1,9 @@
 // Decides whether turning the lamps can win, with each left on its pole.
 //
 // Any two street stones that touch make a need, since a win has to light one of them. There are
-// tens of thousands of those, but a few dozen settle the matter. So the search meets the needs that
-// it knows of, looks for two stones that are still dark, and adds them as one more.
+// tens of thousands of those, but a few dozen settle the matter. So the search narrows the aims
+// that are open to each lamp until the needs that it knows of are met, looks for two stones that
+// are still dark, and adds them as one more.
 import ../rules/darkness
 import ../rules/district { wins }
 import ../rules/geometry { Point }
@@ -11,7 +12,7 @@ import ../rules/plan { Plan }
 import ../rules/rig { Rig }
 import ../rules/wedge { Bearing, Wedge }
 import ./aims { Aims }
-import ./needs { Need }
+import ./needs { Need, allows }
 
 // Whether `turned` is `rig` with no change but to its aims. With `only`, just that lamp may turn.
 pub spec fn is_turning(rig: Rig, turned: Rig, only: Size?) -> Bool {
@@ -33,25 +34,77 @@ pub fn to_win(plan: Plan, rig: Rig, only: Size? = none) -> Rig? {
     none => not can_win(plan, rig, only)
   }
 
-  open = open_aims(rig, only)
-  var known = List<Need>(), turned = rig
-  while dark_pair(plan, turned) is some((first, second)) {
-    invariant is_turning(rig, turned, only)
-    invariant every need in known { is_needed(need, plan, rig) }
+  var known = List<Need>()
+  search(plan, rig, open_aims(rig, only), edit known)
+}
 
+spec fn is_open_win(plan: Plan, rig: Rig, open: [Aims], turned: Rig) -> Bool {
+  is_turning(rig, turned, none) and allows(open, turned) and wins(plan, turned)
+}
+
+fn search(plan: Plan, rig: Rig, take open: List<Aims>, edit known: List<Need>) -> Rig? {
+  proved require plan.fits(rig) and open.size == rig.mounts.size
+  proved require every need in known { is_needed(need, plan, rig) }
+  claim every need in known { is_needed(need, plan, rig) }
+  claim match result {
+    some(turned) => is_open_win(plan, rig, old open, turned)
+    none => every turned: Rig { not is_open_win(plan, rig, old open, turned) }
+  }
+
+  index = needs.hardest(known, open) else {
+    turned = aimed_within(rig, open)
+    (first, second) = dark_pair(plan, turned) else return turned
     known.push(need_of(plan, rig, first, second))
-    prove every won: Rig {
-      if is_turning(rig, won, only) and wins(plan, won) { needs.is_answer(known, open, won) }
-    } by {
-      prove is_turning(rig, won, none) and needs.allows(open, won)
+    known.size - 1
+  }
+
+  need = copy known[index]
+  for lamp, aims in need.by_lamp {
+    invariant every other in known { is_needed(other, plan, rig) }
+    invariant every turned: Rig { allows(old open, turned) or not allows(open, turned) }
+
+    // No win has been ruled out, and none has an earlier lamp meet this need.
+    invariant every won: Rig {
+      if is_open_win(plan, rig, old open, won) {
+        allows(open, won) and every earlier in 0..lamp { not need.is_met_by_lamp(won, earlier) }
+      }
     }
 
-    left = try needs.narrow(known, copy open)
-    for lamp, mount in rig.mounts {
-      invariant is_turning(rig, turned, only)
+    if open[lamp].overlaps(aims) {
+      var tried = copy open
+      tried[lamp].keep_only(aims)
+      prove every turned: Rig { allows(open, turned) or not allows(tried, turned) }
+      prove every turned: Rig {
+        if allows(open, turned) and need.is_met_by_lamp(turned, lamp) { allows(tried, turned) }
+      }
 
-      aim = mount?.aim else continue
-      turned.swivel(lamp, if left[lamp].has(aim) { aim } else { left[lamp].middle() })
+      if search(plan, rig, tried, edit known) is some(won) { return won }
+
+      // It's no use this lamp's meeting the need, so the other lamps' tries leave that out.
+      open[lamp].remove_all(aims)
+    }
+  }
+
+  none
+}
+
+fn aimed_within(rig: Rig, open: [Aims]) -> Rig {
+  proved require open.size == rig.mounts.size
+  claim is_turning(rig, result, none) and allows(open, result)
+
+  var turned = rig
+  for lamp, mount in rig.mounts {
+    invariant is_turning(rig, turned, none)
+    invariant every other in 0..open.size {
+      if other >= lamp {
+        turned.mounts[other] == rig.mounts[other]
+      } else if turned.mounts[other] is some(hung) {
+        open[other].has(hung.aim)
+      }
+    }
+
+    if mount is some(hung) and not open[lamp].has(hung.aim) {
+      turned.swivel(lamp, open[lamp].middle())
     }
   }
 
