@@ -1,17 +1,25 @@
-// Hints give away a district's checked lighting a little at a time: a lamp's pole, and then its
-// aim.
-import ../rules/district { District }
+// The chalk that shows a guide's steps.
+import ../hints/guide { Guide }
 import ../rules/wedge { Wedge }
 
 pub data Hint { lamp: Size, pole: Size, wedge: Wedge, gives_aim: Bool }
 
-pub fn all(district: District) -> List<Hint> {
+// A trade marks both of its poles.
+pub fn chalk_of(guide: Guide) -> List<Hint> {
   var hints = List<Hint>()
-  for lamp, mount in district.solution.mounts {
-    pole = mount?.pole else continue
-    wedge = district.plan.wedge_of(district.solution, lamp) else continue
-    for gives_aim in [false, true] { hints.push(Hint { lamp, pole, wedge, gives_aim }) }
+  for step in guide.chalked {
+    hints.push(of(guide, step.lamp, step.gives_aim))
+    if not step.gives_aim and guide.trades_with(step.lamp) is some(partner) {
+      hints.push(of(guide, partner, false))
+    }
   }
 
   hints
+}
+
+pub fn of(guide: Guide, lamp: Size, gives_aim: Bool) -> Hint {
+  (some(mount), some(wedge)) = (guide.goal.mounts[lamp], guide.plan.wedge_of(guide.goal, lamp))
+    else panic("a step is for a lamp that the goal hangs")
+
+  Hint { lamp, pole: mount.pole, wedge, gives_aim }
 }

@@ -1,6 +1,6 @@
 import test_tabs { css, open_tab }
 import ../rules/samples { at }
-import ./player { hang, looks_lit, places, point_at }
+import ./player { hang, places, point_at }
 
 with test_tabs
 
@@ -65,25 +65,6 @@ test "keys don't reach the lamps while the help is open" {
   tab.press("left")
   tab.click("Got it")
   expect places(tab)[0] == "Pole D, facing 84°"
-}
-
-test "hints name a pole and then an aim, and doing as they say wins" {
-  tab = open_tab("/?district=1")
-  tab.click("Hint")
-  expect tab.has_text(css(".advice"), "the gold 50° lamp on pole D. ")
-  expect not [40.0, 41.0, 42.0, 43.0, 44.0].any(x => looks_lit(tab, x, 110.0))
-  tab.click("Hint")
-  expect tab.has_text(css(".advice"), "the gold 50° lamp on pole D, facing 65°. ")
-
-  // The chalk runs along that wedge's right edge, which is due east.
-  expect [40.0, 41.0, 42.0, 43.0, 44.0].any(x => looks_lit(tab, x, 110.0))
-  tab.click("Hint")
-  tab.click("Hint")
-  expect tab.has_text(css(".advice"), "the rose 40° lamp on pole A, facing 243°. ")
-  expect tab.is_disabled("Hint")
-  hang(tab, at(12, 110), 65)
-  hang(tab, at(188, 24), 243)
-  expect tab.is_visible("Lamplighter's Row is lit")
 }
 
 test "turning the sound off is remembered" {

@@ -3,6 +3,7 @@ import json
 import test_tabs { BrowserTab, TestColor, css, open_blank_tab, wait }
 import ../city/atlas
 import ../city/progress { Progress }
+import ../hints/cases { Case }
 import ../rules/district { District }
 import ../rules/geometry { Point }
 import ../rules/rig { Mount }
@@ -85,4 +86,18 @@ pub fn open_with(address: Str, progress: Progress) -> BrowserTab {
 
 pub fn open_with_lit(address: Str, numbers: [Int]) -> BrowserTab {
   open_with(address, with_lit(numbers))
+}
+
+// Every other district is lit, so that this one has power.
+pub fn open_case(case: Case) -> BrowserTab {
+  var progress = with_lit(List.filled_by(12, number => number).filter(it => it != case.number))
+  progress.record(case.number, case.district(), case.rig)
+  open_with("/?district={case.number + 1}", progress)
+}
+
+// Presses Hint, and returns what it says.
+pub fn hint(tab: BrowserTab) -> Text {
+  tab.click("Hint")
+  wait(50ms)
+  tab.texts(css(".advice")).join("")
 }

@@ -1,6 +1,7 @@
 // The sentences that describe a district's state.
+import ../hints/guide { Guide, Step }
 import ../paint/colors
-import ../play/hints { Hint }
+import ../play/hints
 import ../rules/rig { Rig }
 
 // Poles are lettered from A, in reading order.
@@ -36,8 +37,27 @@ pub fn advice(rig: Rig) -> Str {
   }
 }
 
-pub fn hint(given: Hint) -> Text {
-  lamp = "{colors.of_lamp(given.lamp).name} {given.wedge.spread}° lamp"
-  aim = if given.gives_aim { ", facing {given.wedge.aim}°" } else { "" }
-  "One way to light it has the {lamp} on pole {pole_name(given.pole)}{aim}. It's marked in chalk."
+// The latest step that's still to do, or else the verdict.
+pub fn hint(so_far: Guide?) -> Text? {
+  guide = try so_far
+  if guide.chalked.last() is some(step) { return instruction(guide, step) }
+  if try guide.verdict { "These poles can win" } else { "No turning can win from these poles" }
+}
+
+fn instruction(guide: Guide, step: Step) -> Text {
+  given = hints.of(guide, step.lamp, step.gives_aim)
+  (lamp, pole) = (lamp_name(guide, step.lamp), "pole {pole_name(given.pole)}")
+  if step.gives_aim { return "Turn the {lamp} on {pole} to face {given.wedge.aim}°, as chalked." }
+
+  holder = guide.in_the_way_of(step.lamp) else return "Hang the {lamp} on {pole}, as chalked."
+  other = lamp_name(guide, holder)
+  if guide.trades_with(step.lamp) is none {
+    return "Drag the {lamp} to {pole}, in place of the {other}."
+  }
+
+  "Drag the {lamp} onto the {other} on {pole}, so that they trade poles."
+}
+
+fn lamp_name(guide: Guide, lamp: Size) -> Text {
+  "{colors.of_lamp(lamp).name} {guide.plan.lamps[lamp]}° lamp"
 }

@@ -1,8 +1,10 @@
 // The screen on which a district is played.
 import icons { Icon }
+import worker
 import widgets/shortcuts
 import widgets/tooltips
 import ../city/lots { Lot }
+import ../hints/guide { Guide }
 import ../paint/board { Scene }
 import ../play/bench { Bench }
 import ../play/command { Command }
@@ -10,6 +12,7 @@ import ../play/hints
 import ../play/session { Session }
 import ../rules/darkness
 import ../rules/district { District }
+import ../rules/rig { Rig }
 import ../saved
 import ../sound
 import ./controls { LampControls, SoundButton, Toolbar }
@@ -22,11 +25,17 @@ import ./words
 
 const switch_on_ms = 1600.0
 
+// The search can take a second on a slow phone, so a worker does it if one can be loaded.
+fn first_hint(district: District, rig: Rig) -> Guide {
+  await worker.run(() => Guide.start(district, rig)) else Guide.start(district, rig)
+}
+
 // `next` is the district to suggest once this one is won.
 pub view Workshop(number: Size, district: District, next: Lot?) {
   var session = Session(Bench(district.plan, saved.so_far.latest.get(number)))
   var last_saved = @session.bench.rig
-  var hints_taken = 0
+  var guide: Guide? = none
+  var is_working_out_hint = false
   var power = 0.0
   var keys = shortcuts.Listener()
 
@@ -37,8 +46,8 @@ pub view Workshop(number: Size, district: District, next: Lot?) {
   live rig = @session.rig()
   live street_stones = darkness.street_stone_count(district.plan)
   live patches = darkness.patches(district.plan, @rig)
-  live all_hints = hints.all(district)
-  live chalked = if @is_won { [] } else { @all_hints[..@hints_taken].list() }
+  live next_hint = @guide?.with_next_step()
+  live chalked = if not @is_won and @guide is some(guide) { hints.chalk_of(guide) } else { [] }
   live scene = Scene {
     rig: @rig,
     chosen: @bench.chosen,
@@ -49,6 +58,9 @@ pub view Workshop(number: Size, district: District, next: Lot?) {
 
   // The lamps that are moved are those of the district that's shown and judged.
   tested claim @bench.plan == district.plan
+
+  // The verdict and the steps are about the lamps that are shown.
+  tested claim @guide is not some(guide) or guide.rig == @settled
 
   // No move goes unrecorded. A player moves lamps only by these three functions, and each commits.
   claim never uses Bench.settle except [run, use_pole, let_go]
@@ -66,6 +78,7 @@ pub view Workshop(number: Size, district: District, next: Lot?) {
     if @settled == @last_saved { return }
     before = replace(edit @last_saved, @settled)
     saved.record(number, district, @settled)
+    update_hints()
 
     pole = @settled.mounts[@bench.chosen]?.pole
     if @is_won and not district.is_won_by(before) {
@@ -73,6 +86,15 @@ pub view Workshop(number: Size, district: District, next: Lot?) {
     } else if pole is not none and pole != before.mounts[@bench.chosen]?.pole {
       sound.lamp_hung(@bench.chosen)
     }
+  }
+
+  fn update_hints() {
+    @is_working_out_hint = false
+    @guide = @guide?.after_move(@settled)
+  }
+
+  fn take_hint() {
+    if @next_hint is some(hinted) { @guide = hinted } else { @is_working_out_hint = true }
   }
 
   fn run(chosen: Command) {
@@ -101,6 +123,17 @@ pub view Workshop(number: Size, district: District, next: Lot?) {
     if @keys.press(event, command.all_shortcuts) is some(chosen) { run(chosen) }
   }
 
+  task work_out_hint {
+    run while @is_working_out_hint
+
+    asked = @settled
+    first = await first_hint(district, asked)
+    @is_working_out_hint = false
+
+    // A move stops this task, but a drag that hasn't been let go doesn't.
+    if @rig == asked { @guide = first }
+  }
+
   // Otherwise the next move here would be saved over what another tab has done in this district.
   task follow_other_tabs {
     restart on @newest_saved
@@ -108,6 +141,7 @@ pub view Workshop(number: Size, district: District, next: Lot?) {
     if @newest_saved is some(theirs) and theirs != @last_saved {
       @session.interrupt().follow(theirs)
       @last_saved = @settled
+      update_hints()
     }
   }
 
@@ -175,17 +209,16 @@ pub view Workshop(number: Size, district: District, next: Lot?) {
       if @is_won {
         <Victory name={district.name} next={next}/>
       } else {
-        <p class="advice" aria-live="polite">
-          {@chalked.last().map(words.hint) else words.advice(@bench.rig)}
-        </p>
+        <p class="advice" aria-live="polite">{words.hint(@guide) else words.advice(@bench.rig)}</p>
       }
       <Toolbar bench={@bench} on.run={run(value)}>
         <SoundButton/>
         <HelpButton/>
         <button
           class="hint"
-          disabled={@is_won or @hints_taken == @all_hints.size}
-          on.click={@hints_taken += 1}
+          disabled={@is_won or (@guide is not none and @next_hint is none)}
+          aria-busy={@is_working_out_hint}
+          on.click={take_hint()}
         >
           <Icon name={icons.lightbulb}/>"Hint"
         </button>
