@@ -76,9 +76,11 @@ pub fn Bench.settle(edit self, take rig: Rig) {
   (@is_picked, @is_nudging) = (false, false)
 }
 
-// Chooses the lamp that's on a pole, and hangs one there first if it's empty.
-pub fn Bench.use_pole(edit self, pole: Size) {
-  lamp = @rig.lamp_on(pole) else @next_lamp()
+// Chooses the lamp that's on a pole, and hangs one there first if it's empty. The lamp that's
+// chalked for the pole, once it's picked, may also displace another.
+pub fn Bench.use_pole(edit self, pole: Size, chalked_lamp: Size? = none) {
+  is_following = @is_picked and @chosen == chalked_lamp
+  lamp = if is_following { @chosen } else { @rig.lamp_on(pole) else @next_lamp() }
   @settle(@with_lamp_on(lamp, pole))
   @choose(lamp)
 }

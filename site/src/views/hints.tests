@@ -101,6 +101,21 @@ test "a trade names both lamps, and every step after it is a turn" {
   expect shows_no_hint(tab) and about_poles(follow(tab)) == []
 }
 
+test "a chalked trade can be made with the keyboard, from either lamp, and no other can" {
+  tab = open_case(cases.trade())
+  (lamp, pole) = each(("Lamp 2, 60°", "Pole B"), ("Lamp 4, 50°", "Pole I"))
+  before = places(tab)
+  expect hint(tab) == cannot_win and hint(tab) == trade
+  tab.press_in("Lamp 1, 70°", "enter")
+  tab.press_in(pole, "enter")
+  expect places(tab) == before
+
+  tab.press_in(lamp, "enter")
+  tab.press_in(pole, "enter")
+  expect tab.texts(css(".lamp")) == ["70° Pole G", "60° Pole B", "50° Pole A", "50° Pole I"]
+  expect hint(tab).starts_with("Turn")
+}
+
 test "taking a lamp down clears the chalk and the verdict, here or in another tab" {
   set_time_limit(2m)
   tab = open_case(cases.trade())

@@ -107,7 +107,8 @@ pub view Workshop(number: Size, district: District, next: Lot?) {
   fn use_pole(pole: Size) {
     claim commit called
 
-    @session.interrupt().use_pole(pole)
+    chalked_lamp = @chalked.first_where(hint => hint.pole == pole)?.lamp
+    @session.interrupt().use_pole(pole, chalked_lamp: chalked_lamp)
     commit()
   }
 
