@@ -15,9 +15,11 @@ pub live so_far = @slot.value
 // moves.
 live drafts = @so_far.suburbs
 live saved_wins = @so_far.lit
+live hinted = @so_far.hinted
 live suburbs = @drafts.map(draft => draft.checked())
 
-pub live all_lots = lots.of(atlas.districts.map(district => some(district)) + @suburbs, @saved_wins)
+pub live all_lots =
+  lots.of(atlas.districts.map(district => some(district)) + @suburbs, @saved_wins, @hinted)
 
 pub fn is_lit(number: Size) -> Bool { @all_lots.any(lot => lot.number == number and lot.is_lit()) }
 
@@ -25,4 +27,8 @@ pub fn add_suburb(index: Size, suburb: Draft) { @slot.change(it => it.add_suburb
 
 pub fn record(number: Int, district: District, rig: Rig) {
   @slot.change(it => it.record(number, district, rig))
+}
+
+pub fn note_hint(number: Int, district: District) {
+  @slot.change(it => it.note_hint(number, district))
 }

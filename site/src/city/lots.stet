@@ -11,15 +11,18 @@ pub type Lot {
   pub readonly key number: Size,
   pub readonly district: District,
   pub readonly supply: Supply,
+  is_hinted: Bool,
 }
   // Whatever was saved, a district glows only with lamps that win it.
   claim if @supply is :lit(rig) { @district.is_won_by(rig) }
 
 pub fn Lot.is_lit(self) -> Bool { @supply is :lit(_) }
+pub fn Lot.has_star(self) -> Bool { @is_lit() and not @is_hinted }
+pub fn Lot.would_lose_star_by_hint(self) -> Bool { not @is_lit() and not @is_hinted }
 
 // A none is a saved suburb that failed its check, which leaves a gap in the map. Saved text can be
 // damaged, so each of `saved_wins` counts only if it does win.
-pub fn of(districts: [District?], saved_wins: Map<Int, Rig>) -> List<Lot> {
+pub fn of(districts: [District?], saved_wins: Map<Int, Rig>, hinted: Set<Int>) -> List<Lot> {
   claim every number, district in districts {
     district is none or result.any(lot => lot.number == number)
   }
@@ -34,11 +37,20 @@ pub fn of(districts: [District?], saved_wins: Map<Int, Rig>) -> List<Lot> {
     }
   }
 
+  claim every lot in result {
+    lot.has_star() == (lot.is_lit() and not hinted.has(lot.number))
+  }
+
   wins = List.filled_by(districts.size, number => checked_win(districts, saved_wins, number))
   var lots = List<Lot>()
   for number, found in districts {
     district = found else continue
-    lots.push(Lot { number, district, supply: supply_of(wins, number) })
+    lots.push(Lot {
+      number,
+      district,
+      supply: supply_of(wins, number),
+      is_hinted: hinted.has(number),
+    })
   }
 
   lots

@@ -5,7 +5,7 @@ fn wins_of(numbers: [Int]) -> Map<Int, Rig> {
 }
 
 fn powered(wins: Map<Int, Rig>) -> List<Size> {
-  all = of(atlas.districts.map(district => some(district)), wins)
+  all = of(atlas.districts.map(district => some(district)), wins, Set())
   all.filter(lot => lot.supply != :cut_off).map(lot => lot.number)
 }
 

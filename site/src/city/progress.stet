@@ -17,6 +17,8 @@ pub type Progress {
   pub readonly latest: Map<Int, Rig> = Map(),
   // These are numbered on from the old city. They're only drafts, since saved text can be altered.
   pub readonly suburbs: List<Draft> = [],
+  // The districts in which a hint was shown before the first win. Any other win has a star.
+  pub readonly hinted: Set<Int> = Set(),
 }
 
 pub Progress is Json
@@ -38,8 +40,24 @@ pub fn Progress.record(edit self, number: Int, district: District, rig: Rig) {
     other == number or @latest.get(other) == (old @latest).get(other)
   }
 
+  // No move wipes out a hint, or counts as one.
+  claim identical(@hinted, old @hinted)
+
   @latest[number] = rig
   if district.is_won_by(rig) { @lit[number] = rig }
+}
+
+// A hint costs a district's star only until that's been won.
+pub fn Progress.note_hint(edit self, number: Int, district: District) {
+  spec is_won = (old @lit).get(number) is some(rig) and district.is_won_by(rig)
+  claim every other: Int {
+    @hinted.has(other) == ((old @hinted).has(other) or (other == number and not is_won))
+  }
+
+  claim identical(self, Progress { ..old self, hinted: @hinted })
+
+  if @lit.get(number) is some(win) and district.is_won_by(win) { return }
+  @hinted.add(number)
 }
 
 // This does nothing if another tab has already surveyed the suburb with that index.
@@ -49,7 +67,15 @@ pub fn Progress.add_suburb(edit self, index: Size, take suburb: Draft) {
   claim @suburbs.size == (if index == old @suburbs.size { index + 1 } else { old @suburbs.size })
   claim every earlier, draft in old @suburbs { @suburbs.get(earlier) == draft }
 
-  if index == @suburbs.size { @suburbs.push(suburb) }
+  // A new suburb doesn't inherit the hint of one that was lost, and no other hint is wiped out.
+  claim every number: Int {
+    is_new = index == old @suburbs.size and number == old_city.drafts.size + index
+    @hinted.has(number) == ((old @hinted).has(number) and not is_new)
+  }
+
+  if index != @suburbs.size { return }
+  @suburbs.push(suburb)
+  _ = @hinted.swap_remove(old_city.drafts.size + index)
 }
 
 pub fn are_side_by_side(a: Size, b: Size) -> Bool {

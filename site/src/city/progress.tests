@@ -1,4 +1,5 @@
 import ./atlas
+import ./lots
 
 fn win(edit progress: Progress, number: Size) {
   progress.record(number, atlas.districts[number], atlas.districts[number].solution)
@@ -80,4 +81,56 @@ test "if all the suburbs are lost, their wins go too, so that a new one doesn't 
 
 test "text that's cut short isn't read, so the page keeps it aside" {
   expect Progress.read(json.encode(veteran()).first_bytes(200)) is none
+}
+
+fn stars(progress: Progress) -> List<Size> {
+  all = lots.of(atlas.districts.map(district => some(district)), progress.lit, progress.hinted)
+  all.filter(lot => lot.has_star()).map(lot => lot.number)
+}
+
+type Few = Int where 0 <= it < 2
+type Deed = hint(Few) | win(Few) | take_all_down(Few) | reload | survey
+type Deeds = List<Deed> where it.size <= 8
+
+test "a district has a star just when it was won before any hint in it" (deeds: Deeds) {
+  set_time_limit(2m)
+  var progress = Progress()
+  for deed in deeds {
+    match deed {
+      :hint(number) => progress.note_hint(number, atlas.districts[number])
+      :win(number) => win(edit progress, number)
+      :take_all_down(number) => progress.record(number, atlas.districts[number], Rig(2 + number))
+      :reload => progress = Progress.read(json.encode(progress)) else panic("it was just saved")
+      :survey => progress.add_suburb(0, old_city.drafts[0])
+    }
+  }
+
+  for number in 0..2 {
+    first = deeds.first_where(deed => deed == :hint(number) or deed == :win(number))
+    expect stars(progress).has(number) == (first == Deed.win(number))
+  }
+}
+
+test "damage to the hints gives no star and costs no win, and other damage leaves them alone" {
+  var whole = veteran()
+  whole.note_hint(3, atlas.districts[3])
+  win(edit whole, 3)
+  found = read_with(whole, "hinted", each(`7`, `["oops"]`, `[4,{}]`))
+  expect stars(found) == [] and found.lit == whole.lit
+  expect stars(read_with(whole, "latest", `7`)) == [0, 1, 2]
+}
+
+test "wins from before there were stars have theirs, even if something else is damaged" {
+  text = `{"lit":` + json.encode(veteran().lit) + `,"latest":` + each(`[]`, `7`) + `}`
+  expect Progress.read(text).map(stars) == [0, 1, 2]
+
+  // JSON's null is read as a missing field.
+  expect stars(read_with(veteran(), "hinted", `null`)) == [0, 1, 2]
+}
+
+test "a new suburb doesn't inherit the hint of one that was lost" {
+  var progress = Progress()
+  progress.note_hint(12, atlas.districts[0])
+  progress.add_suburb(0, old_city.drafts[0])
+  expect progress.hinted.is_empty()
 }

@@ -2,7 +2,13 @@
 part of progress
 
 // Each list is left as text, so that it can be read whatever has happened to the others.
-data Lists { lit: json.RawJson?, latest: json.RawJson?, suburbs: json.RawJson? }
+data Lists {
+  lit: json.RawJson?,
+  latest: json.RawJson?,
+  suburbs: json.RawJson?,
+  hinted: json.RawJson?,
+}
+
 Lists is Json
 
 // This stands in for a suburb that can't be read, so that those after it keep their numbers. It has
@@ -24,7 +30,12 @@ fn salvage(lists: Lists) -> Progress {
 
   suburbs = entries(lists.suburbs).map(entry => json.try_decode<Draft>(entry.text()) else ruin)
   count = old_city.drafts.size + suburbs.size
-  Progress { lit: rigs(lists.lit, count), latest: rigs(lists.latest, count), suburbs }
+
+  // A hint that can't be read might have been anywhere, and no star is given that wasn't earned.
+  hinted = json.try_decode<Set<Int>>(lists.hinted?.text() else "[]")
+    else Set.of(List.filled_by(count, number => Int(number)))
+
+  Progress { lit: rigs(lists.lit, count), latest: rigs(lists.latest, count), suburbs, hinted }
 }
 
 fn rigs(list: json.RawJson?, district_count: Int) -> Map<Int, Rig> {

@@ -47,7 +47,9 @@ pub fn hint(so_far: Guide?) -> Text? {
 fn instruction(guide: Guide, step: Step) -> Text {
   given = hints.of(guide, step.lamp, step.gives_aim)
   (lamp, pole) = (lamp_name(guide, step.lamp), "pole {pole_name(given.pole)}")
-  if step.gives_aim { return "Turn the {lamp} on {pole} to face {given.wedge.aim}°, as chalked." }
+  if step.gives_aim {
+    return "Turn the {lamp} on {pole} to face {given.wedge.aim}°, as chalked."
+  }
 
   holder = guide.in_the_way_of(step.lamp) else return "Hang the {lamp} on {pole}, as chalked."
   other = lamp_name(guide, holder)

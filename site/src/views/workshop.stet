@@ -62,6 +62,9 @@ pub view Workshop(number: Size, district: District, next: Lot?) {
   // The verdict and the steps are about the lamps that are shown.
   tested claim @guide is not some(guide) or guide.rig == @settled
 
+  // No hint is shown without being counted against the star.
+  tested claim @guide is none or saved.so_far.hinted.has(number) or saved.is_lit(number)
+
   // No move goes unrecorded. A player moves lamps only by these three functions, and each commits.
   claim never uses Bench.settle except [run, use_pole, let_go]
   claim never uses Bench.nudge except [run]
@@ -93,8 +96,15 @@ pub view Workshop(number: Size, district: District, next: Lot?) {
     @guide = @guide?.after_move(@settled)
   }
 
+  fn show_hint(hinted: Guide) {
+    claim saved.note_hint called
+
+    saved.note_hint(number, district)
+    @guide = hinted
+  }
+
   fn take_hint() {
-    if @next_hint is some(hinted) { @guide = hinted } else { @is_working_out_hint = true }
+    if @next_hint is some(hinted) { show_hint(hinted) } else { @is_working_out_hint = true }
   }
 
   fn run(chosen: Command) {
@@ -132,7 +142,7 @@ pub view Workshop(number: Size, district: District, next: Lot?) {
     @is_working_out_hint = false
 
     // A move stops this task, but a drag that hasn't been let go doesn't.
-    if @rig == asked { @guide = first }
+    if @rig == asked { show_hint(first) }
   }
 
   // Otherwise the next move here would be saved over what another tab has done in this district.
