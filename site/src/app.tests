@@ -61,7 +61,7 @@ test "the next district starts afresh, and Back returns to the one that was won"
 
 test "a district stays on the map when its lamps are taken down afterward" {
   tab = open_with_lit("/", [0])
-  tab.click("Lamplighter's Row, lit")
+  tab.click("Lamplighter's Row, lit, with a star")
   tab.click("Take all down")
   tab.click("City map")
   expect tab.is_visible("1 of 12 districts lit") and glows(tab, 0, 0.0, -30.0)

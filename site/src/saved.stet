@@ -23,6 +23,12 @@ pub live all_lots =
 
 pub fn is_lit(number: Size) -> Bool { @all_lots.any(lot => lot.number == number and lot.is_lit()) }
 
+pub fn has_star(number: Size) -> Bool {
+  @all_lots.any(lot => lot.number == number and lot.has_star())
+}
+
+pub fn would_hint_cost_star(number: Size) -> Bool { not is_lit(number) and not @hinted.has(number) }
+
 pub fn add_suburb(index: Size, suburb: Draft) { @slot.change(it => it.add_suburb(index, suburb)) }
 
 pub fn record(number: Int, district: District, rig: Rig) {

@@ -87,7 +87,7 @@ test "saved lamps that make no sense take no win off the map, even after the nex
   text = `{"lit":` + wins + `,"latest":[` + first_rig(nonsense[each(0, 1)]) + `]}`
   tab = open_with_text("/", text)
   expect tab.is_visible("5 of 12 districts lit")
-  tab.click("Lamplighter's Row, lit")
+  tab.click("Lamplighter's Row, lit, with a star")
   hang(tab, at(72, 54), 90)
   tab.visit("/")
   expect tab.is_visible("5 of 12 districts lit")

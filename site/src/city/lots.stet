@@ -18,7 +18,6 @@ pub type Lot {
 
 pub fn Lot.is_lit(self) -> Bool { @supply is :lit(_) }
 pub fn Lot.has_star(self) -> Bool { @is_lit() and not @is_hinted }
-pub fn Lot.would_lose_star_by_hint(self) -> Bool { not @is_lit() and not @is_hinted }
 
 // A none is a saved suburb that failed its check, which leaves a gap in the map. Saved text can be
 // damaged, so each of `saved_wins` counts only if it does win.

@@ -44,6 +44,38 @@ h1 i {
   font-size: 1.6rem;
 }
 
+.stars {
+  margin-top: -0.6rem;
+  color: var(--muted-foreground);
+}
+
+.stars :global(svg) {
+  display: inline;
+  margin-right: 0.4rem;
+  vertical-align: -0.15em;
+}
+
+.stars :global(svg),
+.star :global(svg) {
+  color: var(--gold);
+  fill: currentColor;
+}
+
+.star {
+  position: absolute;
+  top: 3%;
+  right: 3%;
+  display: grid;
+  padding: 0.25em;
+  border-radius: 50%;
+  background: #0a0e1cd0;
+}
+
+.star :global(svg) {
+  width: 1.3em;
+  height: 1.3em;
+}
+
 .button {
   min-height: 2.9rem;
   font-size: 1rem;

@@ -1,5 +1,6 @@
 // The first screen: the map of the city, from which a district is chosen.
 import browser
+import icons { Icon }
 import ../city/lots { Lot }
 import ../paint/city_map
 import ../rules/geometry
@@ -10,6 +11,7 @@ import ./survey { SurveyButton }
 
 pub view City(all: [Lot]) {
   lit_count = all.count(lot => lot.is_lit())
+  star_count = all.count(lot => lot.has_star())
 
   <title>"Wedges of Light"</title>
   <main class="city dark">
@@ -25,6 +27,9 @@ pub view City(all: [Lot]) {
       </p>
       <p class="tally" role="status">
         <strong>"{lit_count}"</strong> " of {all.size} districts lit"
+      </p>
+      <p class="stars" role="status">
+        <Icon name={icons.star}/>{star_count.with_noun("star", "stars")}
       </p>
       if lots.easiest_waiting(all) is some(next) {
         <a class="button primary" href="?district={next.number + 1}">
@@ -87,7 +92,9 @@ view Signpost(lot: Lot) {
       </a>
     }
     :lit(_) => {
-      <a class="lit" href="?district={lot.number + 1}" aria-label="{name}, lit">
+      star = if lot.has_star() { ", with a star" } else { "" }
+      <a class="lit" href="?district={lot.number + 1}" aria-label="{name}, lit{star}">
+        if lot.has_star() { <i class="star"><Icon name={icons.star}/></i> }
         <span>{name}</span>
       </a>
     }

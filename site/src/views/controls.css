@@ -11,6 +11,32 @@
   border-radius: 0.6rem;
 }
 
+/* It has room for its warning, so that it stays put when that goes. */
+.hint {
+  flex: 0 1 7.5rem;
+  container-type: inline-size;
+  min-width: 0;
+  height: 2.5rem;
+  margin-left: auto;
+  padding: 0 0.4rem;
+  background: var(--line);
+  line-height: 1.1;
+  white-space: normal;
+}
+
+@container (max-width: 5.8rem) {
+  .hint :global(svg) {
+    display: none;
+  }
+}
+
+.hint small {
+  display: block;
+  color: var(--gold);
+  font-size: 0.7rem;
+  font-weight: 400;
+}
+
 output {
   flex: 1;
   text-align: center;

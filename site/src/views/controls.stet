@@ -37,6 +37,20 @@ pub view Toolbar(bench: Bench, on.run: Command, children: view()) {
   </div>
 }
 
+pub view HintButton(costs_star: Bool, ...button) {
+  <button
+    class="hint"
+    aria-label="Hint"
+    aria-description={if costs_star { some("Costs this district's star") } else { none }}
+    ...
+  >
+    <Icon name={icons.lightbulb}/>
+    <span>
+      "Hint " if costs_star { <small>"costs the star"</small> }
+    </span>
+  </button>
+}
+
 pub view SoundButton() {
   label = if sound.is_muted { "Turn sound on" } else { "Turn sound off" }
 

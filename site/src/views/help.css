@@ -1,5 +1,6 @@
 h2 {
   font: 700 1.5rem var(--font-heading);
+  outline: none;
 }
 
 p,

@@ -17,7 +17,8 @@ pub view HelpButton() {
   </button>
   if @is_open {
     <dialog.Dialog class="dark" aria-label="How to play" on.close={@is_open = false}>
-      <h2>"How to play"</h2>
+      // Otherwise the button would get the focus, and a small window would open at the end.
+      <h2 tabindex="-1" autofocus>"How to play"</h2>
       <p>
         "Light every street. No lamp can light its own back, so each needs another to watch it."
       </p>
@@ -36,10 +37,26 @@ pub view HelpButton() {
           <b>"Blue rings"</b>
           " point out each dark patch. One paving stone by itself is forgiven, but two that touch aren't."
         </li>
+        <li>
+          <b>"Hint"</b>
+          " first says whether turning can win from your poles, if every lamp is hung. "
+          "Each hint after that chalks up one step toward a win near your own lamps: poles first, then aims. "
+          "A step's chalk goes once it's done. Turning lamps keeps the hints, "
+          "but taking one down, or hanging it where they don't lead, starts them afresh."
+        </li>
+        <li>
+          <b>"A star"</b>
+          " goes on the map for each district that you first win with no hint, not even the one about your poles. "
+          "Undo, Take all down, a reload or another tab won't take a hint back. "
+          "Hint warns when it would cost the star, and hints after the win are free."
+        </li>
       </ul>
       <div class="wide-only">
         <h3>"Keys"</h3>
-        <p class="muted">"Tab goes to a lamp or a pole, and Enter uses it."</p>
+        <p class="muted">
+          "Tab goes to a lamp or a pole, and Enter uses it. "
+          "To follow a hint to a taken pole, use its lamp in the tray, and then that pole."
+        </p>
         <shortcuts.Sheet commands={command.all_shortcuts}/>
       </div>
       <footer><button class="primary" on.click={@is_open = false}>"Got it"</button></footer>

@@ -16,6 +16,17 @@
   font: 700 1.35rem var(--font-heading);
 }
 
+.star {
+  display: flex;
+  align-items: center;
+  gap: 0.4rem;
+}
+
+.star :global(svg) {
+  color: var(--gold);
+  fill: currentColor;
+}
+
 .won .button:not(.primary) {
   background: var(--line);
 }

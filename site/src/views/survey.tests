@@ -42,7 +42,7 @@ test "whatever is pressed on the map just before leaving it, the player stays wh
   expect buttons.has(button)
   for label in buttons { tab.click(label) }
 
-  if leaves_by_back { tab.back() } else { tab.click("Lamplighter's Row, lit") }
+  if leaves_by_back { tab.back() } else { tab.click("Lamplighter's Row, lit, with a star") }
   always(() => tab.address() == "/?district=1", () => wait(5s))
 
   // Nor does anything that was left half done stop the buttons from working next time.

@@ -28,7 +28,7 @@ fn open_aimed_at(aim: Bearing) -> BrowserTab {
 fn expect_on_the_map(tab: BrowserTab, lit_count: Size) {
   tab.visit("/")
   expect tab.is_visible("{lit_count} of 12 districts lit")
-  expect tab.is_visible("Lamplighter's Row, lit")
+  expect tab.is_visible("Lamplighter's Row, lit, with a star")
 }
 
 test "a win by a key reaches the map" {

@@ -54,11 +54,6 @@ aside {
   color: var(--muted-foreground);
 }
 
-.hint {
-  margin-left: auto;
-  background: var(--line);
-}
-
 @media (max-aspect-ratio: 1/1), (max-width: 36rem) {
   .workshop {
     /* In a short window the district comes first, and the controls are scrolled to. */

@@ -15,7 +15,7 @@ import ../rules/district { District }
 import ../rules/rig { Rig }
 import ../saved
 import ../sound
-import ./controls { LampControls, SoundButton, Toolbar }
+import ./controls { HintButton, LampControls, SoundButton, Toolbar }
 import ./help { HelpButton }
 import ./pieces { CarriedLamp, Poles }
 import ./score { Meter, Victory }
@@ -63,7 +63,7 @@ pub view Workshop(number: Size, district: District, next: Lot?) {
   tested claim @guide is not some(guide) or guide.rig == @settled
 
   // No hint is shown without being counted against the star.
-  tested claim @guide is none or saved.so_far.hinted.has(number) or saved.is_lit(number)
+  tested claim @guide is none or not saved.would_hint_cost_star(number)
 
   // No move goes unrecorded. A player moves lamps only by these three functions, and each commits.
   claim never uses Bench.settle except [run, use_pole, let_go]
@@ -218,21 +218,19 @@ pub view Workshop(number: Size, district: District, next: Lot?) {
       />
       <LampControls bench={@bench} rig={@rig} on.run={run(value)}/>
       if @is_won {
-        <Victory name={district.name} next={next}/>
+        <Victory name={district.name} has_star={saved.has_star(number)} next={next}/>
       } else {
         <p class="advice" aria-live="polite">{words.hint(@guide) else words.advice(@bench.rig)}</p>
       }
       <Toolbar bench={@bench} on.run={run(value)}>
         <SoundButton/>
         <HelpButton/>
-        <button
-          class="hint"
+        <HintButton
+          costs_star={saved.would_hint_cost_star(number)}
           disabled={@is_won or (@guide is not none and @next_hint is none)}
           aria-busy={@is_working_out_hint}
           on.click={take_hint()}
-        >
-          <Icon name={icons.lightbulb}/>"Hint"
-        </button>
+        />
       </Toolbar>
     </aside>
     <tooltips.Tooltips/>
