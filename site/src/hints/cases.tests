@@ -30,6 +30,7 @@ pub fn two_moves() -> Case {
   case_of(9, ["G 55", "K 330", "A 220", "D 191", "B 184", "H 102"])
 }
 
+pub fn at_the_edge() -> Case { case_of(2, ["B 209", "G 350", "A 103", "I 282"]) }
 pub fn all_in_tray() -> Case { Case { number: 11, rig: Rig(7) } }
 
 // A district's checked lighting, after this many careless moves.

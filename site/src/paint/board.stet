@@ -58,5 +58,5 @@ pub fn draw(pen: Pen, overlay: Overlay, plan: Plan, scene: Scene) {
     lights.lamp(pen, wedge, colors.of_lamp(lamp))
   }
 
-  marks.rings(pen, scene.patches)
+  marks.rings(pen, scene.patches, margin - 1.0)
 }

@@ -1,6 +1,7 @@
 // Reads the district's canvas back, and holds it to the rules.
 import test_tabs { BrowserTab, TestColor, wait }
 import ../city/atlas
+import ../hints/cases
 import ../rules/darkness
 import ../rules/geometry { Point }
 import ../rules/paving { middle_of }
@@ -55,22 +56,13 @@ fn distance_from_ring(patch: Patch, spot: Vector) -> F64 {
   ((spot - Vector.of(patch.ring.middle)).length() - F64(patch.ring.radius)).abs()
 }
 
-fn expect_ringed(canvas: Canvas, patches: [Patch]) {
+// This goes all round each ring, which is flattened three meters past the district's edge.
+fn expect_ringed(canvas: Canvas, patches: [Patch], step: Size = 45) {
   for patch in patches {
-    around = [0.0, 90.0, 180.0, 270.0, 45.0, 225.0].map(degrees => {
-      Vector.of(patch.ring.middle) + Vector.along(degrees) * F64(patch.ring.radius)
-    })
-
-    // Where two rings cross, the dark edge of one hides the other.
-    spots = around.filter(spot => {
-      -3.0 < min(spot.x, spot.y)
-        and max(spot.x, spot.y) < 203.0
-        and patches.count(other => distance_from_ring(other, spot) < 1.5) == 1
-    })
-
-    expect not spots.is_empty()
-    for spot in spots {
-      expect canvas.color_at(spot) == TestColor { r: 111, g: 244, b: 255, a: 255 }
+    for degrees in 0..360 by step {
+      round = Vector.of(patch.ring.middle) + Vector.along(F64(degrees)) * F64(patch.ring.radius)
+      spot = Vector { x: round.x.clamp(-3.0, 203.0), y: round.y.clamp(-3.0, 203.0) }
+      expect (spot, canvas.color_at(spot)) == (spot, TestColor { r: 111, g: 244, b: 255, a: 255 })
     }
   }
 }
@@ -180,4 +172,23 @@ test "no light is drawn through any building of any district" {
     expect (shadow, canvas.look_at(shadow.hidden)) == (shadow, Look.dotted)
     tab.click("Take all down")
   }
+}
+
+fn open_edge_case(width: Int, height: Int) -> BrowserTab {
+  tab = player.open_case(cases.at_the_edge())
+  tab.resize(width, height, pixel_ratio: 3.0)
+  tab
+}
+
+test "a ring at the district's edge is a closed line, and all in view" {
+  set_time_limit(2m)
+  (width, height) = each((1280, 800), (390, 844))
+  tab = open_edge_case(width, height)
+  patches = darkness.patches(atlas.districts[2].plan, cases.at_the_edge().rig)
+  expect patches.size == 1 and patches[0].ring.middle.x + patches[0].ring.radius > 204
+  expect_ringed(Canvas.of(tab), patches, step: 5)
+
+  box = tab.bounding_box(player.board())
+  expect box.x >= 0.0 and box.x + box.width <= F64(width)
+  expect box.y >= 0.0 and box.y + box.height <= F64(height)
 }

@@ -2,6 +2,7 @@
 import browser
 import ../play/hints { Hint }
 import ../rules/darkness { Patch }
+import ../rules/geometry
 import ../rules/paving
 import ../rules/plan { Plan }
 import ../shapes/beam
@@ -24,11 +25,19 @@ pub fn dark_stones(pen: Pen, patches: [Patch]) {
   }
 }
 
-pub fn rings(pen: Pen, patches: [Patch]) {
-  for patch in patches {
-    circle(pen, Vector.of(patch.ring.middle), F64(patch.ring.radius))
-    stroke(pen, "rgb(3 8 20 / 0.7)", 1.7)
-    stroke(pen, ring_color, 0.8)
+// A ring is flattened where it would run more than `room` meters past the district's edge. The dark
+// edges all come first, so that none cuts another ring.
+pub fn rings(pen: Pen, patches: [Patch], room: F64) {
+  (least, most) = (-room, F64(geometry.side) + room)
+  for (color, width) in [("rgb(3 8 20 / 0.7)", 1.7), (ring_color, 0.8)] {
+    for patch in patches {
+      outline(pen, List.filled_by(120, i => {
+        spot = Vector.of(patch.ring.middle) + Vector.along(3.0 * F64(i)) * F64(patch.ring.radius)
+        Vector { x: spot.x.clamp(least, most), y: spot.y.clamp(least, most) }
+      }))
+
+      stroke(pen, color, width)
+    }
   }
 }
 
