@@ -1,5 +1,5 @@
 // Reads the district's canvas back, and holds it to the rules.
-import test_tabs { BrowserTab, TestColor, wait }
+import test_tabs { BrowserTab, TestColor, css, wait }
 import ../city/atlas
 import ../hints/cases
 import ../rules/darkness
@@ -191,4 +191,18 @@ test "a ring at the district's edge is a closed line, and all in view" {
   box = tab.bounding_box(player.board())
   expect box.x >= 0.0 and box.x + box.width <= F64(width)
   expect box.y >= 0.0 and box.y + box.height <= F64(height)
+}
+
+test "a pole that holds a lamp keeps its letter, on dark ground" {
+  set_time_limit(2m)
+  (width, height) = each((1280, 800), (390, 844))
+  tab = open_edge_case(width, height)
+  expect tab.texts(css(".pole")) == ["A", "B", "C", "D", "E", "F", "G", "H", "I"]
+
+  canvas = Canvas.of(tab)
+  for lamp in 0..4 {
+    wedge = atlas.districts[2].plan.wedge_of(cases.at_the_edge().rig, lamp) else panic("it's hung")
+    (tip, ahead) = (Vector.of(wedge.tip), Vector.along(F64(wedge.aim)))
+    expect canvas.color_at(tip + ahead * 2.5).r < 30 and canvas.color_at(tip + ahead * 3.8).b > 230
+  }
 }

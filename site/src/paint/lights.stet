@@ -47,7 +47,8 @@ pub fn pole(pen: Pen, point: Point) {
   stroke(pen, "#aab6d8", 0.6)
 }
 
-// A lamp is a dark disk with a bright slice, which is as wide as its wedge.
+// A lamp is a dark disk with a bright slice, which is as wide as its wedge. Its middle is left dark
+// for the pole's letter.
 pub fn lamp(pen: Pen, wedge: Wedge, color: LampColor) {
   tip = Vector.of(wedge.tip)
   circle(pen, tip, 4.2)
@@ -58,6 +59,8 @@ pub fn lamp(pen: Pen, wedge: Wedge, color: LampColor) {
   pen.move_to(tip.x, tip.y)
   arc_across(pen, wedge, 4.6)
   fill(pen, "#fffaf0")
+  circle(pen, tip, 3.0)
+  fill(pen, "#0b0f1e")
 }
 
 // The chosen lamp has a halo, and a knob that shows that its beam can be swung.

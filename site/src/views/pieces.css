@@ -10,6 +10,9 @@
   color: #dfe6fb;
   font-size: calc(var(--board) * 0.022);
   font-weight: 700;
+  /* A ring may pass behind the letter. */
+  -webkit-text-stroke: 0.25em #0b0f1e;
+  paint-order: stroke;
 }
 
 .carried {

@@ -18,7 +18,7 @@ pub view Poles(plan: Plan, rig: Rig, on.use: Size) {
         aria-description={words.pole_holds(rig, pole)}
         on.click={if event.click_count == 0 { on.use(pole) }}
       >
-        if rig.lamp_on(pole) is none { {words.pole_name(pole)} }
+        {words.pole_name(pole)}
       </button>
     </Pinned>
   }
