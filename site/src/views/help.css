@@ -1,6 +1,5 @@
 h2 {
   font: 700 1.5rem var(--font-heading);
-  outline: none;
 }
 
 p,
