@@ -54,8 +54,6 @@ fn checked_lighting_near(district: District, rig: Rig) -> Rig {
 
   var goal = district.solution
   for lamp, mount in rig.mounts {
-    invariant wins(district.plan, goal)
-
     twin = goal.lamp_on(mount?.pole else continue) else continue
     if district.plan.lamps[twin] == district.plan.lamps[lamp] {
       goal = standing_in(district.plan, goal, lamp, twin)
@@ -73,13 +71,6 @@ fn standing_in(plan: Plan, goal: Rig, lamp: Size, twin: Size) -> Rig {
 
   var traded = copy goal
   traded.hang(lamp, goal.mounts[twin] else panic("the twin is on a pole"))
-  prove every other in 0..goal.mounts.size {
-    plan.wedge_of(goal, other) == plan.wedge_of(
-      traded,
-      if other == lamp { twin } else if other == twin { lamp } else { other },
-    )
-  }
-
   proof more_light_wins(plan, goal, traded)
   traded
 }

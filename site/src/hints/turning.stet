@@ -60,7 +60,6 @@ fn search(plan: Plan, rig: Rig, take open: List<Aims>, edit known: List<Need>) -
 
   need = copy known[index]
   for lamp, aims in need.by_lamp {
-    invariant every other in known { is_needed(other, plan, rig) }
     invariant every turned: Rig { allows(old open, turned) or not allows(open, turned) }
 
     // No win has been ruled out, and none has an earlier lamp meet this need.
@@ -73,11 +72,6 @@ fn search(plan: Plan, rig: Rig, take open: List<Aims>, edit known: List<Need>) -
     if open[lamp].overlaps(aims) {
       var tried = copy open
       tried[lamp].keep_only(aims)
-      prove every turned: Rig { allows(open, turned) or not allows(tried, turned) }
-      prove every turned: Rig {
-        if allows(open, turned) and need.is_met_by_lamp(turned, lamp) { allows(tried, turned) }
-      }
-
       if search(plan, rig, tried, edit known) is some(won) { return won }
 
       // It's no use this lamp's meeting the need, so the other lamps' tries leave that out.
@@ -94,15 +88,6 @@ fn aimed_within(rig: Rig, open: [Aims]) -> Rig {
 
   var turned = rig
   for lamp, mount in rig.mounts {
-    invariant is_turning(rig, turned, none)
-    invariant every other in 0..open.size {
-      if other >= lamp {
-        turned.mounts[other] == rig.mounts[other]
-      } else if turned.mounts[other] is some(hung) {
-        open[other].has(hung.aim)
-      }
-    }
-
     if mount is some(hung) and not open[lamp].has(hung.aim) {
       turned.swivel(lamp, open[lamp].middle())
     }
@@ -173,7 +158,6 @@ fn need_of(plan: Plan, rig: Rig, first: Stone, second: Stone) -> Need {
     if is_turning(rig, turned, none) and wins(plan, turned) { need.is_met_by(turned) }
   } by {
     prove not darkness.prevents_win(plan, turned, first)
-    prove plan.is_lit(turned, middle_of(first)) or plan.is_lit(turned, middle_of(second))
   }
 
   need

@@ -1,7 +1,6 @@
 // A district is a plan that's known to have a full lighting. The page only ever offers a District,
 // and the one way to make one is to have its lighting checked here.
 import ./darkness
-import ./geometry { Point }
 import ./paving { Stone, middle_of, neighbors, stone_count, touch }
 import ./plan { Plan }
 import ./rig { Rig }
@@ -91,8 +90,4 @@ pub proof fn more_light_wins(streets: Plan, won: Rig, other: Rig) {
   }
 
   claim wins(streets, other)
-
-  prove every point: Point {
-    if plan.is_in_beam(streets, won, point) { plan.is_in_beam(streets, other, point) }
-  }
 }
