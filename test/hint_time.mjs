@@ -71,7 +71,7 @@ if (!chromium) {
 
 let servesWorker = true;
 const server = createServer((request, response) => {
-  const path = new URL(request.url, process.env.URL).pathname;
+  const path = request.url.split("?")[0];
   try {
     if (path.includes("worker") && !servesWorker) throw new Error("withheld");
     const body = readFileSync(join(process.env.SITE, path === "/" ? "index.html" : path));
@@ -80,13 +80,17 @@ const server = createServer((request, response) => {
   } catch {
     response.writeHead(404).end();
   }
-}).listen(process.env.PORT, "127.0.0.1");
+}).listen(0, "127.0.0.1");
 
 // Chromium's sandbox can't start as root, and it only opens this project's own page.
 const profile = mkdtempSync(join(tmpdir(), "hint-time-"));
 const flags = ["--headless", "--no-sandbox", "--remote-debugging-pipe", `--user-data-dir=${profile}`];
-const browser = spawn(chromium, flags, { stdio: ["ignore", "ignore", "ignore", "pipe", "pipe"] });
-browser.on("exit", () => {
+const browser = spawn(chromium, flags, { stdio: ["ignore", "ignore", "pipe", "pipe", "pipe"] });
+process.on("exit", () => browser.kill());
+
+// Its helpers write to the profile until they end, which is when its standard error closes.
+browser.stderr.resume();
+browser.on("close", () => {
   rmSync(profile, { recursive: true, force: true, maxRetries: 5 });
   process.exit();
 });
@@ -116,7 +120,7 @@ await send("Page.enable", {}, sessionId);
 
 async function visit(path, expression) {
   const loaded = next("Page.loadEventFired");
-  await send("Page.navigate", { url: new URL(path, process.env.URL).href }, sessionId);
+  await send("Page.navigate", { url: `http://127.0.0.1:${server.address().port}${path}` }, sessionId);
   await loaded;
   const options = { expression, awaitPromise: true, returnByValue: true };
   return (await send("Runtime.evaluate", options, sessionId)).result.value;
@@ -137,4 +141,4 @@ results.push(await isQuick(cases[1]));
 
 process.exitCode = results.every(Boolean) ? 0 : 1;
 server.close();
-browser.kill();
+send("Browser.close");
