@@ -69,7 +69,12 @@ pub spec fn wins(plan: Plan, rig: Rig) -> Bool {
 pub fn District.is_won_by(self, rig: Rig) -> Bool {
   claim result == wins(@plan, rig)
 
-  @plan.fits(rig) and darkness.patches(@plan, rig).is_empty()
+  if not @plan.fits(rig) { return false }
+  dark = darkness.patches(@plan, rig)
+
+  // No patch is empty, so the first one has a stone that prevents the win.
+  prove if dark.first() is some(patch) { darkness.prevents_win(@plan, rig, patch.stones[0]) }
+  dark.is_empty()
 }
 
 // Nobody is ever set a district that can't be won.
