@@ -12,6 +12,7 @@ There are twelve districts, and the page can survey up to 24 suburbs of its own 
 - **Tap an empty pole** to hang the next lamp, or drag a lamp there from the tray.
 - **Drag a beam** to swing it. A tap in the dark swings the chosen lamp just far enough to face that spot.
 - **Drag a lamp** to another pole to move it, or off the district to take it down.
+- **Look closer**, or Z, magnifies the smallest dark patch three times.
 - **Hint** says whether your poles can win, and then chalks up one step at a time. A first win with no hint earns a star.
 - With a keyboard, Tab and Enter choose lamps and poles, and the left and right arrows turn. The **?** button lists the rest.
 
@@ -23,7 +24,18 @@ If a saved entry is damaged, only that one is lost, along with any power that it
 
 The brief leaves this open. A district is 200 meters square and is paved with 2-meter stones, and a stone is lit if light reaches its middle. One dark stone by itself is forgiven. Two or more that touch, even at a corner, are a patch, and any patch prevents a win. So a hairline of shadow that runs between the stones' middles doesn't count.
 
-Every stone of a patch is dotted. A sliver is circled whole, and a sprawling patch gets a ring at its heart. A ring that would run off the picture is flattened along its edge, so it's always a closed line.
+Every stone of a patch is dotted. A sliver is circled whole, and a sprawling patch gets a ring at its heart. A ring that would run off the whole picture is flattened along its edge, so it's always a closed line there.
+
+## The close view
+
+Look closer, or Z, shows a third of the picture's width in the same space. It's centered on the ring of the patch with the fewest stones, and shifted just enough to stay inside the whole picture. Then it stays put, whatever the lamps do. That ring is whole when the view opens. Other rings may be cut off or out of view, and the meter still counts them.
+
+The same button or key brings back the whole district, and so do a press of Hint and a win, even one in another tab. It's disabled while the lamps win. Any change of view gives up a drag that's under way. The close view isn't saved, shared between tabs or undone, and holding Z down counts as one press.
+
+A press does what it would at that spot in the whole view, so a pole's reach is magnified along with the pole. There are two exceptions:
+
+- A pole is out of view if its middle is. It then has no letter, and can't be pressed, dropped on or reached by Tab, even if its rim shows.
+- A lamp that's let go outside the close view returns to where it was, even over the tray. One that's let go in view, but past the district's edge, is still taken down.
 
 ## Hints
 
