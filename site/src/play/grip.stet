@@ -5,12 +5,14 @@ import ../rules/rig { Rig }
 import ../rules/wedge { Wedge, bearing, turn_between }
 import ../shapes/vector { Vector }
 import ./bench { Bench }
+import ./frame { Frame }
 
 // The chosen lamp's knob is drawn this many meters in front of it.
 pub const knob_distance = 16.0
 
 // `reach` is how near to a pole counts as on it, in meters. A finger needs more than a mouse.
-pub data Pointer { id: Int, at: Vector, reach: F64 }
+// `frame` is the picture that it's pointing into.
+pub data Pointer { id: Int, at: Vector, reach: F64, frame: Frame = :whole }
 
 // A swinging lamp keeps its aim `offset` degrees clockwise from the pointer.
 type Hold = swinging(offset: Int) | carrying(is_from_tray: Bool)
@@ -80,8 +82,13 @@ pub fn knob_of(wedge: Wedge) -> Vector {
   Vector.of(wedge.tip) + Vector.along(F64(wedge.aim)) * knob_distance
 }
 
+// A pointer's reach doesn't cross the edge of a close view, in either direction.
 fn pole_under(bench: Bench, pointer: Pointer) -> Size? {
-  bench.plan.poles.find_where(pole => (Vector.of(pole) - pointer.at).length() <= pointer.reach)
+  if pointer.frame.hides(pointer.at) { return none }
+  bench.plan.poles.find_where(pole => {
+    (Vector.of(pole) - pointer.at).length() <= pointer.reach
+      and not pointer.frame.hides(Vector.of(pole))
+  })
 }
 
 pub fn Grip.move_to(edit self, bench: Bench, at: Vector) {
@@ -109,10 +116,11 @@ pub fn Grip.is_in_the_air(self, bench: Bench) -> Bool {
   @hold is :carrying(_) and pole_under(bench, @pointer) is none
 }
 
-// A lamp that's dropped in the street goes back where it was. One that's carried right out of the
-// district goes to the tray.
+// A lamp that's dropped in the street, or outside a close view, goes back where it was. Any other
+// that's carried right out of the district goes to the tray.
 pub fn Grip.let_go(self, edit bench: Bench) {
   side = F64(geometry.side)
   is_in_district = 0.0 <= @pointer.at.x <= side and 0.0 <= @pointer.at.y <= side
-  if not (@is_in_the_air(bench) and is_in_district) { bench.settle(@rig) }
+  goes_back = @is_in_the_air(bench) and (is_in_district or @pointer.frame.hides(@pointer.at))
+  if not goes_back { bench.settle(@rig) }
 }

@@ -10,8 +10,8 @@ fn bench_with(mounts: [(Size, Bearing)]) -> Bench {
 
 fn mouse(x: F64, y: F64) -> Pointer { Pointer { id: 1, at: Vector { x, y }, reach: 6.0 } }
 
-fn drag(edit bench: Bench, from: (F64, F64), to: (F64, F64)) {
-  var grip = Grip.in_district(bench, mouse(from.0, from.1)) else return
+fn drag(edit bench: Bench, from: (F64, F64), to: (F64, F64), frame: Frame = :whole) {
+  var grip = Grip.in_district(bench, Pointer { ..mouse(from.0, from.1), frame }) else return
   bench.choose(grip.lamp)
   grip.move_to(bench, Vector { x: to.0, y: to.1 })
   grip.let_go(edit bench)
@@ -118,4 +118,55 @@ test "a finger on the knob swings the beam, even with an empty pole in reach" {
   bench = Bench(plan, rig_of(plan, [(0, 90)]))
   finger = Pointer { id: 1, at: Vector { x: 36.0, y: 20.0 }, reach: 10.0 }
   expect Grip.in_district(bench, finger)?.rig == bench.rig
+}
+
+// This runs from 22.3 to 91.7 each way, so it just hides the pole at (20, 20).
+const beside_pole = Frame.close(at(57, 57))
+
+// This runs from -4 to 65.3 each way.
+const round_pole = Frame.close(at(20, 20))
+
+test "a pole that's just out of view can't be pressed, though it's in reach" {
+  var bench = bench_with([])
+  drag(edit bench, (23.0, 23.0), (23.0, 23.0), frame: beside_pole)
+  expect bench.rig == Rig(3)
+  drag(edit bench, (23.0, 23.0), (23.0, 23.0), frame: round_pole)
+  expect bench.rig.lamp_on(0) == 0
+}
+
+// Where a lamp from the tray ends up, if it's let go at this spot.
+fn pole_dropped_on(frame: Frame, x: F64, y: F64) -> Size? {
+  var bench = bench_with([])
+  var grip = Grip.in_tray(bench, 0, Pointer { ..mouse(230.0, 50.0), frame })
+  grip.move_to(bench, Vector { x, y })
+  grip.let_go(edit bench)
+  bench.rig.mounts[0]?.pole
+}
+
+test "a lamp is dropped on a pole only if both the pole and the pointer are in view" {
+  expect pole_dropped_on(beside_pole, 23.0, 23.0) is none
+  expect pole_dropped_on(beside_pole, 180.0, 180.0) is none
+
+  // This view begins at 18.3.
+  expect pole_dropped_on(:close(at(53, 53)), 23.0, 23.0) == 0
+  expect pole_dropped_on(:close(at(53, 53)), 17.0, 20.0) is none
+}
+
+test "a lamp that's carried out of a close view goes back, wherever it's let go" {
+  var bench = bench_with([(0, 90)])
+  to = each((70.0, 20.0), (180.0, 20.0), (230.0, 60.0), (-5.0, 20.0), (20.0, -30.0))
+  drag(edit bench, (20.0, 20.0), to, frame: round_pole)
+  expect bench.rig == bench_with([(0, 90)]).rig and not bench.can_undo()
+}
+
+test "a lamp that's let go in a close view, but off the district, is taken down" {
+  var bench = bench_with([(0, 90)])
+  drag(edit bench, (20.0, 20.0), (-2.0, 40.0), frame: round_pole)
+  expect bench.rig == Rig(3)
+}
+
+test "a beam follows the pointer out of a close view, and stays there" {
+  var bench = bench_with([(0, 90)])
+  drag(edit bench, (60.0, 20.0), (20.0, 90.0), frame: round_pole)
+  expect bench.rig == bench_with([(0, 180)]).rig
 }
