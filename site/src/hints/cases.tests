@@ -31,6 +31,8 @@ pub fn two_moves() -> Case {
 }
 
 pub fn at_the_edge() -> Case { case_of(2, ["B 209", "G 350", "A 103", "I 282"]) }
+pub fn two_stones() -> Case { case_of(4, ["A 139", "D 30", "G 287"]) }
+pub fn beside_a_pole() -> Case { case_of(6, ["J 61", "D 158", "C 266", "F 63"]) }
 pub fn all_in_tray() -> Case { Case { number: 11, rig: Rig(7) } }
 
 // A district's checked lighting, after this many careless moves.

@@ -1,8 +1,8 @@
 // The picture of a district that's being played.
 import browser
+import ../play/frame { Frame, margin }
 import ../play/hints { Hint }
 import ../rules/darkness { Patch }
-import ../rules/geometry
 import ../rules/plan { Plan }
 import ../rules/rig { Rig }
 import ../shapes/polygon { Edge, Polygon }
@@ -12,34 +12,35 @@ import ./marks
 import ./strokes { Pen, blank_layer, outline, stamp, stroke }
 import ./scenery
 
-// The picture shows this many meters past each edge of the district, so that rings have room.
-pub const margin = 4.0
-pub const span = F64(geometry.side) + 2.0 * margin
-
 // All that changes while a district is played. `power` rises from 0 to 1 once it's won.
 pub data Scene { rig: Rig, chosen: Size, patches: List<Patch>, hints: List<Hint>, power: F64 }
 
-// The paving and the houses are drawn once, and laid over the light in every frame.
-pub type Overlay { pub readonly pixels: Int, layer: Pen, skylights: List<Edge> }
-
-fn scale_to_meters(pen: Pen) {
-  scale = F64(pen.canvas.width) / span
-  pen.set_transform(scale, 0, 0, scale, margin * scale, margin * scale)
+// The paving and the houses are drawn once for each view, and laid over the light in every picture.
+pub type Overlay {
+  pub readonly pixels: Int,
+  pub readonly frame: Frame,
+  layer: Pen,
+  skylights: List<Edge>,
 }
 
-pub fn Overlay.of(plan: Plan, pixels: Int) -> Overlay? {
+fn scale_to_meters(pen: Pen, frame: Frame) {
+  (scale, corner) = (F64(pen.canvas.width) / frame.span(), frame.corner())
+  pen.set_transform(scale, 0, 0, scale, -corner.x * scale, -corner.y * scale)
+}
+
+pub fn Overlay.of(plan: Plan, pixels: Int, frame: Frame) -> Overlay? {
   layer = try blank_layer(pixels, pixels)
-  scale_to_meters(layer)
+  scale_to_meters(layer, frame)
   scenery.paving(layer)
   skylights = scenery.houses(layer, plan.buildings)
   outline(layer, Polygon.whole_district().corners)
   stroke(layer, "#39446e", 0.4)
-  Overlay { pixels, layer, skylights }
+  Overlay { pixels, frame, layer, skylights }
 }
 
 pub fn draw(pen: Pen, overlay: Overlay, plan: Plan, scene: Scene) {
-  scale_to_meters(pen)
-  pen.clear_rect(-margin, -margin, span, span)
+  scale_to_meters(pen, overlay.frame)
+  pen.clear_rect(-margin, -margin, Frame.whole.span(), Frame.whole.span())
   scenery.ground(pen)
   lights.beams(pen, plan, scene.rig)
   if scene.power > 0.0 { scenery.street_glow(pen, scene.power) }

@@ -14,8 +14,12 @@ pub table Command | label: Str                  | keys: Str {
   clear           | "Take all down"             | ""
 }
 
-pub const all_shortcuts: List<shortcuts.Command<Command>> =
-  Command.all.map(id => { shortcuts.Command { id, label: id.label, keys: id.keys } })
+// Looking closer has a key too, but does nothing to the bench.
+pub type Shortcut = run(Command) | look_closer
+
+pub const all_shortcuts: List<shortcuts.Command<Shortcut>> = Command.all.map(it => {
+  shortcuts.Command { id: Shortcut.run(it), label: it.label, keys: it.keys }
+}) + [shortcuts.Command { id: Shortcut.look_closer, label: "Look closer", keys: "z" }]
 
 pub fn Command.can_run(self, bench: Bench) -> Bool {
   match self {

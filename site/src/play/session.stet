@@ -1,10 +1,17 @@
-// A bench, with the drag that may be under way on it. Only one pointer is heeded at a time.
+// A bench, with the part of it that's in view, and the drag that may be under way on it. Only one
+// pointer is heeded at a time.
+import ../rules/darkness
 import ../rules/rig { Rig }
 import ../shapes/vector { Vector }
 import ./bench { Bench }
+import ./frame { Frame }
 import ./grip { Grip, Pointer }
 
-pub type Session { pub readonly bench: Bench, grip: Grip? = none }
+pub type Session {
+  pub readonly bench: Bench,
+  pub readonly frame: Frame = :whole,
+  grip: Grip? = none,
+}
 
 pub fn Session.new(take bench: Bench) -> Session { Session { bench } }
 
@@ -46,6 +53,18 @@ pub fn Session.lose_pointer(edit self, pointer_id: Int) {
 }
 
 pub fn Session.cancel(edit self) { @grip = none }
+
+// The patches are those of the lamps as they were last let go, since a drag is about to be given
+// up. While those win there are none, and the view stays whole.
+pub fn Session.toggle_close_view(edit self) {
+  if @frame is :close(_) { return @show(:whole) }
+  @show(Frame.on_smallest(darkness.patches(@bench.plan, @bench.rig)))
+}
+
+// A drag can't outlast a change of view, which puts other ground under its pointer.
+fn Session.show(edit self, frame: Frame) {
+  if frame != @frame { (@frame, @grip) = (frame, none) }
+}
 
 // Any other change ends the drag first, which would otherwise overwrite it on being let go.
 pub fn Session.interrupt(edit self) -> edit Bench {

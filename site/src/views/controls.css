@@ -37,6 +37,21 @@
   font-weight: 400;
 }
 
+/* Its two words are stacked, which leaves the meter room on a narrow screen. */
+.look-closer {
+  width: min-content;
+  height: 2.5rem;
+  padding: 0 0.5rem;
+  background: var(--line);
+  line-height: 1.1;
+  white-space: normal;
+}
+
+.look-closer[aria-pressed="true"] {
+  background: var(--ring-color);
+  color: var(--night);
+}
+
 output {
   flex: 1;
   text-align: center;

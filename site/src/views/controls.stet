@@ -51,6 +51,12 @@ pub view HintButton(costs_star: Bool, ...button) {
   </button>
 }
 
+pub view LookCloserButton(is_on: Bool, ...button) {
+  <button class="look-closer" aria-pressed={is_on} aria-keyshortcuts="Z" ...>
+    <Icon name={if is_on { icons.zoom_out } else { icons.zoom_in }}/>"Look closer"
+  </button>
+}
+
 pub view SoundButton() {
   label = if sound.is_muted { "Turn sound on" } else { "Turn sound off" }
 

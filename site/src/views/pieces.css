@@ -1,18 +1,31 @@
+.poles {
+  position: absolute;
+  inset: 0;
+  pointer-events: none;
+}
+
+/* A pole at the edge of a close view is cut off along with the picture. */
+.poles.close {
+  overflow: clip;
+}
+
 .pole {
+  --picture: calc(var(--board) * var(--zoom));
   display: grid;
   place-content: center;
-  width: calc(var(--board) * 0.06);
-  height: calc(var(--board) * 0.06);
+  width: calc(var(--picture) * 0.06);
+  height: calc(var(--picture) * 0.06);
   min-height: 0;
   padding: 0;
   border-radius: 50%;
   background: none;
   color: #dfe6fb;
-  font-size: calc(var(--board) * 0.022);
+  font-size: calc(var(--picture) * 0.022);
   font-weight: 700;
   /* A ring may pass behind the letter. */
   -webkit-text-stroke: 0.25em #0b0f1e;
   paint-order: stroke;
+  pointer-events: auto;
 }
 
 .carried {

@@ -2,22 +2,26 @@
 import browser
 import page
 import ../paint/board { Overlay, Scene }
+import ../play/frame { Frame }
 import ../play/grip { Pointer }
 import ../rules/plan { Plan }
 import ../shapes/vector { Vector }
 import ./sharp_canvas { SharpCanvas }
 
-pub view Stage(plan: Plan, scene: Scene, children: view(), ...div) {
+pub view Stage(plan: Plan, scene: Scene, frame: Frame, children: view(), ...div) {
   var pixels = 0
   var overlay: Overlay? = none
 
   task paint {
     run while @pixels > 0
-    restart on scene, @pixels
+    restart on scene, frame, @pixels
 
     await next_draw()
     pen = document.element("canvas#board").get_context("2d") else return
-    if @overlay?.pixels != @pixels { @overlay = Overlay.of(plan, @pixels) }
+    if @overlay?.pixels != @pixels or @overlay?.frame != frame {
+      @overlay = Overlay.of(plan, @pixels, frame)
+    }
+
     board.draw(pen, @overlay else return, plan, scene)
   }
 
@@ -28,8 +32,8 @@ pub view Stage(plan: Plan, scene: Scene, children: view(), ...div) {
 }
 
 // Places its children's middle at a point of the district.
-pub view Pinned(at: Vector, children: view()) {
-  share = (at + board.margin) / board.span
+pub view Pinned(at: Vector, frame: Frame, children: view()) {
+  share = frame.share_of(at)
 
   <div class="pinned" style.left="{share.x * 100.0}%" style.top="{share.y * 100.0}%">
     children()
@@ -37,9 +41,9 @@ pub view Pinned(at: Vector, children: view()) {
 }
 
 // Where an event's pointer is in the district, whichever element heard it.
-pub fn pointer_of(event: PointerEvent) -> Pointer {
+pub fn pointer_of(event: PointerEvent, frame: Frame) -> Pointer {
   box = page.rect("#stage") else panic("the stage is on the page")
   pixels = Vector { x: event.client_x - box.x, y: event.client_y - box.y }
-  at = pixels * (board.span / max(box.width, 1.0)) - board.margin
-  Pointer { id: event.id, at, reach: if event.touch { 10.0 } else { 6.5 } }
+  at = frame.spot_at(pixels / max(box.width, 1.0))
+  Pointer { id: event.id, at, reach: if event.touch { 10.0 } else { 6.5 }, frame }
 }

@@ -44,6 +44,13 @@ aside {
   gap: 1.1rem;
 }
 
+.darkness {
+  display: grid;
+  grid-template-columns: 1fr auto;
+  align-items: end;
+  gap: 0.75rem;
+}
+
 .dragging,
 .dragging :global(*) {
   cursor: grabbing;

@@ -15,7 +15,7 @@ import ../rules/district { District }
 import ../rules/rig { Rig }
 import ../saved
 import ../sound
-import ./controls { HintButton, LampControls, SoundButton, Toolbar }
+import ./controls { HintButton, LampControls, LookCloserButton, SoundButton, Toolbar }
 import ./help { HelpButton }
 import ./pieces { CarriedLamp, Poles }
 import ./score { Meter, Victory }
@@ -41,6 +41,7 @@ pub view Workshop(number: Size, district: District, next: Lot?) {
 
   live bench = @session.bench
   live settled = @session.bench.rig
+  live frame = @session.frame
   live newest_saved = saved.so_far.latest.get(number)
   live is_won = district.is_won_by(@settled)
   live rig = @session.rig()
@@ -131,7 +132,11 @@ pub view Workshop(number: Size, district: District, next: Lot?) {
 
   fn press_key(event: KeyEvent) {
     if event.key == "Escape" { @session.cancel() }
-    if @keys.press(event, command.all_shortcuts) is some(chosen) { run(chosen) }
+    shortcut = @keys.press(event, command.all_shortcuts) else return
+    match shortcut {
+      :run(chosen) => run(chosen)
+      :look_closer => if not event.repeat { @session.toggle_close_view() }
+    }
   }
 
   task work_out_hint {
@@ -186,7 +191,7 @@ pub view Workshop(number: Size, district: District, next: Lot?) {
   <main
     class="workshop dark"
     class.dragging={@session.is_dragging()}
-    on.pointermove={if @session.is_dragging() { @session.move(pointer_of(event)) }}
+    on.pointermove={if @session.is_dragging() { @session.move(pointer_of(event, @frame)) }}
     on.pointerup={let_go(event.id)}
     on.pointercancel={@session.lose_pointer(event.id)}
     on.keydown={press_key(event)}
@@ -199,21 +204,32 @@ pub view Workshop(number: Size, district: District, next: Lot?) {
       class="board"
       plan={district.plan}
       scene={@scene}
-      on.pointerdown={if event.button == 0 { @session.press_district(pointer_of(event)) }}
+      frame={@frame}
+      on.pointerdown={if event.button == 0 { @session.press_district(pointer_of(event, @frame)) }}
       on.pointermove={}
     >
-      <Poles plan={district.plan} rig={@rig} on.use={use_pole(value)}/>
+      <Poles plan={district.plan} rig={@rig} frame={@frame} on.use={use_pole(value)}/>
       if @session.in_the_air() is some((lamp, at)) {
-        <CarriedLamp lamp={lamp} spread={district.plan.lamps[lamp]} at={at}/>
+        <CarriedLamp lamp={lamp} spread={district.plan.lamps[lamp]} at={at} frame={@frame}/>
       }
     </Stage>
     <aside>
-      <Meter percent={darkness.percent_lit(@street_stones, @patches)} patch_count={@patches.size}/>
+      <div class="darkness">
+        <Meter
+          percent={darkness.percent_lit(@street_stones, @patches)}
+          patch_count={@patches.size}
+        />
+        <LookCloserButton
+          is_on={@frame is :close(_)}
+          disabled={@is_won}
+          on.click={@session.toggle_close_view()}
+        />
+      </div>
       <Tray
         lamps={district.plan.lamps}
         rig={@rig}
         chosen={@bench.chosen}
-        on.lift={@session.press_tray(value.0, pointer_of(value.1))}
+        on.lift={@session.press_tray(value.0, pointer_of(value.1, @frame))}
         on.pick={@session.interrupt().choose(value, is_picked: true)}
       />
       <LampControls bench={@bench} rig={@rig} on.run={run(value)}/>

@@ -1,0 +1,204 @@
+// Plays in the close view, and reads its picture back. Each view's corner is worked out by hand.
+import test_tabs { BrowserTab, TestColor, css, open_tab, wait }
+import ../hints/cases
+import ../shapes/vector { Vector }
+import ./player { board, meter, open_case, places }
+
+with test_tabs
+
+const span = 208.0 / 3.0
+const ring_color = TestColor { r: 111, g: 244, b: 255, a: 255 }
+
+fn is_close(tab: BrowserTab) -> Bool { tab.attribute("Look closer", "aria-pressed") == "true" }
+
+// A tab that should be showing the close view whose top left is at `corner`.
+data Close { tab: BrowserTab, corner: Vector }
+
+fn centered_on(x: F64, y: F64) -> Vector { Vector { x, y } - span / 2.0 }
+
+fn look_closer(tab: BrowserTab, corner: Vector) -> Close {
+  tab.click("Look closer")
+  wait(50ms)
+  expect is_close(tab)
+  Close { tab, corner }
+}
+
+fn Close.pixel(self, x: F64, y: F64) -> Vector {
+  (Vector { x, y } - @corner) * (@tab.bounding_box(board()).width / span)
+}
+
+fn Close.color_at(self, x: F64, y: F64) -> TestColor {
+  pixel = @pixel(x, y)
+  @tab.color_at(board(), pixel.x, pixel.y)
+}
+
+// The spot may be outside the picture.
+fn Close.point_at(self, x: F64, y: F64) {
+  (pixel, stage, main) = (@pixel(x, y), @tab.bounding_box(board()), @tab.bounding_box(css("main")))
+  @tab.point_at(css("main"), stage.x - main.x + pixel.x, stage.y - main.y + pixel.y)
+}
+
+fn Close.drag(self, from: (F64, F64), to: (F64, F64)) {
+  @point_at(from.0, from.1)
+  @tab.pointer_down()
+  @point_at(to.0, to.1)
+  @tab.pointer_up()
+}
+
+fn Close.tap(self, x: F64, y: F64) {
+  pixel = @pixel(x, y)
+  @tab.finger_down(css("#stage"), pixel.x, pixel.y)
+  @tab.finger_up()
+}
+
+// A ring's line is 0.8 meters wide, so this also places the view to within 0.4.
+fn Close.expect_ring(self, middle: Vector, radius: F64, step: Size = 45) {
+  wait(50ms)
+  for degrees in 0..360 by step {
+    spot = middle + Vector.along(F64(degrees)) * radius
+    expect (spot, @color_at(spot.x.clamp(-3.0, 203.0), spot.y)) == (spot, ring_color)
+  }
+}
+
+// Pixels from all over the picture.
+fn picture(tab: BrowserTab) -> List<TestColor> {
+  wait(50ms)
+  step = tab.bounding_box(board()).width / 6.0
+  List.filled_by(
+    36,
+    i => tab.color_at(board(), (F64(i % 6) + 0.5) * step, (F64(i / 6) + 0.5) * step),
+  )
+}
+
+fn poles(tab: BrowserTab) -> List<Text> { tab.texts(css(".pole")) }
+
+fn close_to_two_stones(tab: BrowserTab) -> Close { look_closer(tab, centered_on(105.0, 82.0)) }
+
+test "Look closer magnifies the ring in the same space, and Z brings back the picture as it was" {
+  set_time_limit(2m)
+  tab = open_case(cases.two_stones())
+  (whole, box, lamps, saved) =
+    (picture(tab), tab.bounding_box(board()), places(tab), player.stored(tab))
+  expect tab.attribute("Look closer", "aria-pressed") == "false"
+
+  close_to_two_stones(tab).expect_ring(Vector { x: 105.0, y: 82.0 }, 7.0)
+  expect tab.bounding_box(board()) == box and picture(tab) != whole
+  expect meter(tab) == ["99% lit", "1 dark patch"] and tab.is_disabled("Undo")
+
+  tab.press("z")
+  expect not is_close(tab) and picture(tab) == whole and poles(tab).size == 7
+  expect places(tab) == lamps and player.stored(tab) == saved and tab.is_disabled("Undo")
+}
+
+// A joint is 0.22 meters wide, which is 5 of this screen's pixels. Stretched, it would be blurred.
+test "the paving is drawn afresh in the close view, so its joints are sharp" {
+  tab = open_case(cases.two_stones())
+  tab.resize(1280, 800, pixel_ratio: 2.0)
+  close = close_to_two_stones(tab)
+  [stone, beside, within, joint] = [0.3, 0.17, 0.05, 0.0].map(
+    by => close.color_at(104.0 + by, 61.0).r
+  ) else panic("there are four")
+
+  expect (stone - beside).abs() <= 1 and (within - joint).abs() <= 1 and stone - joint > 15
+}
+
+test "the view stays put through turns and Undo, and a reload shows the whole district" {
+  set_time_limit(2m)
+  tab = open_case(cases.case_of(2, ["B 210", "G 350", "A 103", "I 282"]))
+  tab.resize(390, 844)
+  whole = picture(tab)
+  close = look_closer(tab, Vector { x: 204.0 - span, y: 83.0 - span / 2.0 })
+  close.expect_ring(Vector { x: 198.0, y: 83.0 }, 16.0)
+
+  tab.click("Turn counterclockwise")
+  tab.click("Turn counterclockwise")
+  close.expect_ring(Vector { x: 199.0, y: 73.0 }, 7.0)
+  tab.click("Undo")
+  close.expect_ring(Vector { x: 198.0, y: 83.0 }, 16.0)
+
+  tab.reload()
+  expect not is_close(tab) and picture(tab) == whole
+}
+
+test "a pole keeps its letter, and its lamp goes back to it from outside the close view" {
+  tab = open_case(cases.beside_a_pole())
+  width = tab.bounding_box("Pole F").width
+  close = look_closer(tab, Vector { x: -4.0, y: 72.0 - span / 2.0 })
+  (stage, pole) = (tab.bounding_box(board()), tab.bounding_box("Pole F"))
+  middle = Vector { x: pole.x - stage.x, y: pole.y - stage.y } + pole.width / 2.0
+  expect poles(tab) == ["F"] and (middle - close.pixel(5.0, 73.0)).length() < 1.0
+  expect (pole.width - 3.0 * width).abs() < 1.0
+
+  // Pole D is at (7, 31), just above the view.
+  (x, y) = each((70.0, 73.0), (-7.0, 73.0), (7.0, 36.8))
+  close.point_at(5.0, 73.0)
+  tab.pointer_down()
+  close.point_at(x, y)
+  carried = tab.bounding_box(css(".carried"))
+  expect (carried.x + carried.width / 2.0 - stage.x - close.pixel(x, y).x).abs() < 1.0
+  tab.pointer_up()
+  expect places(tab)[3] == "Pole F, facing 63°" and tab.is_disabled("Undo")
+}
+
+test "the poles in view take lamps by a tap, a drag or a key, and the others are gone" {
+  tab = open_tab("/?district=1")
+  close = look_closer(tab, centered_on(99.0, 69.0))
+  expect poles(tab) == ["B", "C"]
+  close.tap(128.0, 84.0)
+  expect places(tab) == ["Pole C, facing 240°", "In the tray"]
+  tab.drag("Lamp 2, 40°", "Pole B")
+  expect places(tab) == ["Pole C, facing 240°", "Pole B, facing 149°"]
+  tab.drag("Pole B", "Lamp 2, 40°")
+  expect places(tab) == ["Pole C, facing 240°", "Pole B, facing 149°"]
+  tab.press("backspace")
+  tab.press_in("Pole B", "enter")
+  expect places(tab) == ["Pole C, facing 240°", "Pole B, facing 149°"] and is_close(tab)
+}
+
+// Pole C's button would stick out past the right edge, which is at 133.7.
+test "a press just outside the close view does nothing, even beside a pole" {
+  tab = open_tab("/?district=1")
+  look_closer(tab, centered_on(99.0, 69.0)).drag((134.0, 84.0), (128.0, 84.0))
+  expect places(tab) == ["In the tray", "In the tray"]
+}
+
+test "going in or out gives up a drag, and the view is of the lamps as they were" {
+  set_time_limit(2m)
+  tab = open_case(cases.two_stones())
+  lamps = places(tab)
+  toggle = each("z", "enter")
+  player.point_at(tab, 120.0, 70.0)
+  tab.pointer_down()
+  player.point_at(tab, 116.0, 72.0)
+  expect meter(tab)[1] == "No dark patches"
+  tab.press_in("Look closer", toggle)
+  close = Close { tab, corner: centered_on(105.0, 82.0) }
+  close.point_at(90.0, 60.0)
+  tab.pointer_up()
+  expect places(tab) == lamps
+  close.expect_ring(Vector { x: 105.0, y: 82.0 }, 7.0)
+
+  close.point_at(120.0, 70.0)
+  tab.pointer_down()
+  close.point_at(116.0, 72.0)
+  expect places(tab) != lamps
+  tab.press_in("Look closer", toggle)
+  tab.pointer_up()
+  expect not is_close(tab) and places(tab) == lamps and tab.is_disabled("Undo")
+}
+
+test "Z works from a pole that it hides, counts once when held, and isn't Undo or a step of it" {
+  tab = open_case(cases.two_stones())
+  tab.press("left")
+  tab.focus("Pole G")
+  tab.key_down("z")
+  tab.key_repeat("z")
+  tab.key_up("z")
+  expect is_close(tab) and not poles(tab).has("G")
+  tab.press("left")
+  expect places(tab)[0] == "Pole A, facing 137°"
+  tab.press("ctrl+z")
+  expect places(tab)[0] == "Pole A, facing 139°" and is_close(tab) and tab.is_disabled("Undo")
+  tab.press("z")
+  expect not is_close(tab)
+}
