@@ -202,3 +202,87 @@ test "Z works from a pole that it hides, counts once when held, and isn't Undo o
   tab.press("z")
   expect not is_close(tab)
 }
+
+fn expect_whole_and_won(tab: BrowserTab) {
+  expect tab.is_visible("A star, for lighting it with no hint") and tab.is_disabled("Look closer")
+  expect not is_close(tab) and poles(tab).size >= 7
+}
+
+test "a drag turns a lamp as it does in the whole view, and its win brings that back for good" {
+  tab = open_case(cases.two_stones())
+  close = close_to_two_stones(tab)
+  close.point_at(120.0, 70.0)
+  tab.pointer_down()
+  close.point_at(116.0, 72.0)
+  expect places(tab)[0] == "Pole A, facing 143°" and is_close(tab)
+  tab.pointer_up()
+  expect_whole_and_won(tab)
+
+  tab.press("z")
+  expect not is_close(tab)
+  tab.click("Undo")
+  expect not is_close(tab) and tab.is_enabled("Look closer")
+}
+
+test "at the district's edge on a phone, the ring is a closed line, and a tap in it wins" {
+  set_time_limit(2m)
+  tab = open_case(cases.at_the_edge())
+  tab.resize(390, 844)
+  close = look_closer(tab, Vector { x: 204.0 - span, y: 77.0 - span / 2.0 })
+  close.expect_ring(Vector { x: 199.0, y: 77.0 }, 9.0, step: 5)
+  close.tap(199.0, 77.0)
+  expect places(tab)[0] == "Pole B, facing 207°"
+  expect_whole_and_won(tab)
+}
+
+test "another tab's move leaves the view put, and a win by a key in either tab ends it" {
+  set_time_limit(2m)
+  tab = open_case(cases.case_of(2, ["B 210", "G 350", "A 103", "I 282"]))
+  other = open_tab("/?district=3")
+  close = look_closer(tab, Vector { x: 204.0 - span, y: 83.0 - span / 2.0 })
+  for _ in 0..2 { other.press("left") }
+  close.expect_ring(Vector { x: 199.0, y: 73.0 }, 7.0)
+  expect not is_close(other)
+
+  each(tab, other).press("left")
+  expect_whole_and_won(tab)
+}
+
+test "the keys still work after a win has disabled the button that had the focus" {
+  tab = open_case(cases.at_the_edge())
+  tab.press_in("Look closer", "enter")
+  for _ in 0..2 { tab.press("left") }
+  expect_whole_and_won(tab)
+  tab.press("right")
+  tab.press("z")
+  expect places(tab)[0] == "Pole B, facing 208°" and is_close(tab)
+}
+
+test "Hint brings back the whole district, which a second tab shows throughout" {
+  set_time_limit(2m)
+  tab = open_case(cases.two_stones())
+  other = open_tab("/?district=5")
+  whole = picture(tab)
+  _ = close_to_two_stones(tab)
+  expect picture(other) == whole and not is_close(other)
+  expect player.hint(tab) == "These poles can win"
+  expect not is_close(tab) and picture(tab) == whole and picture(other) == whole
+
+  // Looking closer keeps the hints, and a later one brings the district back as the first did.
+  _ = close_to_two_stones(tab)
+  expect tab.is_visible("These poles can win")
+  expect player.hint(tab).starts_with("Turn") and not is_close(tab)
+}
+
+test "Hint gives up a drag in the close view, since the ground under it changes" {
+  tab = open_case(cases.two_stones())
+  lamps = places(tab)
+  close = close_to_two_stones(tab)
+  close.point_at(120.0, 70.0)
+  tab.pointer_down()
+  close.point_at(116.0, 72.0)
+  tab.press_in("Hint", "enter")
+  close.point_at(90.0, 60.0)
+  tab.pointer_up()
+  expect places(tab) == lamps and not is_close(tab)
+}

@@ -66,6 +66,9 @@ pub view Workshop(number: Size, district: District, next: Lot?) {
   // No hint is shown without being counted against the star.
   tested claim @guide is none or not saved.would_hint_cost_star(number)
 
+  // Look closer is disabled by a win, so a close view that outlasted one couldn't be left by it.
+  tested claim not @is_won or @frame is :whole
+
   // No move goes unrecorded. A player moves lamps only by these three functions, and each commits.
   claim never uses Bench.settle except [run, use_pole, let_go]
   claim never uses Bench.nudge except [run]
@@ -82,7 +85,7 @@ pub view Workshop(number: Size, district: District, next: Lot?) {
     if @settled == @last_saved { return }
     before = replace(edit @last_saved, @settled)
     saved.record(number, district, @settled)
-    update_hints()
+    after_move()
 
     pole = @settled.mounts[@bench.chosen]?.pole
     if @is_won and not district.is_won_by(before) {
@@ -92,7 +95,8 @@ pub view Workshop(number: Size, district: District, next: Lot?) {
     }
   }
 
-  fn update_hints() {
+  fn after_move() {
+    if @is_won { @session.show_whole() }
     @is_working_out_hint = false
     @guide = @guide?.after_move(@settled)
   }
@@ -105,6 +109,7 @@ pub view Workshop(number: Size, district: District, next: Lot?) {
   }
 
   fn take_hint() {
+    @session.show_whole()
     if @next_hint is some(hinted) { show_hint(hinted) } else { @is_working_out_hint = true }
   }
 
@@ -157,7 +162,7 @@ pub view Workshop(number: Size, district: District, next: Lot?) {
     if @newest_saved is some(theirs) and theirs != @last_saved {
       @session.interrupt().follow(theirs)
       @last_saved = @settled
-      update_hints()
+      after_move()
     }
   }
 
