@@ -1,4 +1,5 @@
 // Plays in the close view, and reads its picture back. Each view's corner is worked out by hand.
+import json
 import test_tabs { BrowserTab, TestColor, css, open_tab, wait }
 import ../hints/cases
 import ../shapes/vector { Vector }
@@ -285,4 +286,41 @@ test "Hint gives up a drag in the close view, since the ground under it changes"
   close.point_at(90.0, 60.0)
   tab.pointer_up()
   expect places(tab) == lamps and not is_close(tab)
+}
+
+test "the help explains Look closer, and lists its key" {
+  tab = open_tab("/?district=1")
+  tab.click("How to play")
+  expect tab.has_text(css("dialog ul"), "Look closer, or Z, magnifies")
+  expect tab.has_text(css("dialog dl"), "Look closer")
+  tab.press("z")
+  tab.click("Got it")
+  expect not is_close(tab)
+}
+
+test "the buttons fit a touch screen that's 320 pixels wide, and none moves for the close view" {
+  set_time_limit(2m)
+  tab = test_tabs.open_blank_tab()
+  tab.add_touch_screen()
+  tab.resize(320, 640)
+  tab.store(:local, "progress", json.encode(player.with_lit([7])))
+  tab.visit("/?district=12")
+
+  parts = css("aside button, .meter")
+  boxes = tab.bounding_boxes(parts)
+  for i, box in boxes {
+    expect box.x >= 0.0 and box.x + box.width <= 320.0
+    expect not boxes[..i].any(other => other.overlaps(box))
+  }
+
+  // A tap would shrink its button for a moment.
+  tab.press("z")
+  expect is_close(tab) and tab.bounding_boxes(parts) == boxes
+  expect not tab.overflows_horizontally(css("html, main, .look-closer, .meter, .toolbar"))
+
+  // The meter's words are longest after a win, and still fit on one line.
+  height = tab.bounding_box(css(".meter")).height
+  tab.visit("/?district=8")
+  expect meter(tab) == ["100% lit", "No dark patches"]
+  expect tab.bounding_box(css(".meter")).height == height
 }

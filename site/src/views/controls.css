@@ -52,6 +52,12 @@
   color: var(--night);
 }
 
+@media (max-width: 22rem) {
+  .look-closer :global(svg) {
+    display: none;
+  }
+}
+
 output {
   flex: 1;
   text-align: center;

@@ -38,6 +38,12 @@ pub view HelpButton() {
           " point out each dark patch. One paving stone by itself is forgiven, but two that touch aren't."
         </li>
         <li>
+          <b>"Look closer"</b>
+          ", or Z, magnifies the smallest patch three times, and you can play on there. "
+          "It never costs a star. Press it again for the whole district, which Hint and a win also bring back. "
+          "A lamp that's carried out of the close view returns to where it was."
+        </li>
+        <li>
           <b>"Hint"</b>
           " first says whether turning can win from your poles, if every lamp is hung. "
           "Each hint after that chalks up one step toward a win near your own lamps: poles first, then aims. "
