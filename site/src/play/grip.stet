@@ -84,6 +84,8 @@ pub fn knob_of(wedge: Wedge) -> Vector {
 
 // A pointer's reach doesn't cross the edge of a close view, in either direction.
 fn pole_under(bench: Bench, pointer: Pointer) -> Size? {
+  claim if result is some(pole) { not pointer.frame.hides(Vector.of(bench.plan.poles[pole])) }
+
   if pointer.frame.hides(pointer.at) { return none }
   bench.plan.poles.find_where(pole => {
     (Vector.of(pole) - pointer.at).length() <= pointer.reach
@@ -119,6 +121,10 @@ pub fn Grip.is_in_the_air(self, bench: Bench) -> Bool {
 // A lamp that's dropped in the street, or outside a close view, goes back where it was. Any other
 // that's carried right out of the district goes to the tray.
 pub fn Grip.let_go(self, edit bench: Bench) {
+  claim if @hold is :carrying(_) and @pointer.frame.hides(@pointer.at) {
+    identical(bench, old bench)
+  }
+
   side = F64(geometry.side)
   is_in_district = 0.0 <= @pointer.at.x <= side and 0.0 <= @pointer.at.y <= side
   goes_back = @is_in_the_air(bench) and (is_in_district or @pointer.frame.hides(@pointer.at))

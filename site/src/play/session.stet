@@ -57,11 +57,21 @@ pub fn Session.cancel(edit self) { @grip = none }
 // The patches are those of the lamps as they were last let go, since a drag is about to be given
 // up. While those win there are none, and the view stays whole.
 pub fn Session.toggle_close_view(edit self) {
+  claim identical(@bench, old @bench)
+  claim (@frame is :close(_))
+    == (old @frame is :whole and not darkness.patches(@bench.plan, @bench.rig).is_empty())
+  claim @frame == old @frame or not @is_dragging()
+
   if @frame is :close(_) { return @show_whole() }
   @show(Frame.on_smallest(darkness.patches(@bench.plan, @bench.rig)))
 }
 
-pub fn Session.show_whole(edit self) { @show(:whole) }
+pub fn Session.show_whole(edit self) {
+  claim identical(@bench, old @bench) and @frame is :whole
+  claim if old @frame is :whole { identical(self, old self) } else { not @is_dragging() }
+
+  @show(:whole)
+}
 
 // A drag can't outlast a change of view, which puts other ground under its pointer.
 fn Session.show(edit self, frame: Frame) {

@@ -135,12 +135,19 @@ pub view Workshop(number: Size, district: District, next: Lot?) {
     commit()
   }
 
+  fn toggle_close_view() {
+    claim identical(@session.bench, old @session.bench)
+    claim saved.record never called and saved.note_hint never called
+
+    @session.toggle_close_view()
+  }
+
   fn press_key(event: KeyEvent) {
     if event.key == "Escape" { @session.cancel() }
     shortcut = @keys.press(event, command.all_shortcuts) else return
     match shortcut {
       :run(chosen) => run(chosen)
-      :look_closer => if not event.repeat { @session.toggle_close_view() }
+      :look_closer => if not event.repeat { toggle_close_view() }
     }
   }
 
@@ -227,7 +234,7 @@ pub view Workshop(number: Size, district: District, next: Lot?) {
         <LookCloserButton
           is_on={@frame is :close(_)}
           disabled={@is_won}
-          on.click={@session.toggle_close_view()}
+          on.click={toggle_close_view()}
         />
       </div>
       <Tray
