@@ -21,7 +21,7 @@ fn open_district(number: Size, rig: Rig) -> BrowserTab {
   tab
 }
 
-data Canvas { tab: BrowserTab, scale: F64 }
+data Canvas { tab: BrowserTab, scale: F64, corner: Vector = Vector { x: -4.0, y: -4.0 } }
 
 fn Canvas.of(tab: BrowserTab) -> Canvas {
   wait(50ms)
@@ -29,7 +29,7 @@ fn Canvas.of(tab: BrowserTab) -> Canvas {
 }
 
 fn Canvas.color_at(self, spot: Vector) -> TestColor {
-  @tab.color_at(player.board(), (spot.x + 4.0) * @scale, (spot.y + 4.0) * @scale)
+  @tab.color_at(player.board(), (spot.x - @corner.x) * @scale, (spot.y - @corner.y) * @scale)
 }
 
 fn Canvas.look_at(self, point: Point) -> Look {
@@ -151,6 +151,35 @@ test "the beams, rings and dots follow a drag before it's let go" {
   tab.pointer_down()
   point_at(tab, 92.0, 60.0)
   expect expect_true_picture(tab, atlas.districts[11].plan, askew(11)) == patch_counts[11]
+}
+
+test "of seven patches, the close view is of the smallest, and is as true as the whole picture" {
+  set_time_limit(2m)
+  number = each(10, 11)
+  (plan, rig) = (atlas.districts[number].plan, askew(number))
+  patches = darkness.patches(plan, rig).sorted_by(patch => patch.stones.size)
+  expect patches[0].stones.size < patches[1].stones.size
+
+  tab = open_district(number, rig)
+  tab.press("z")
+  start = Vector.of(patches[0].ring.middle) - 104.0 / 3.0
+  corner = Vector { x: start.x.clamp(-4.0, 404.0 / 3.0), y: start.y.clamp(-4.0, 404.0 / 3.0) }
+  canvas = Canvas { tab, scale: 3.0 * Canvas.of(tab).scale, corner }
+  expect_ringed(canvas, patches[..1])
+  expect_dotted(canvas, plan, rig, patches[..1])
+
+  points = probes.scattered().filter(point => {
+    offset = Vector.of(point) - corner
+    0.0 < offset.x < 69.0 and 0.0 < offset.y < 69.0 and is_uncovered(plan, rig, patches, point)
+  })
+
+  for look in [Look.lit, :roof] {
+    plain = points.filter(point => is_plainly(plan, rig, point, look))
+    expect not plain.is_empty()
+    for i, point in plain {
+      if i % 5 == 0 { expect (point, canvas.look_at(point)) == (point, look) }
+    }
+  }
 }
 
 // How many of each district's buildings cast a shadow that's wide enough to read.
