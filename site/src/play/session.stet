@@ -58,8 +58,12 @@ pub fn Session.cancel(edit self) { @grip = none }
 // up. While those win there are none, and the view stays whole.
 pub fn Session.toggle_close_view(edit self) {
   claim identical(@bench, old @bench)
-  claim (@frame is :close(_))
-    == (old @frame is :whole and not darkness.patches(@bench.plan, @bench.rig).is_empty())
+  claim if old @frame is :whole {
+    @frame == Frame.on_smallest(darkness.patches(@bench.plan, @bench.rig))
+  } else {
+    @frame is :whole
+  }
+
   claim @frame == old @frame or not @is_dragging()
 
   if @frame is :close(_) { return @show_whole() }
