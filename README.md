@@ -70,28 +70,30 @@ A district or suburb that's first won with no hint shown in it, not even a verdi
 
 ## The rules, and how they're kept
 
-The rules are in site/src/rules and site/src/hints, in whole numbers. `stet prove` proves their claims for every input. No proof reaches the canvas or the browser's storage.
+The rules are in site/src/rules and site/src/hints, in whole numbers, and those of the close view are in site/src/play. `stet prove` proves their claims for every input. No proof reaches the canvas or the browser's storage.
 
 | Rule | Proved | Only tested |
 |-|-|-|
 | Light never passes through a building. | A point counts as lit exactly when it's in a lamp's wedge, and no point of the line from that lamp is on or in a building. Each wedge has its lamp's pole, aim and angle. | That a wedge holds the points within half its angle of its aim. That a beam's outline, which is worked out separately, covers the same stones, among any buildings. That the board, the map and the searchlights draw those outlines. |
 | Each pole holds at most one lamp. | No arrangement can have two lamps on one pole, and no two of a district's poles stand on one spot. | That a saved arrangement which breaks this is dropped, and takes nothing else with it. |
-| Every dark patch that prevents a win is pointed out. | The stones pave the whole district, and one is dark exactly when its middle is neither lit nor built on. The patches hold exactly the stones that prevent a win, and finding them always finishes. Each patch is in one piece, touches no other, and has its own ring. That ring encloses at least one of its stones, and all of them if their middles fit in a 34-meter square. The meter's figure is 100 only when there's no patch. | The formula for whether a ring encloses a stone, which the claim shares with the code. That every patch's ring and dots are drawn, even during a drag. That a sprawling patch's ring is at its heart. The meter's other figures. |
+| Every dark patch that prevents a win is pointed out. | The stones pave the whole district, and one is dark exactly when its middle is neither lit nor built on. The patches hold exactly the stones that prevent a win, and finding them always finishes. Each patch is in one piece, touches no other, and has its own ring. That ring encloses at least one of its stones, and all of them if their middles fit in a 34-meter square. The meter's figure is 100 only when there's no patch. | The formula for whether a ring encloses a stone, which the claim shares with the code. That every patch's ring and dots are drawn in the whole view, even during a drag. That a sprawling patch's ring is at its heart. The meter's other figures. |
 | A district is offered only after a full lighting has been checked. | A `District` can't exist without an arrangement of its own lamps that leaves no stone dark, and that arrangement wins. No district is won with no lamp hung, and no pole is on or in a building. No building covers ground outside the box round its corners. The check is given all of a draft's buildings, poles and lamps, and refuses no plan that's sound. A newly surveyed suburb's lighting leaves no ground dark at any whole meter, which is checked on every survey. | That the screens offer nothing else, though they take only a `District`. That sound corners are accepted as a building. That the planner finds lightings. That the twelve districts' lightings also reach every whole meter, but for one point in Crooked Lane and one in Six Ways. |
 | Each completed district joins the map. | Recording a move keeps its lamps, marks its district as lit only if the move wins or it was lit already, always does so for a win, and never unmarks one. The map's list shows as lit just those that are marked, and whose saved lamps do win them. Each of the three handlers that move lamps calls `commit`, which calls `saved.record` whenever the lamps have changed. | That `commit` comes after the move, and records the lamps that are shown. That a record is saved, and survives a reload, a second tab and damage to other entries. Which districts the power has reached. The map's picture. |
 | The verdict is never wrong. | There's a verdict at first just when every lamp is hung. For as long as it's held, it says that turning can win exactly when some whole-degree aims win from the lamps' poles, by the rule that decides any win. | That the search ends. That the page shows the words for that verdict, about the lamps that are on the board. |
 | Doing what the hints say wins, in at most two steps for each lamp. | The goal always wins. It turns just one lamp if that can win, and keeps every pole if turning can. Each lamp has two steps. A hint chalks one that's neither done nor chalked, and moves no lamp. Neither a hint nor doing its step undoes another step or clears the hints, and if nothing is chalked and there's no step to give, the lamps win. Turning lamps keeps the goal and the verdict, and chalk goes exactly when its step is done, unless the hints start afresh. | What counts as done, which the claims share with the code. That one change of poles is found if any can win, and that the last resort moves no more lamps than it should. That poles come before aims, and that no lamp is turned needlessly. Which moves start the hints afresh. The words and the chalk. That a drag or a key does what a step says. |
 | A star is never given where a hint came first, and play never takes one away. | A hint marks its district just when that has no saved win that holds. No move or other hint changes a mark, and nor does a survey, except to start its own suburb unmarked. The map's list gives a star to just those that are lit and unmarked. `show_hint` always calls `saved.note_hint`. | That every hint goes through `show_hint`. That marks are saved, and survive a reload and a second tab. Old and damaged saves. The warning, the message and the map's count. |
+| Going into or out of the close view never moves a lamp, changes the meter or costs a star. | The button's and the key's handler leaves the lamps, the chosen lamp and Undo as they were, and records neither a move nor a hint. A change of view ends any drag. The view goes close exactly when it was whole and there's a patch. | That the meter follows from those lamps alone. That Hint and a win bring back the whole district, and that nothing else moves the view. |
+| In the close view, a tap or a drag acts on the spot that's shown under it. | The formula that reads a pointer undoes the one that places a spot, but for rounding. The view is chosen by a patch with the fewest stones. It's a third as wide as the whole picture, lies inside it, and is off that ring's middle only where an edge stops it. It hides nothing of the picture within 29 meters of that middle, which is as far as a ring goes. A pointer never finds a pole that's hidden, and letting go of a lamp at a hidden spot changes nothing. | What counts as hidden, which the claims share with the code. That the canvas, the letters and the pointer all use those formulas, with the same view. That the picture is sharp. |
 
 The twelve districts are checked as the page is built. A suburb is checked when it's made, and again whenever it's read from storage. Saved lamps are checked as they're read, and so are saved wins. So a change to a district, or to what counts as dark, takes off the map any win that no longer holds.
 
-The claims about handlers rest on Stet's experimental model of a page. They name today's ways of moving a lamp, so a `tested claim` also checks, after every event of every page test, that no move is waiting to be recorded. Another checks that the lamps being moved are those of the district that's shown. Two more check that the hints are about those lamps, and that none is shown while it would still cost a star.
+The claims about handlers rest on Stet's experimental model of a page. They name today's ways of moving a lamp, so a `tested claim` also checks, after every event of every page test, that no move is waiting to be recorded. Another checks that the lamps being moved are those of the district that's shown. Two more check that the hints are about those lamps, and that none is shown while it would still cost a star. A fifth checks that the view is whole while the lamps win.
 
 The two seconds for a hint are only measured. The first hint's search runs in a worker, or on the page if that can't be loaded. test/hint_time.mjs times the built site on the slowest lamps that were found, in the three largest districts and some 330 suburbs of six lamps. The worst takes under half a second on a desktop machine. No phone has been timed.
 
 The pictures are tested by reading pixels back at points that the rules pick, and not at every stone. In each of the twelve districts, that's every beam, building, ring and patch of one arrangement, and a shadow of each building that casts a wide one. A suburb's beams are tested only as outlines.
 
-Page tests also cover the mouse, fingers and keys, drags that are interrupted, Undo, hints, stars, two tabs that take turns, and windows down to 320 by 220 pixels. Nothing tests how the sounds sound.
+Page tests also cover the mouse, fingers and keys, drags that are interrupted, Undo, hints, stars, the close view, two tabs that take turns, and windows down to 320 by 220 pixels. Nothing tests how the sounds sound.
 
 ## Where things are, in site/src
 
@@ -100,9 +102,9 @@ Page tests also cover the mouse, fingers and keys, drags that are interrupted, U
 | rules/ | buildings, wedges, lamps on poles, darkness, and the check that makes a district |
 | city/ | the twelve districts, the planner that chose their poles and lamps, suburbs, and progress |
 | hints/ | whether turning can win, the goal, and the steps that lead to it |
-| play/ | what presses, drags and keys do, and what's chalked, with no page in it |
+| play/ | what presses, drags and keys do, what's in view and what's chalked, with no page in it |
 | shapes/ | the outlines of beams, roofs and the map |
 | paint/ | drawing those on a canvas, and the tests that read it back |
 | views/ | the two screens and their parts |
 
-Of Stet's own parts, the page uses the look, icons, dialog, tooltips, shortcuts and extra/undo. It leaves out extra/zoomable and extra/gestures, since a district always fits the screen and every drag on it already moves a lamp or a beam. It leaves out toasts, since a win's message has to stay, and mustn't cover the district.
+Of Stet's own parts, the page uses the look, icons, dialog, tooltips, shortcuts and extra/undo. It leaves out extra/zoomable and extra/gestures, since they pan and zoom by drags and arrow keys, which here move a lamp or a beam. The close view has to stay put, and is drawn afresh so that it's sharp. It leaves out toasts, since a win's message has to stay, and mustn't cover the district.
