@@ -35,7 +35,7 @@ The same button or key brings back the whole district, and so do a press of Hint
 A press does what it would at that spot in the whole view, so a pole's reach is magnified along with the pole. There are two exceptions:
 
 - A pole is out of view if its middle is. It then has no letter, and can't be pressed, dropped on or reached by Tab, even if its rim shows.
-- A lamp that's let go outside the close view returns to where it was, even over the tray. One that's let go in view, but past the district's edge, is still taken down.
+- A lamp that's carried out of the close view and let go returns to where it was, even over the tray. One that's let go in view, but past the district's edge, is still taken down. A beam that's swung out of the view keeps its new aim.
 
 ## Hints
 
@@ -70,26 +70,61 @@ A district or suburb that's first won with no hint shown in it, not even a verdi
 
 ## The rules, and how they're kept
 
-The rules are in site/src/rules and site/src/hints, in whole numbers, and those of the close view are in site/src/play. `stet prove` proves their claims for every input. No proof reaches the canvas or the browser's storage.
+`stet prove` proves the claims for every input. The rules are in site/src, in rules/, hints/, city/ and play/.
 
-| Rule | Proved | Only tested |
-|-|-|-|
-| Light never passes through a building. | A point counts as lit exactly when it's in a lamp's wedge, and no point of the line from that lamp is on or in a building. Each wedge has its lamp's pole, aim and angle. | That a wedge holds the points within half its angle of its aim. That a beam's outline, which is worked out separately, covers the same stones, among any buildings. That the board, the map and the searchlights draw those outlines. |
-| Each pole holds at most one lamp. | No arrangement can have two lamps on one pole, and no two of a district's poles stand on one spot. | That a saved arrangement which breaks this is dropped, and takes nothing else with it. |
-| Every dark patch that prevents a win is pointed out. | The stones pave the whole district, and one is dark exactly when its middle is neither lit nor built on. The patches hold exactly the stones that prevent a win, and finding them always finishes. Each patch is in one piece, touches no other, and has its own ring. That ring encloses at least one of its stones, and all of them if their middles fit in a 34-meter square. The meter's figure is 100 only when there's no patch. | The formula for whether a ring encloses a stone, which the claim shares with the code. That every patch's ring and dots are drawn in the whole view, even during a drag. That a sprawling patch's ring is at its heart. The meter's other figures. |
-| A district is offered only after a full lighting has been checked. | A `District` can't exist without an arrangement of its own lamps that leaves no stone dark, and that arrangement wins. No district is won with no lamp hung, and no pole is on or in a building. No building covers ground outside the box round its corners. The check is given all of a draft's buildings, poles and lamps, and refuses no plan that's sound. A newly surveyed suburb's lighting leaves no ground dark at any whole meter, which is checked on every survey. | That the screens offer nothing else, though they take only a `District`. That sound corners are accepted as a building. That the planner finds lightings. That the twelve districts' lightings also reach every whole meter, but for one point in Crooked Lane and one in Six Ways. |
-| Each completed district joins the map. | Recording a move keeps its lamps, marks its district as lit only if the move wins or it was lit already, always does so for a win, and never unmarks one. The map's list shows as lit just those that are marked, and whose saved lamps do win them. Each of the three handlers that move lamps calls `commit`, which calls `saved.record` whenever the lamps have changed. | That `commit` comes after the move, and records the lamps that are shown. That a record is saved, and survives a reload, a second tab and damage to other entries. Which districts the power has reached. The map's picture. |
-| The verdict is never wrong. | There's a verdict at first just when every lamp is hung. For as long as it's held, it says that turning can win exactly when some whole-degree aims win from the lamps' poles, by the rule that decides any win. | That the search ends. That the page shows the words for that verdict, about the lamps that are on the board. |
-| Doing what the hints say wins, in at most two steps for each lamp. | The goal always wins. It turns just one lamp if that can win, and keeps every pole if turning can. Each lamp has two steps. A hint chalks one that's neither done nor chalked, and moves no lamp. Neither a hint nor doing its step undoes another step or clears the hints, and if nothing is chalked and there's no step to give, the lamps win. Turning lamps keeps the goal and the verdict, and chalk goes exactly when its step is done, unless the hints start afresh. | What counts as done, which the claims share with the code. That one change of poles is found if any can win, and that the last resort moves no more lamps than it should. That poles come before aims, and that no lamp is turned needlessly. Which moves start the hints afresh. The words and the chalk. That a drag or a key does what a step says. |
-| A star is never given where a hint came first, and play never takes one away. | A hint marks its district just when that has no saved win that holds. No move or other hint changes a mark, and nor does a survey, except to start its own suburb unmarked. The map's list gives a star to just those that are lit and unmarked. `show_hint` always calls `saved.note_hint`. | That every hint goes through `show_hint`. That marks are saved, and survive a reload and a second tab. Old and damaged saves. The warning, the message and the map's count. |
-| Going into or out of the close view never moves a lamp, changes the meter or costs a star. | The button's and the key's handler leaves the lamps, the chosen lamp and Undo as they were, and records neither a move nor a hint. A change of view ends any drag. The view goes close exactly when it was whole and there's a patch. | That the meter follows from those lamps alone. That Hint and a win bring back the whole district, and that nothing else moves the view. |
-| In the close view, a tap or a drag acts on the spot that's shown under it. | The formula that reads a pointer undoes the one that places a spot, but for rounding. The view is chosen by a patch with the fewest stones. It's a third as wide as the whole picture, lies inside it, and is off that ring's middle only where an edge stops it. It hides nothing of the picture within 29 meters of that middle, which is as far as a ring goes. A pointer never finds a pole that's hidden, and letting go of a lamp at a hidden spot changes nothing. | What counts as hidden, which the claims share with the code. That the canvas, the letters and the pointer all use those formulas, with the same view. That the picture is sharp. |
+**No proof reaches the screen or the browser's storage.** So for every rule below, it's only tested that the page draws and says what was worked out, that presses and keys do what they should, and that saves survive a reload, a second tab and damage. REVIEWS.md has the bugs that are known.
 
-The twelve districts are checked as the page is built. A suburb is checked when it's made, and again whenever it's read from storage. Saved lamps are checked as they're read, and so are saved wins. So a change to a district, or to what counts as dark, takes off the map any win that no longer holds.
+**Light never passes through a building.**
+- Proved: a spot is lit exactly when it's in a lamp's wedge, and the line from that lamp touches no building. Each wedge has its lamp's pole, aim and angle.
+- Only tested: which spots a wedge holds, and that a drawn beam, which is worked out separately, covers the same stones.
 
-The claims about handlers rest on Stet's experimental model of a page. They name today's ways of moving a lamp, so a `tested claim` also checks, after every event of every page test, that no move is waiting to be recorded. Another checks that the lamps being moved are those of the district that's shown. Two more check that the hints are about those lamps, and that none is shown while it would still cost a star. A fifth checks that the view is whole while the lamps win.
+**Each pole holds at most one lamp.**
+- Proved: two lamps are never on one pole, and two poles never stand on one spot.
 
-The two seconds for a hint are only measured. The first hint's search runs in a worker, or on the page if that can't be loaded. test/hint_time.mjs times the built site on the slowest lamps that were found, in the three largest districts and some 330 suburbs of six lamps. The worst takes under half a second on a desktop machine. No phone has been timed.
+**Every dark patch that prevents a win is pointed out.**
+- Proved: stones pave the whole district, and one is dark exactly when its middle is neither lit nor built on. The patches hold exactly the stones that prevent a win, and finding them always finishes. Each is in one piece, touches no other, and has its own ring. The ring encloses at least one of its stones, and all of them if their middles fit in a 34-meter square. The meter says 100% only when there's no patch.
+- Only tested: what counts as inside a ring, that a sprawling patch's ring is at its heart, and the meter's other figures.
+
+**A district is offered only after a full lighting has been checked.**
+- Proved: every district has a way to hang its own lamps that lights every street stone, and so wins. None is won with no lamp hung. No pole is on or in a building, and no building covers ground outside the box round its corners. The check leaves out no building, pole or lamp, and refuses only a plan that breaks one of these rules or puts two poles on one spot.
+- Checked on every survey: a new suburb's lighting also reaches every whole meter of street.
+- Only tested: that the screens offer only checked districts, that a well-formed building is accepted, and that a survey finds a suburb. The twelve districts' lightings are tested at every whole meter too, and miss one point in Crooked Lane and one in Six Ways.
+
+The twelve districts are checked as the page is built, and a suburb when it's made and whenever it's loaded. Saved lamps and wins are checked as they're loaded too. So a change to a district, or to what counts as dark, takes off the map any win that no longer holds.
+
+**Each completed district joins the map.**
+- Proved: recording a win marks its district as lit. No other move does, and no move takes the mark away. The map counts a district as lit exactly when it's marked and its saved lamps do win. Each way of moving a lamp calls the step that records any change.
+- Only tested: that this step comes after the move and records the lamps that are shown, and which districts the power has reached.
+
+**The verdict is never wrong.**
+- Proved: the first hint gives a verdict exactly when every lamp is hung. For as long as that stands, it says "can win" exactly when some whole-degree aims win from those poles.
+- Only tested: that the search ends, and that it's about the lamps on the board.
+
+**Doing what the hints say wins, in at most two steps for each lamp.**
+- Proved: the goal always wins. The search for it turns just one lamp if that can win, and keeps every pole if turning can. A lamp's only steps are its pole and its aim. A hint moves no lamp, and never gives a step that's done or already chalked. Neither a hint nor doing its step undoes another step or clears the hints, and the steps never run out before a win. Turning lamps keeps the goal and the verdict. Chalk goes only when its step is done, or the hints start afresh.
+- Only tested: what counts as done, and which moves start the hints afresh. That the hints lead to the nearest goal, that poles come before aims, and that no lamp is turned needlessly.
+
+**A star is never given where a hint came first, and play never takes one away.**
+- Proved: recording a hint marks its district as hinted, unless it's already won. Nothing else in play adds or removes a mark, except that a new suburb starts unmarked. The map gives a star to exactly the districts that are lit and unmarked. The step that shows a hint always records one.
+- Only tested: that every hint goes through that step, and is recorded for the right district.
+
+**Going into or out of the close view never moves a lamp, changes the meter or costs a star.** A drag that's under way is given up, so its lamp and the meter go back to how they were before it.
+- Proved: switching the view leaves the lamps, the chosen lamp and Undo as they were, records neither a move nor a hint, and ends any drag. It goes close exactly when it was whole and there's a patch.
+- Only tested: that the button and Z do nothing but switch it, and that the meter depends only on the lamps. That Hint and a win bring back the whole district, and that nothing else moves the view.
+
+**In the close view, a tap or a drag acts on the spot that's shown under it.**
+- Proved: the view is a third as wide as the whole picture, and lies inside it. It's centered on the ring of a patch with the fewest stones, unless an edge stops it, and has room for that whole ring. Turning a spot into a place in the picture, and back, gives the same spot. A pole that's out of view can't be pressed or dropped on, and a lamp that's carried out of view and let go changes nothing.
+- Only tested: what counts as out of view, that the picture, the letters and the pointer line up, and that the picture is sharp.
+- Not proved, and wrong today: which lamp a press takes. Within about 0.7 meters of a wall or a shadow's edge, it can take the wrong one.
+
+What's proved about recording a move or a hint, and about switching the view, rests on Stet's experimental model of a page. It covers today's ways of moving a lamp. In case another is added, the page tests check these after every event:
+
+- No move is waiting to be recorded.
+- The lamps that are moved, and the hints, are those of the district that's shown.
+- No hint is shown without being counted against the star.
+- The view is whole while the lamps win.
+
+A hint should come within two seconds, and that's only measured. The first hint's search runs in a worker, or on the page if that can't be loaded. test/hint_time.mjs times the built site on the slowest lamps that were found, in the three largest districts and some 330 suburbs of six lamps. The worst takes under half a second on a desktop machine. No phone has been timed.
 
 The pictures are tested by reading pixels back at points that the rules pick, and not at every stone. In each of the twelve districts, that's every beam, building, ring and patch of one arrangement, and a shadow of each building that casts a wide one. A suburb's beams are tested only as outlines.
 
