@@ -1,6 +1,10 @@
 // Reads back the marks that point to patches outside the close view.
+import random
 import test_tabs { BrowserTab, css, open_tab, wait }
-import ../hints/cases
+import ../city/atlas
+import ../hints/cases { Case }
+import ../rules/darkness { Patch }
+import ../rules/wedge { bearing }
 import ../shapes/vector { Vector }
 import ./close_player { Close, centered_on, look_closer, ring_color, span }
 import ./player { meter, open_case, places }
@@ -97,4 +101,56 @@ test "a mark follows another tab's move" {
   other = open_tab("/?district=5")
   player.drag(other, (120.0, 70.0), (104.0, 80.0))
   expect places(close.tab)[0] == "Pole A, facing 154°" and has_one_mark(close, top_right)
+}
+
+fn patches_of(case: Case) -> List<Patch> { darkness.patches(case.district().plan, case.rig) }
+
+// Lamps that stand anyhow, and leave at least three patches.
+fn patchy(number: Size) -> Case {
+  var rng = random.new(number)
+  loop {
+    case = Case { number, rig: cases.muddled(atlas.districts[number], 6, edit rng) }
+    if case.rig.mounts[0] is not none and patches_of(case).size >= 3 { return case }
+  }
+}
+
+fn shows(close: Close, spot: Vector) -> Bool {
+  offset = spot - close.corner
+  0.0 <= offset.x <= span and 0.0 <= offset.y <= span
+}
+
+fn is_ringed(close: Close, patch: Patch) -> Bool {
+  List.filled_by(12, i => Vector.along(30.0 * F64(i)) * F64(patch.ring.radius)).any(step => {
+    spot = Vector.of(patch.ring.middle) + step
+    shows(close, spot) and close.color_at(spot.x, spot.y) == ring_color
+  })
+}
+
+// Seen from the view's middle, the two are within 25 degrees.
+fn lie_one_way(close: Close, first: Vector, second: Vector) -> Bool {
+  (a, b) = (first - close.corner - span / 2.0, second - close.corner - span / 2.0)
+  a.dot(b) / (a.length() * b.length()) > 0.9
+}
+
+fn expect_pointed_out(close: Close, patches: [Patch]) {
+  found = marks(close)
+  hidden = patches.map(patch => Vector.of(patch.ring.middle)).filter(it => not shows(close, it))
+  expect found.size + counts(close.tab).sum(count => count - 1) == hidden.size
+  expect hidden.all(middle => found.any(mark => lie_one_way(close, mark, middle)))
+  expect patches.all(it => hidden.has(Vector.of(it.ring.middle)) or is_ringed(close, it))
+}
+
+test "whatever the lamps do in the close view, every patch has a ring in sight or a mark its way" {
+  set_time_limit(3m)
+  var case = patchy(each(4..12))
+  smallest = patches_of(case).min_by(patch => patch.stones.size) else panic("there are three")
+  start = Vector.of(smallest.ring.middle) - span / 2.0
+  corner = Vector { x: start.x.clamp(-4.0, 204.0 - span), y: start.y.clamp(-4.0, 204.0 - span) }
+  close = look_closer(open_case(case), corner)
+  expect_pointed_out(close, patches_of(case))
+
+  close.tab.press("shift+right")
+  aim = case.rig.mounts[0]?.aim else panic("it's hung")
+  case.rig.swivel(0, bearing(aim + 10))
+  expect_pointed_out(close, patches_of(case))
 }
