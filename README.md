@@ -28,7 +28,9 @@ Every stone of a patch is dotted. A sliver is circled whole, and a sprawling pat
 
 ## The close view
 
-Look closer, or Z, shows a third of the picture's width in the same space. It's centered on the ring of the patch with the fewest stones, and shifted just enough to stay inside the whole picture. Then it stays put, whatever the lamps do. That ring is whole when the view opens. Other rings may be cut off or out of view, and the meter still counts them.
+Look closer, or Z, shows a third of the picture's width in the same space. It's centered on the ring of the patch with the fewest stones, and shifted just enough to stay inside the whole picture. Then it stays put, whatever the lamps do. That ring is whole when the view opens. Other rings may be cut off or out of view.
+
+Every patch is still pointed out. If its ring's middle is out of view, it gets a mark just inside the picture's edge, in the rings' color, with its point toward the patch. Patches that lie in nearly one direction share a mark, which has their count and points to the farthest. A mark steps aside for a pole, follows the lamps as a ring does, and makes no difference to a press. The whole view has no marks.
 
 The same button or key brings back the whole district, and so do a press of Hint and a win, even one in another tab. It's disabled while the lamps win. Any change of view gives up a drag that's under way. The close view isn't saved, shared between tabs or undone, and holding Z down counts as one press.
 
@@ -81,9 +83,10 @@ A district or suburb that's first won with no hint shown in it, not even a verdi
 **Each pole holds at most one lamp.**
 - Proved: two lamps are never on one pole, and two poles never stand on one spot.
 
-**Every dark patch that prevents a win is pointed out.**
+**Every dark patch that prevents a win is pointed out, in either view.**
 - Proved: stones pave the whole district, and one is dark exactly when its middle is neither lit nor built on. The patches hold exactly the stones that prevent a win, and finding them always finishes. Each is in one piece, touches no other, and has its own ring. The ring encloses at least one of its stones, and all of them if their middles fit in a 34-meter square. The meter says 100% only when there's no patch.
-- Only tested: what counts as inside a ring, that a sprawling patch's ring is at its heart, and the meter's other figures.
+- Proved: each patch whose ring's middle is out of view belongs to a mark, and the marks' counts add up to just those patches. The whole view has no marks.
+- Only tested: what counts as inside a ring, that a sprawling patch's ring is at its heart, and the meter's other figures. What counts as out of view, where a mark stands and points, and that it's clear of the poles and the other marks.
 
 **A district is offered only after a full lighting has been checked.**
 - Proved: every district has a way to hang its own lamps that lights every street stone, and so wins. None is won with no lamp hung. No pole is on or in a building, and no building covers ground outside the box round its corners. The check leaves out no building, pole or lamp, and refuses only a plan that breaks one of these rules or puts two poles on one spot.

@@ -1,5 +1,6 @@
 // The picture of a district that's being played.
 import browser
+import ../play/edge_marks { EdgeMark }
 import ../play/frame { Frame, margin }
 import ../play/hints { Hint }
 import ../rules/darkness { Patch }
@@ -13,7 +14,14 @@ import ./strokes { Pen, blank_layer, outline, stamp, stroke }
 import ./scenery
 
 // All that changes while a district is played. `power` rises from 0 to 1 once it's won.
-pub data Scene { rig: Rig, chosen: Size, patches: List<Patch>, hints: List<Hint>, power: F64 }
+pub data Scene {
+  rig: Rig,
+  chosen: Size,
+  patches: List<Patch>,
+  edge_marks: List<EdgeMark>,
+  hints: List<Hint>,
+  power: F64,
+}
 
 // The paving and the houses are drawn once for each view, and laid over the light in every picture.
 pub type Overlay {
@@ -60,4 +68,5 @@ pub fn draw(pen: Pen, overlay: Overlay, plan: Plan, scene: Scene) {
   }
 
   marks.rings(pen, scene.patches, margin - 1.0)
+  for mark in scene.edge_marks { marks.edge_mark(pen, mark) }
 }

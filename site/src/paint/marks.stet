@@ -1,5 +1,6 @@
 // What's drawn over the district to guide the player.
 import browser
+import ../play/edge_marks { EdgeMark }
 import ../play/hints { Hint }
 import ../rules/darkness { Patch }
 import ../rules/geometry
@@ -8,10 +9,11 @@ import ../rules/plan { Plan }
 import ../shapes/beam
 import ../shapes/vector { Vector }
 import ./colors
-import ./strokes { Pen, circle, outline, stroke }
+import ./strokes { Pen, circle, fill, outline, stroke }
 
 // No lamp has this color, so a ring stands out against any beam.
 const ring_color = "#6ff4ff"
+const ring_edge = "rgb(3 8 20 / 0.7)"
 const dot_size = 0.5
 
 // Each stone of a patch gets a dot, which shows how far the patch reaches beyond its ring.
@@ -29,7 +31,7 @@ pub fn dark_stones(pen: Pen, patches: [Patch]) {
 // edges all come first, so that none cuts another ring.
 pub fn rings(pen: Pen, patches: [Patch], room: F64) {
   (least, most) = (-room, F64(geometry.side) + room)
-  for (color, width) in [("rgb(3 8 20 / 0.7)", 1.7), (ring_color, 0.8)] {
+  for (color, width) in [(ring_edge, 1.7), (ring_color, 0.8)] {
     for patch in patches {
       outline(pen, List.filled_by(120, i => {
         spot = Vector.of(patch.ring.middle) + Vector.along(3.0 * F64(i)) * F64(patch.ring.radius)
@@ -39,6 +41,19 @@ pub fn rings(pen: Pen, patches: [Patch], room: F64) {
       stroke(pen, color, width)
     }
   }
+}
+
+// The straight sides run from the tip to where they just touch the disk.
+pub fn edge_mark(pen: Pen, mark: EdgeMark) {
+  tip = mark.at + Vector.along(mark.heading()) * edge_marks.tip
+  (ahead, aside) =
+    ((mark.heading() - 90.0).to_radians(), (edge_marks.radius / edge_marks.tip).acos())
+  pen.begin_path()
+  pen.move_to(tip.x, tip.y)
+  pen.arc(mark.at.x, mark.at.y, edge_marks.radius, ahead + aside, ahead - aside)
+  pen.close_path()
+  stroke(pen, ring_edge, 0.6)
+  fill(pen, ring_color)
 }
 
 // A hint is chalked in its lamp's color, round the pole or along the edge of the light.

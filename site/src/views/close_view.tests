@@ -239,6 +239,7 @@ test "the help explains Look closer, and lists its key" {
   tab = open_tab("/?district=1")
   tab.click("How to play")
   expect tab.has_text(css("dialog ul"), "Look closer, or Z, magnifies")
+  expect tab.has_text(css("dialog ul"), "A blue mark at the edge points to each patch")
   expect tab.has_text(css("dialog dl"), "Look closer")
   tab.press("z")
   tab.click("Got it")

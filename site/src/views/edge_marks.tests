@@ -12,8 +12,11 @@ import ./player { meter, open_case, places }
 with test_tabs
 
 // Whether a spot has the rings' color all round it, which takes more than a ring's thin line.
-fn is_solid(color_at: fn(Vector) -> test_tabs.TestColor, spot: Vector) -> Bool {
-  [0.0, 120.0, 240.0].all(degrees => color_at(spot + Vector.along(degrees) * 0.6) == ring_color)
+fn is_solid(close: Close, spot: Vector) -> Bool {
+  [0.0, 120.0, 240.0].all(degrees => {
+    near = spot + Vector.along(degrees) * 0.6
+    close.color_at(near.x, near.y) == ring_color
+  })
 }
 
 // Spots that go once round a square, four meters inside its edge and under three apart.
@@ -32,7 +35,7 @@ fn marks(close: Close) -> List<Vector> {
   var found = List<Vector>()
   for spot in round_the_edge(close.corner, span) {
     if found.any(other => (other - spot).length() < 4.0) { continue }
-    if is_solid(at => close.color_at(at.x, at.y), spot) { found.push(spot) }
+    if is_solid(close, spot) { found.push(spot) }
   }
 
   found
@@ -103,10 +106,49 @@ test "a mark follows another tab's move" {
   expect places(close.tab)[0] == "Pole A, facing 154°" and has_one_mark(close, top_right)
 }
 
+// The mark is four meters in from the left edge, and level with the view's middle.
+test "a mark's point is toward its patch, and it's large enough to make out on a small phone" {
+  set_time_limit(2m)
+  tab = open_case(cases.case_of(3, ["C 212", "D 57", "J 42", "B 197"]))
+  tab.resize(320, 640, pixel_ratio: 2.0)
+  close = look_closer(tab, centered_on(116.0, 61.0))
+  middle = Vector { x: 120.0 - span / 2.0, y: 61.0 }
+  way = Vector { x: 7.0, y: 69.0 } - middle
+  pixel = span / tab.bounding_box(player.board()).width
+  for degrees in 0..360 by 45 {
+    along = Vector.along(way.degrees() + F64(degrees))
+    (inner, outer) = (middle + along * 8.0 * pixel, middle + along * 3.0)
+    expect close.color_at(inner.x, inner.y) == ring_color
+    expect (degrees, close.color_at(outer.x, outer.y) == ring_color) == (degrees, degrees == 0)
+  }
+}
+
+test "a count is on its mark, and a press there does just what it does in the whole view" {
+  set_time_limit(2m)
+  tab = open_case(cases.case_of(7, ["I 76", "G 326", "C 242", "K 26", "B 156"]))
+  close = look_closer(tab, Vector { x: 204.0 - span, y: -4.0 })
+  expect counts(tab) == [2, 2]
+  (box, stage) = (tab.bounding_boxes(css(".patch-count"))[1], tab.bounding_box(player.board()))
+  pixel = Vector { x: box.x + box.width / 2.0 - stage.x, y: box.y + box.height / 2.0 - stage.y }
+  spot = close.corner + pixel * (span / stage.width)
+  expect is_solid(close, spot)
+
+  before = places(tab)
+  close.drag((spot.x, spot.y), (180.0, 60.0))
+  after = places(tab)
+  tab.click("Undo")
+  tab.press("z")
+  tab.click("Lamp 1, 70°")
+  player.drag(tab, (spot.x, spot.y), (180.0, 60.0))
+  expect after != before and places(tab) == after
+}
+
 fn patches_of(case: Case) -> List<Patch> { darkness.patches(case.district().plan, case.rig) }
 
+type LargerDistrict = Int where 4 <= it < 12
+
 // Lamps that stand anyhow, and leave at least three patches.
-fn patchy(number: Size) -> Case {
+fn patchy(number: LargerDistrict) -> Case {
   var rng = random.new(number)
   loop {
     case = Case { number, rig: cases.muddled(atlas.districts[number], 6, edit rng) }

@@ -40,7 +40,8 @@ pub view HelpButton() {
         <li>
           <b>"Look closer"</b>
           ", or Z, magnifies the smallest patch three times, and you can play on there. "
-          "It never costs a star. Press it again for the whole district, which Hint and a win also bring back. "
+          "A blue mark at the edge points to each patch that's out of view, with a count if several lie that way. "
+          "Looking closer never costs a star. Press it again for the whole district, which Hint and a win also bring back. "
           "A lamp that's carried out of the close view returns to where it was."
         </li>
         <li>

@@ -1,4 +1,5 @@
-.poles {
+.poles,
+.patch-counts {
   position: absolute;
   inset: 0;
   pointer-events: none;
@@ -26,6 +27,13 @@
   -webkit-text-stroke: 0.25em #0b0f1e;
   paint-order: stroke;
   pointer-events: auto;
+}
+
+.patch-count {
+  color: var(--night);
+  font-size: calc(var(--board) * 0.042);
+  font-weight: 700;
+  line-height: 1;
 }
 
 .carried {

@@ -1,5 +1,6 @@
 // The elements that lie over the district's picture.
 import ../paint/colors
+import ../play/edge_marks { EdgeMark }
 import ../play/frame { Frame }
 import ../rules/plan { Plan }
 import ../rules/rig { Rig }
@@ -24,6 +25,16 @@ pub view Poles(plan: Plan, rig: Rig, frame: Frame, on.use: Size) {
           {words.pole_name(pole)}
         </button>
       </Pinned>
+    }
+  </div>
+}
+
+// The marks themselves are on the canvas. A screen reader has the meter's count.
+pub view PatchCounts(marks: [EdgeMark], frame: Frame) {
+  <div class="patch-counts" aria-hidden="true">
+    for i, mark in marks key i {
+      if mark.rings.size == 1 { continue }
+      <Pinned at={mark.at} frame={frame}><b class="patch-count">{mark.rings.size}</b></Pinned>
     }
   </div>
 }

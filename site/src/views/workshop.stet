@@ -8,6 +8,7 @@ import ../hints/guide { Guide }
 import ../paint/board { Scene }
 import ../play/bench { Bench }
 import ../play/command { Command }
+import ../play/edge_marks
 import ../play/hints
 import ../play/session { Session }
 import ../rules/darkness
@@ -17,7 +18,7 @@ import ../saved
 import ../sound
 import ./controls { HintButton, LampControls, LookCloserButton, SoundButton, Toolbar }
 import ./help { HelpButton }
-import ./pieces { CarriedLamp, Poles }
+import ./pieces { CarriedLamp, PatchCounts, Poles }
 import ./score { Meter, Victory }
 import ./stage { Stage, pointer_of }
 import ./tray { Tray }
@@ -47,12 +48,14 @@ pub view Workshop(number: Size, district: District, next: Lot?) {
   live rig = @session.rig()
   live street_stones = darkness.street_stone_count(district.plan)
   live patches = darkness.patches(district.plan, @rig)
+  live marks = edge_marks.of(@frame, district.plan.poles, @patches)
   live next_hint = @guide?.with_next_step()
   live chalked = if not @is_won and @guide is some(guide) { hints.chalk_of(guide) } else { [] }
   live scene = Scene {
     rig: @rig,
     chosen: @bench.chosen,
     patches: @patches,
+    edge_marks: @marks,
     hints: @chalked,
     power: @power,
   }
@@ -221,6 +224,7 @@ pub view Workshop(number: Size, district: District, next: Lot?) {
       on.pointermove={}
     >
       <Poles plan={district.plan} rig={@rig} frame={@frame} on.use={use_pole(value)}/>
+      <PatchCounts marks={@marks} frame={@frame}/>
       if @session.in_the_air() is some((lamp, at)) {
         <CarriedLamp lamp={lamp} spread={district.plan.lamps[lamp]} at={at} frame={@frame}/>
       }
