@@ -1,6 +1,11 @@
+import random
+import ../city/atlas
+import ../hints/cases
 import ../rules/plan { Plan }
 import ../rules/samples { at, courtyard, rig_of }
 import ../rules/wedge { Bearing }
+import ../shapes/beam { Beam, is_inside }
+import ../shapes/polygon { Polygon }
 
 // The first two lamps have a spread of 90 degrees, and the third has 30.
 fn bench_with(mounts: [(Size, Bearing)]) -> Bench {
@@ -83,6 +88,49 @@ test "a tap leaves the lamp facing that spot, and turns it no more than it has t
 
 fn angle_between(aim: Bearing, degrees: F64) -> F64 {
   Vector.along(F64(aim)).dot(Vector.along(degrees)).acos().to_degrees()
+}
+
+// The lamps whose drawn light is on a spot, or none if it's within a centimeter of an outline.
+fn lamps_shown_on(beams: [Beam?], spot: Vector) -> List<Size>? {
+  var lamps = List<Size>()
+  for lamp, light in beams {
+    if light is some(drawn) and try is_inside(drawn, spot) { lamps.push(lamp) }
+  }
+
+  lamps
+}
+
+type DistrictNumber = Int where 0 <= it < 12
+
+// The presses are within a meter of the beams' outlines, which run along the walls, the shadows and
+// the district's edge.
+test "a press takes a lamp whose light is drawn on that very spot, and otherwise the chosen one" (
+  number: DistrictNumber,
+  seed: u32,
+) {
+  var rng = random.new(seed)
+  plan = atlas.districts[number].plan
+  var bench = Bench(plan, cases.muddled(atlas.districts[number], 4, edit rng))
+  beams = List.filled_by(plan.lamps.size, lamp => {
+    plan.wedge_of(bench.rig, lamp).map(wedge => beam.cast(plan.buildings, wedge))
+  })
+
+  for light in beams.filter_map(light => light) {
+    for edge in Polygon { corners: [light.tip] + light.rim }.edges() {
+      spot = edge.start
+        + (edge.end - edge.start) * rng.float()
+        + Vector.along(360.0 * rng.float()) * rng.float()
+      bench.choose(rng.below(plan.lamps.size))
+      pointer = mouse(spot.x, spot.y)
+      if is_on_knob(bench, spot) or pole_under(bench, pointer) is not none { continue }
+
+      shown = lamps_shown_on(beams, spot) else continue
+      taken = Grip.in_district(bench, pointer)?.lamp else bench.chosen
+      is_chosen = shown.is_empty() or shown.has(bench.chosen)
+      expect (spot, if is_chosen { taken == bench.chosen } else { shown.has(taken) })
+        == (spot, true)
+    }
+  }
 }
 
 test "with no lamp up, there's nothing in the street to take hold of" {

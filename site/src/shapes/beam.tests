@@ -5,7 +5,7 @@ import ../rules/samples { at, block, rig_of }
 import ../rules/wedge { Bearing, Spread }
 
 // Whether a point is inside the outline, or none if it's too near an edge to say.
-fn is_inside(beam: Beam, point: Vector) -> Bool? {
+pub fn is_inside(beam: Beam, point: Vector) -> Bool? {
   var crossings = 0
   for edge in Polygon { corners: [beam.tip] + beam.rim }.edges() {
     along = (point - edge.start).dot(edge.direction()).clamp(0.0, edge.length())
