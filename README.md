@@ -16,6 +16,8 @@ There are twelve districts, and the page can survey up to 24 suburbs of its own 
 - **Hint** says whether your poles can win, and then chalks up one step at a time. A first win with no hint earns a star.
 - With a keyboard, Tab and Enter choose lamps and poles, and the left and right arrows turn. The **?** button lists the rest.
 
+In either view, a press takes a lamp whose light reaches that very spot. It takes the chosen lamp if that's one of several, or if none does, as on a roof or past the district's edge. Poles and the knob come first.
+
 Your lamps, wins and suburbs are saved in the browser. Two tabs on one district show the same lamps, and a move in one clears the other's Undo. Leaving the map stops a survey that's under way.
 
 If a saved entry is damaged, only that one is lost, along with any power that it passed on. A damaged suburb takes its win with it, and a damaged list of hints takes the stars. If the text isn't JSON at all, the page starts afresh. The next save keeps any text that couldn't all be read aside, under another key.
@@ -118,7 +120,10 @@ The twelve districts are checked as the page is built, and a suburb when it's ma
 **In the close view, a tap or a drag acts on the spot that's shown under it.**
 - Proved: the view is a third as wide as the whole picture, and lies inside it. It's centered on the ring of a patch with the fewest stones, unless an edge stops it, and has room for that whole ring. Turning a spot into a place in the picture, and back, gives the same spot. A pole that's out of view can't be pressed or dropped on, and a lamp that's carried out of view and let go changes nothing.
 - Only tested: what counts as out of view, that the picture, the letters and the pointer line up, and that the picture is sharp.
-- Not proved, and wrong today: which lamp a press takes. Within about 0.7 meters of a wall or a shadow's edge, it can take the wrong one.
+
+**A press on a beam takes a lamp that lights the very spot that's shown under it.**
+- Proved: of the lamps that are found to reach the spot, one is picked. It's the chosen lamp if that's among them, or if there are none.
+- Only tested: which lamps reach a spot. That's held to the drawn beams, to within a centimeter. That poles and the knob come first, and that the press then takes the lamp that was picked.
 
 What's proved about recording a move or a hint, and about switching the view, rests on Stet's experimental model of a page. It covers today's ways of moving a lamp. In case another is added, the page tests check these after every event:
 

@@ -1,8 +1,8 @@
 // A drag that's under way. It works on a rig of its own, which the bench gets only when the drag is
 // let go, so a drag that's interrupted can simply be forgotten.
-import ../rules/geometry
 import ../rules/rig { Rig }
 import ../rules/wedge { Wedge, bearing, turn_between }
+import ../shapes/beam { is_facing }
 import ../shapes/vector { Vector }
 import ./bench { Bench }
 import ./frame { Frame }
@@ -54,22 +54,19 @@ fn on_beam(bench: Bench, pointer: Pointer, lamp: Size) -> Grip? {
   grip
 }
 
-// Nothing is rounded here, since the last of the dark is often a sliver right beside a beam.
-fn is_facing(wedge: Wedge, at: Vector) -> Bool {
-  degrees = (at - Vector.of(wedge.tip)).degrees()
-  (degrees - F64(wedge.left_edge())).floor_mod(360.0) <= F64(wedge.spread)
-}
-
 // The chosen lamp is the answer where it's one of several, and where there's none.
 fn lamp_shining_on(bench: Bench, at: Vector) -> Size {
-  lamps = [bench.chosen] + List.filled_by(bench.plan.lamps.size, lamp => Size(lamp))
-  shining = lamps.first_where(lamp => {
-    bench.plan.wedge_of(bench.rig, lamp) is some(wedge)
-      and is_facing(wedge, at)
-      and bench.plan.is_clear(wedge.tip, at.rounded())
-  })
+  spec is_dark = every lamp in 0..bench.plan.lamps.size { not shines_on(bench, lamp, at) }
+  claim is_dark or shines_on(bench, result, at)
+  claim if is_dark or shines_on(bench, bench.chosen, at) { result == bench.chosen }
 
-  shining else bench.chosen
+  lamps = [bench.chosen] + List.filled_by(bench.plan.lamps.size, lamp => Size(lamp))
+  lamps.first_where(lamp => shines_on(bench, lamp, at)) else bench.chosen
+}
+
+fn shines_on(bench: Bench, lamp: Size, at: Vector) -> Bool {
+  wedge = bench.plan.wedge_of(bench.rig, lamp) else return false
+  beam.reaches(bench.plan.buildings, wedge, at)
 }
 
 // The knob comes before a pole that's near it, which a finger's reach would otherwise take.
@@ -125,8 +122,7 @@ pub fn Grip.let_go(self, edit bench: Bench) {
     identical(bench, old bench)
   }
 
-  side = F64(geometry.side)
-  is_in_district = 0.0 <= @pointer.at.x <= side and 0.0 <= @pointer.at.y <= side
-  goes_back = @is_in_the_air(bench) and (is_in_district or @pointer.frame.hides(@pointer.at))
+  goes_back =
+    @is_in_the_air(bench) and (@pointer.at.is_in_district() or @pointer.frame.hides(@pointer.at))
   if not goes_back { bench.settle(@rig) }
 }

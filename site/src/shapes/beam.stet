@@ -1,4 +1,4 @@
-// The outline of the ground that a lamp lights, for drawing. The rules judge light stone by stone,
+// The ground that a lamp lights, for drawing and pointing. The rules judge light stone by stone,
 // and beam.tests checks that the two agree.
 import ../rules/geometry { Building }
 import ../rules/wedge { Wedge }
@@ -27,6 +27,26 @@ pub fn cast(buildings: [Building], wedge: Wedge) -> Beam {
   }
 
   Beam { tip, rim: hits.map(hit => hit.spot), lit_walls }
+}
+
+// Whether a lamp's light falls on this very spot. Nothing is rounded here, since the last of the
+// dark is often a sliver right beside a beam or a wall.
+pub fn reaches(buildings: [Building], wedge: Wedge, spot: Vector) -> Bool {
+  ray = Edge { start: Vector.of(wedge.tip), end: spot }
+  spot.is_in_district()
+    and is_facing(wedge, spot)
+    and not buildings.any(building => Polygon.of(building).edges().any(wall => stops(wall, ray)))
+}
+
+pub fn is_facing(wedge: Wedge, spot: Vector) -> Bool {
+  degrees = (spot - Vector.of(wedge.tip)).degrees()
+  (degrees - F64(wedge.left_edge())).floor_mod(360.0) <= F64(wedge.spread)
+}
+
+// A wall's ends count, so that no ray slips in at a corner.
+fn stops(wall: Edge, ray: Edge) -> Bool {
+  wall.offset_of(ray.start) * wall.offset_of(ray.end) < 0.0
+    and ray.offset_of(wall.start) * ray.offset_of(wall.end) <= 0.0
 }
 
 // The rim only bends at a corner, or where the walls of overlapping buildings cross. So those are

@@ -73,6 +73,17 @@ test "a lamp on the district's edge is drawn truly, whichever way it faces" {
   expect_drawn_truly([block(80, 80, 120, 120)], Wedge { tip, aim: each(0..8) * 45, spread: 120 })
 }
 
+test "light reaches right up to a wall and the district's edge, and doesn't slip in at a corner" {
+  (buildings, wedge) = ([block(80, 80, 120, 120)], Wedge { tip: at(10, 10), aim: 135, spread: 120 })
+  for (x, y) in [(79.99, 100.0), (79.99, 79.99), (199.99, 20.0)] {
+    expect reaches(buildings, wedge, Vector { x, y })
+  }
+
+  for (x, y) in [(80.01, 100.0), (100.0, 100.0), (150.0, 150.0), (200.01, 20.0), (5.0, 5.0)] {
+    expect not reaches(buildings, wedge, Vector { x, y })
+  }
+}
+
 test "only the wall that faces the lamp is lit" {
   beam = cast([block(80, 80, 120, 120)], Wedge { tip: at(100, 10), aim: 180, spread: 90 })
   expect beam.lit_walls.all(wall => wall.start.rounded().y == 80 and wall.end.rounded().y == 80)

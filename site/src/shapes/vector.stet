@@ -18,6 +18,10 @@ pub fn Vector.cross(self, other: Vector) -> F64 { @x * other.y - @y * other.x }
 pub fn Vector.degrees(self) -> F64 { @x.atan2(-@y).to_degrees() }
 pub fn Vector.bearing(self) -> Bearing { wedge.bearing(@degrees().round().to_int_clamped()) }
 
+pub fn Vector.is_in_district(self) -> Bool {
+  0.0 <= @x <= F64(geometry.side) and 0.0 <= @y <= F64(geometry.side)
+}
+
 // The nearest Point that's in the district.
 pub fn Vector.rounded(self) -> Point {
   Point {
