@@ -1,14 +1,8 @@
 #!/usr/bin/env node
 // Times hints on the built site, in Chromium. A page test can't, since its clock is simulated.
-import { spawn, spawnSync } from "node:child_process";
-import { mkdtempSync, readFileSync, rmSync, writeFileSync } from "node:fs";
-import { createServer } from "node:http";
-import { tmpdir } from "node:os";
-import { extname, join } from "node:path";
+import { connection, finish, inPage, openDistrict, rig, serve } from "./lib/browser.mjs";
 
 const limitMs = 2000;
-
-const rig = (...mounts) => ({ mounts: mounts.map((it) => it && { pole: it[0], aim: it[1] }) });
 
 // Spice Wharf and The Gasworks are lit, which gives Cathedral Close and Old Town their power.
 const lit = [
@@ -49,7 +43,6 @@ async function takeHints() {
     while (!isReady()) await new Promise((resume) => setTimeout(resume, 2));
   };
 
-  await until(() => document.querySelector(".hint"));
   const [button, advice] = [".hint", ".advice"].map((it) => document.querySelector(it));
   const times = [];
   while (!button.disabled) {
@@ -62,83 +55,16 @@ async function takeHints() {
   return times;
 }
 
-const chromium = [process.env.CHROME_PATH, process.env.CHROME, "chromium", "google-chrome"]
-  .find((name) => name && spawnSync(name, ["--version"]).status === 0);
-if (!chromium) {
-  writeFileSync(process.env.SKIP_FILE, "there's no Chromium");
-  process.exit(0);
-}
-
-let servesWorker = true;
-const server = createServer((request, response) => {
-  const path = request.url.split("?")[0];
-  try {
-    if (path.includes("worker") && !servesWorker) throw new Error("withheld");
-    const body = readFileSync(join(process.env.SITE, path === "/" ? "index.html" : path));
-    const type = extname(path) === ".js" ? "text/javascript" : "text/html";
-    response.writeHead(200, { "content-type": type, "cache-control": "no-store" }).end(body);
-  } catch {
-    response.writeHead(404).end();
-  }
-}).listen(0, "127.0.0.1");
-
-// Chromium's sandbox can't start as root, and it only opens this project's own page.
-const profile = mkdtempSync(join(tmpdir(), "hint-time-"));
-const flags = ["--headless", "--no-sandbox", "--remote-debugging-pipe", `--user-data-dir=${profile}`];
-const browser = spawn(chromium, flags, { stdio: ["ignore", "ignore", "pipe", "pipe", "pipe"] });
-process.on("exit", () => browser.kill());
-
-// Its helpers write to the profile until they end, which is when its standard error closes.
-browser.stderr.resume();
-browser.on("close", () => {
-  rmSync(profile, { recursive: true, force: true, maxRetries: 5 });
-  process.exit();
-});
-
-const waiting = new Map();
-let unread = "", lastId = 0;
-browser.stdio[4].on("data", (chunk) => {
-  const texts = (unread + chunk).split("\0");
-  unread = texts.pop();
-  for (const text of texts) {
-    const message = JSON.parse(text);
-    waiting.get(message.id ?? message.method)?.(message.result);
-  }
-});
-
-const next = (key) => new Promise((resolve) => waiting.set(key, resolve));
-function send(method, params, sessionId) {
-  browser.stdio[3].write(JSON.stringify({ id: ++lastId, method, params, sessionId }) + "\0");
-  return next(lastId);
-}
-
-process.exitCode = 1;
-setTimeout(() => browser.kill(), 55_000);
-const { targetId } = await send("Target.createTarget", { url: "about:blank" });
-const { sessionId } = await send("Target.attachToTarget", { targetId, flatten: true });
-await send("Page.enable", {}, sessionId);
-
-async function visit(path, expression) {
-  const loaded = next("Page.loadEventFired");
-  await send("Page.navigate", { url: `http://127.0.0.1:${server.address().port}${path}` }, sessionId);
-  await loaded;
-  const options = { expression, awaitPromise: true, returnByValue: true };
-  return (await send("Runtime.evaluate", options, sessionId)).result.value;
-}
-
-async function isQuick([number, lamps]) {
-  const progress = JSON.stringify({ lit, latest: [[number, lamps]], suburbs: [suburb] });
-  await visit("/licenses.txt", `localStorage.setItem("progress", ${JSON.stringify(progress)})`);
-  const times = await visit(`/?district=${number + 1}`, `(${takeHints})()`);
+async function isQuick([number, lamps], servesWorker = true) {
+  connection.answer = (request, response) =>
+    request.url.includes("worker") && !servesWorker ? response.writeHead(404).end() : serve(request, response);
+  await openDistrict(number, lamps, { lit, suburbs: [suburb] });
+  const times = await inPage(takeHints);
   console.log(`district ${number + 1}${servesWorker ? "" : ", no worker"}: ${times.join(" ")} ms`);
   return times.length > 1 && times.every((time) => time < limitMs);
 }
 
 const results = [];
 for (const item of cases) results.push(await isQuick(item));
-servesWorker = false;
-results.push(await isQuick(cases[1]));
-
-process.exitCode = results.every(Boolean) ? 0 : 1;
-server.close();
-send("Browser.close");
+results.push(await isQuick(cases[1], false));
+finish(results);
