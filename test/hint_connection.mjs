@@ -11,6 +11,33 @@ const firstStep = /^Turn the rose 40° lamp on pole D /;
 const held = [];
 
 const stalled = (request, response) => held.push(() => serve(request, response));
+const slow = (ms) => (request, response) => {
+  const answer = () => response.headersSent || serve(request, response);
+  setTimeout(answer, ms);
+  held.push(answer);
+};
+
+const stalledHalfway = (request, response) => serve(request, {
+  writeHead: (...head) => ({
+    end(body = "") {
+      response.writeHead(...head).write(body.slice(0, body.length / 2));
+      held.push(() => response.end(body.slice(body.length / 2)));
+    },
+  }),
+});
+
+const stalledAfterOne = (request, response) => {
+  serve(request, response);
+  connection.answer = stalled;
+};
+
+const connections = {
+  stalled,
+  "stalled halfway": stalledHalfway,
+  "stalled after one request": stalledAfterOne,
+  refused: (request) => request.socket.destroy(),
+  ...Object.fromEntries([250, 500, 1000, 3000].map((ms) => [`${ms} ms late`, slow(ms)])),
+};
 
 // This runs in the page. It returns the hint, or null if none comes in time.
 async function takeHint(limitMs) {
@@ -51,6 +78,22 @@ async function givesHints(name) {
 }
 
 const results = [];
+for (const [name, answer] of Object.entries(connections)) {
+  await openOn(answer);
+  results.push(await givesHints(name));
+}
+
+// A turn drops the hint that's on its way, so it mustn't turn up later, or spoil the next.
 await openOn(stalled);
-results.push(await givesHints("stalled"));
+await inPage(takeHint, 0);
+await inPage(async () => {
+  for (const label of ["Turn clockwise", "Undo"]) {
+    await new Promise((resume) => setTimeout(resume, 20));
+    document.querySelector(`[aria-label="${label}"]`).click();
+  }
+});
+
+results.push(await comesBackQuietly());
+connection.answer = stalled;
+results.push(await givesHints("stalled again, after a hint was dropped"));
 finish(results);
