@@ -132,7 +132,7 @@ What's proved about recording a move or a hint, and about switching the view, re
 - No hint is shown without being counted against the star.
 - The view is whole while the lamps win.
 
-A hint should come within two seconds, and that's only measured. The first hint's search runs in a worker, or on the page if that can't be loaded. test/hint_time.mjs times the built site on the slowest lamps that were found, in the three largest districts and some 330 suburbs of six lamps. The worst takes under half a second on a desktop machine. No phone has been timed.
+**A hint never waits on the connection for more than two seconds,** and should come within that time. Both are only measured. The first hint's search runs in a worker, or on the page if that hasn't loaded in half a second. test/hint_connection.mjs asks the built site for hints on slow, stalled and refused connections, and checks that nothing changes when they come back. test/hint_time.mjs times the slowest lamps that were found, in the three largest districts and some 330 suburbs of six lamps. The worst takes about half a second on a desktop machine, or a second on a stalled connection. No phone has been timed.
 
 The pictures are tested by reading pixels back at points that the rules pick, and not at every stone. In each of the twelve districts, that's every beam, building, ring and patch of one arrangement, and a shadow of each building that casts a wide one. A suburb's beams are tested only as outlines.
 

@@ -26,15 +26,15 @@ const stalledHalfway = (request, response) => serve(request, {
   }),
 });
 
-const stalledAfterOne = (request, response) => {
+const stalledAfterWorker = (request, response) => {
   serve(request, response);
-  connection.answer = stalled;
+  if (request.url.includes("worker")) connection.answer = stalled;
 };
 
 const connections = {
   stalled,
   "stalled halfway": stalledHalfway,
-  "stalled after one request": stalledAfterOne,
+  "stalled once a worker has loaded": stalledAfterWorker,
   refused: (request) => request.socket.destroy(),
   ...Object.fromEntries([250, 500, 1000, 3000].map((ms) => [`${ms} ms late`, slow(ms)])),
 };

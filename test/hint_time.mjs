@@ -55,16 +55,23 @@ async function takeHints() {
   return times;
 }
 
-async function isQuick([number, lamps], servesWorker = true) {
-  connection.answer = (request, response) =>
-    request.url.includes("worker") && !servesWorker ? response.writeHead(404).end() : serve(request, response);
+const connections = {
+  good: serve,
+  "no worker": (_, response) => response.writeHead(404).end(),
+  stalled: () => {},
+};
+
+async function isQuick([number, lamps], name = "good") {
+  connection.answer = serve;
   await openDistrict(number, lamps, { lit, suburbs: [suburb] });
+  connection.answer = connections[name];
   const times = await inPage(takeHints);
-  console.log(`district ${number + 1}${servesWorker ? "" : ", no worker"}: ${times.join(" ")} ms`);
+  console.log(`district ${number + 1}, ${name}: ${times.join(" ")} ms`);
   return times.length > 1 && times.every((time) => time < limitMs);
 }
 
 const results = [];
 for (const item of cases) results.push(await isQuick(item));
-results.push(await isQuick(cases[1], false));
+results.push(await isQuick(cases[1], "no worker"));
+results.push(await isQuick(cases[4], "stalled"));
 finish(results);

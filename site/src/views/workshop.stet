@@ -26,8 +26,23 @@ import ./words
 
 const switch_on_ms = 1600.0
 
-// The search can take a second on a slow phone, so a worker does it if one can be loaded.
+// A hint is due in two seconds, and the page may still have the search to do after this wait.
+const worker_patience = 500ms
+
+// Only the loading is timed, so that a long search isn't stopped and begun again.
+fn has_worker() -> Bool {
+  await race(
+    () => await worker.run(() => true) else false,
+    () => {
+      await sleep(worker_patience)
+      false
+    },
+  )
+}
+
+// The search can take a second on a slow phone, so a worker does it if one can be loaded in time.
 fn first_hint(district: District, rig: Rig) -> Guide {
+  if not await has_worker() { return Guide.start(district, rig) }
   await worker.run(() => Guide.start(district, rig)) else Guide.start(district, rig)
 }
 
