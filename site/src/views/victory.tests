@@ -1,0 +1,54 @@
+// The win's message, which on a short screen comes up over the turn buttons.
+import json
+import test_tabs { BoundingBox, BrowserTab, css, open_blank_tab, wait }
+import ../hints/cases
+import ./player { places, with_lit }
+
+with test_tabs
+
+const won = "The Cloisters is lit"
+
+// Other districts are waiting, so the message has both of its links.
+fn open_cloisters(first_lamp: Str, width: Int, height: Int) -> BrowserTab {
+  case = cases.case_of(2, [first_lamp, "G 350", "A 103", "I 282"])
+  var progress = with_lit([0, 1])
+  progress.record(case.number, case.district(), case.rig)
+
+  tab = open_blank_tab()
+  tab.add_touch_screen()
+  tab.resize(width, height)
+  tab.set_frame_rate(4)
+  tab.store(:local, "progress", json.encode(progress))
+  tab.visit("/?district=3")
+  tab
+}
+
+// Puts a finger on whatever is now at the middle of a box.
+fn touch(tab: BrowserTab, box: BoundingBox) {
+  main = tab.bounding_box(css("main"))
+  tab.finger_down(css("main"), box.x + box.width / 2.0 - main.x, box.y + box.height / 2.0 - main.y)
+}
+
+fn tap(tab: BrowserTab, box: BoundingBox) {
+  touch(tab, box)
+  tab.finger_up()
+}
+
+test "one tap too many on a turn button doesn't leave the district, and a later tap does" {
+  set_time_limit(2m)
+  tab = open_cloisters("B 210", 390, 664)
+  button = tab.bounding_box("Turn counterclockwise")
+  for count in 1..=4 {
+    tap(tab, button)
+    expect (count, tab.is_visible(won)) == (count, count >= 3)
+    wait(500ms)
+  }
+
+  expect places(tab)[0] == "Pole B, facing 207°"
+  expect tab.is_visible("A star, for lighting it with no hint")
+  wait(1500ms)
+  tap(tab, button)
+  expect tab.title() == "Corn Exchange · Wedges of Light"
+  tab.click("City map")
+  expect tab.is_visible("The Cloisters, lit, with a star")
+}
