@@ -52,3 +52,35 @@ test "one tap too many on a turn button doesn't leave the district, and a later 
   tab.click("City map")
   expect tab.is_visible("The Cloisters, lit, with a star")
 }
+
+// Each screen is short enough to move the message, and together they put each link on the buttons.
+test "on any screen, no tap where a turn button was follows a link for a second after a win" {
+  set_time_limit(3m)
+  (width, height) =
+    each((320, 600), (360, 640), (390, 664), (390, 720), (390, 760), (740, 360), (568, 320))
+  tab = open_cloisters("B 208", width, height)
+
+  // On the last screen, this scrolls down to the buttons.
+  tab.focus("Take down")
+  buttons = ["Turn counterclockwise", "Turn clockwise"].map(label => tab.bounding_box(label))
+  tap(tab, buttons[0])
+  message = tab.bounding_box(css(".won"))
+  expect message.y >= 0.0 and message.y + message.height <= F64(height)
+  expect not message.overlaps(tab.bounding_box(player.board()))
+
+  for pause in [0ms, 450ms] {
+    wait(pause)
+    for button in buttons { tap(tab, button) }
+    expect tab.address() == "/?district=3"
+  }
+
+  // This tap begins within the second, and ends after it.
+  wait(500ms)
+  touch(tab, buttons[0])
+  wait(100ms)
+  tab.finger_up()
+  expect tab.address() == "/?district=3"
+
+  tab.tap("See it on the map")
+  expect tab.is_visible("The Cloisters, lit, with a star")
+}
