@@ -18,6 +18,8 @@ There are twelve districts, and the page can survey up to 24 suburbs of its own 
 
 In either view, a press takes a lamp whose light reaches that very spot. It takes the chosen lamp if that's one of several, or if none does, as on a roof or past the district's edge. Poles and the knob come first.
 
+On a short screen, the win's message comes up over the turn buttons. Its links then ignore taps and clicks for its first second, though not the keyboard.
+
 Your lamps, wins and suburbs are saved in the browser. Two tabs on one district show the same lamps, and a move in one clears the other's Undo. Leaving the map stops a survey that's under way.
 
 If a saved entry is damaged, only that one is lost, along with any power that it passed on. A damaged suburb takes its win with it, and a damaged list of hints takes the stars. If the text isn't JSON at all, the page starts afresh. The next save keeps any text that couldn't all be read aside, under another key.

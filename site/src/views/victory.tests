@@ -84,3 +84,26 @@ test "on any screen, no tap where a turn button was follows a link for a second 
   tab.tap("See it on the map")
   expect tab.is_visible("The Cloisters, lit, with a star")
 }
+
+test "a key follows a link at once, and so does a tap where the message covers no turn button" {
+  is_covering = each(true, false)
+  tab = open_cloisters("B 208", 390, if is_covering { 664 } else { 900 })
+  tab.tap("Turn counterclockwise")
+  if is_covering {
+    tab.press_in("See it on the map", "enter")
+  } else {
+    tab.tap("See it on the map")
+  }
+
+  expect tab.is_visible("The Cloisters, lit, with a star")
+}
+
+test "a second win, after Undo, gets its own second" {
+  tab = open_cloisters("B 208", 390, 664)
+  button = tab.bounding_box("Turn counterclockwise")
+  tap(tab, button)
+  wait(2s)
+  tab.press("ctrl+z")
+  for _ in 0..2 { tap(tab, button) }
+  expect tab.is_visible(won)
+}
