@@ -72,6 +72,13 @@ export async function inPage(run, ...values) {
   return result.value;
 }
 
+// It's a desktop's window, whose scrollbars take up room.
+export const resize = (width, height) => send(
+  "Emulation.setDeviceMetricsOverride",
+  { width, height, deviceScaleFactor: 1, mobile: false },
+  sessionId,
+);
+
 async function visit(path) {
   const loaded = next("Page.loadEventFired");
   await send("Page.navigate", { url: `http://127.0.0.1:${server.address().port}${path}` }, sessionId);
