@@ -138,7 +138,7 @@ What's proved about recording a move or a hint, and about switching the view, re
 
 The pictures are tested by reading pixels back at points that the rules pick, and not at every stone. In each of the twelve districts, that's every beam, building, ring and patch of one arrangement, and a shadow of each building that casts a wide one. A suburb's beams are tested only as outlines.
 
-Page tests also cover the mouse, fingers and keys, drags that are interrupted, Undo, hints, stars, the close view, two tabs that take turns, and windows down to 320 by 220 pixels. Nothing tests how the sounds sound.
+Page tests also cover the mouse, fingers and keys, drags that are interrupted, Undo, hints, stars, the close view, two tabs that take turns, and windows down to 320 by 220 pixels. Their windows have no scrollbar, so test/scrollbar.mjs checks on the built site that the picture's full width shows beside one. Nothing tests how the sounds sound.
 
 ## Where things are, in site/src
 

@@ -13,9 +13,9 @@ async function ringIsClosed() {
   const isClosed = Array.from({ length: 72 }, (_, i) => i * Math.PI / 36).every((angle) => {
     const meters = [Math.min(199 + 9 * Math.cos(angle), 203), 77 + 9 * Math.sin(angle)];
     const [x, y] = meters.map((it) => (it + 4) / 208);
-    const [red, green] = canvas.getContext("2d").getImageData(x * canvas.width, y * canvas.height, 1, 1).data;
+    const color = canvas.getContext("2d").getImageData(x * canvas.width, y * canvas.height, 1, 1).data;
     const shown = document.elementFromPoint(box.x + x * box.width, box.y + y * box.height);
-    return green > 160 && green > red && shown === canvas;
+    return color.join() === "111,244,255,255" && shown === canvas;
   });
 
   return isClosed && innerWidth > document.documentElement.clientWidth;
@@ -47,7 +47,8 @@ async function faults() {
 const results = [];
 await openDistrict(2, rig([1, 209], [6, 350], [0, 103], [8, 282]), { lit });
 for (const [width, height] of [[500, 800], [390, 700], [640, 950]]) {
-  await resize(width, height);
+  // The ring's line is thin, so reading it takes a screen with small pixels.
+  await resize(width, height, 3);
   results.push(await inPage(ringIsClosed));
   console.log(`${width} by ${height}: the ring is ${results.at(-1) ? "closed" : "cut open"}`);
 }

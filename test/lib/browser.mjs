@@ -73,9 +73,9 @@ export async function inPage(run, ...values) {
 }
 
 // It's a desktop's window, whose scrollbars take up room.
-export const resize = (width, height) => send(
+export const resize = (width, height, pixelRatio = 1) => send(
   "Emulation.setDeviceMetricsOverride",
-  { width, height, deviceScaleFactor: 1, mobile: false },
+  { width, height, deviceScaleFactor: pixelRatio, mobile: false },
   sessionId,
 );
 

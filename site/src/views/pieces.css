@@ -2,6 +2,7 @@
 .patch-counts {
   position: absolute;
   inset: 0;
+  container-type: inline-size;
   pointer-events: none;
 }
 
@@ -11,7 +12,7 @@
 }
 
 .pole {
-  --picture: calc(var(--board) * var(--zoom));
+  --picture: calc(100cqw * var(--zoom));
   display: grid;
   place-content: center;
   width: calc(var(--picture) * 0.06);
@@ -31,7 +32,7 @@
 
 .patch-count {
   color: var(--night);
-  font-size: calc(var(--board) * 0.042);
+  font-size: 4.2cqw;
   font-weight: 700;
   line-height: 1;
 }

@@ -65,7 +65,8 @@ aside {
   .workshop {
     /* In a short window the district comes first, and the controls are scrolled to. */
     --least-board: min(18rem, 100dvh - 3rem);
-    --board: min(100vw - 0.5rem, max(100dvh - 16rem, var(--least-board)));
+    /* The width is a percentage, since 100vw would count the room that a scrollbar takes. */
+    --board: min(100%, max(100dvh - 16rem, var(--least-board)));
     grid-template: "header" "board" "panel" / minmax(var(--board), min(30rem, 100%));
     gap: 0.4rem;
     align-content: start;
