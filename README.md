@@ -68,17 +68,24 @@ A district or suburb that's first won with no hint shown in it, not even a verdi
 
 ## Limits
 
-- **Some dark is forgiven.** A district can be won with thin shadows left, and no ring on them. The most that a search found was about 40 square meters in all, in The Gasworks.
+- **Some dark is forgiven.** A district can be won with thin shadows left, and no ring on them. The most that a search found in the twelve districts was about 120 square meters in all, as 30 stones in The Flatiron. One suburb left about 195.
 - **A patch has one ring,** however far its arms reach. The rest of it is only dotted.
 - **Saved text that isn't JSON starts the page afresh,** without a word. The text is kept, but nothing on the page can bring it back.
 - **The last save wins.** If two tabs save within a few milliseconds, one change can be lost, since the browser has no lock on that storage. A tab that hasn't yet heard of another's move in the same district also saves over it.
 - **A hint is remembered only as well as the browser saves it.** With its storage full, a reload forgets the hint. So does a save by a tab that's still running the page from before there were stars.
+- **In the close view,** a sliver within a pole's reach can't be tapped, and chalk can be out of sight.
+- **A second finger does nothing during a drag,** so a pinch on the picture can swing a lamp.
+- **A tap on a chalked pole hangs the usual lamp,** which may not be the chalked one.
+- **Hints name a lamp by color and angle,** which a screen reader can't always match to the tray.
+- **Very large text can push Hint off a narrow screen.**
+- **After a move to a sharper screen,** the picture is coarse until a reload.
+- **An address ending in "index.html" shows no game.**
 
 ## The rules, and how they're kept
 
 `stet prove` proves the claims for every input. The rules are in site/src, in rules/, hints/, city/ and play/.
 
-**No proof reaches the screen or the browser's storage.** So for every rule below, it's only tested that the page draws and says what was worked out, that presses and keys do what they should, and that saves survive a reload, a second tab and damage. REVIEWS.md has the bugs that are known.
+**No proof reaches the screen or the browser's storage.** So for every rule below, it's only tested that the page draws and says what was worked out, that presses and keys do what they should, and that saves survive a reload, a second tab and damage.
 
 **Light never passes through a building.**
 - Proved: a spot is lit exactly when it's in a lamp's wedge, and the line from that lamp touches no building. Each wedge has its lamp's pole, aim and angle.
@@ -138,7 +145,7 @@ What's proved about recording a move or a hint, and about switching the view, re
 
 The pictures are tested by reading pixels back at points that the rules pick, and not at every stone. In each of the twelve districts, that's every beam, building, ring and patch of one arrangement, and a shadow of each building that casts a wide one. A suburb's beams are tested only as outlines.
 
-Page tests also cover the mouse, fingers and keys, drags that are interrupted, Undo, hints, stars, the close view, two tabs that take turns, and windows down to 320 by 220 pixels. Their windows have no scrollbar, so test/scrollbar.mjs checks on the built site that the picture's full width shows beside one. Nothing tests how the sounds sound.
+Page tests also cover the mouse, fingers and keys, drags that are interrupted, Undo, hints, stars, the close view and its marks, stray taps after a win, two tabs that take turns, and windows down to 320 by 220 pixels. Their windows have no scrollbar, so test/scrollbar.mjs checks on the built site that the picture's full width shows beside one. Nothing tests how the sounds sound.
 
 ## Where things are, in site/src
 
@@ -147,7 +154,7 @@ Page tests also cover the mouse, fingers and keys, drags that are interrupted, U
 | rules/ | buildings, wedges, lamps on poles, darkness, and the check that makes a district |
 | city/ | the twelve districts, the planner that chose their poles and lamps, suburbs, and progress |
 | hints/ | whether turning can win, the goal, and the steps that lead to it |
-| play/ | what presses, drags and keys do, what's in view and what's chalked, with no page in it |
+| play/ | what presses, drags and keys do, what's in view, and what's marked and chalked, with no page in it |
 | shapes/ | the outlines of beams, roofs and the map |
 | paint/ | drawing those on a canvas, and the tests that read it back |
 | views/ | the two screens and their parts |

@@ -1,5 +1,7 @@
 # Reviews
 
+Each review describes the page as it was then. What they found has since been fixed, or is among README.md's limits, except that Tab can go to buttons that are hidden behind the win's message.
+
 ## 2027-01-09, at e39fba3
 
 One bug was found. Lamps are written as in TICKET.md, and spots are in meters east and south.

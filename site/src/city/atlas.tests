@@ -1,3 +1,5 @@
+import ../hints/cases
+import ../rules/paving
 import ../play/bench { Bench }
 import ../shapes/beam
 import ./planner
@@ -40,4 +42,14 @@ test "no district is won just by hanging its lamps on the right poles" {
   var bench = Bench(district.plan)
   for mount in district.solution.mounts { bench.use_pole(mount?.pole else panic("it's hung")) }
   expect not district.is_won_by(bench.rig)
+}
+
+// README.md's figure of 120 square meters comes from these lamps.
+test "The Flatiron can be won with 30 dark stones, of which no two touch" {
+  case = cases.case_of(6, ["J 19", "A 219", "F 49", "D 172"])
+  dark = List
+    .filled_by(paving.stone_count, stone => paving.Stone(stone))
+    .filter(stone => case.district().plan.is_dark(case.rig, paving.middle_of(stone)))
+  expect case.district().is_won_by(case.rig) and dark.size == 30
+  expect not dark.any(stone => paving.neighbors(stone).any(other => dark.has(other)))
 }
