@@ -56,6 +56,11 @@ pub fn of(frame: Frame, poles: [Point], patches: [Patch]) -> List<EdgeMark> {
           and rings.has(done.ring.middle)
     }
 
+    invariant rings_at.values().sum(rings => rings.size)
+      == patches[..at].count(done => is_hidden(frame, done))
+
+    invariant every _, rings in rings_at { not rings.is_empty() }
+
     if not is_hidden(frame, patch) { continue }
     place = place_toward(frame, poles, patch.ring.middle)
     rings_at.get_or_insert(place, []).push(patch.ring.middle)
