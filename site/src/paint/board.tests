@@ -2,6 +2,7 @@
 import test_tabs { BrowserTab, TestColor, css, wait }
 import ../city/atlas
 import ../hints/cases
+import ../play/edge_marks
 import ../rules/darkness
 import ../rules/geometry { Point }
 import ../rules/paving { middle_of }
@@ -168,7 +169,9 @@ test "of seven patches, the close view is of the smallest, and is as true as the
   expect_ringed(canvas, patches[..1])
   expect_dotted(canvas, plan, rig, patches[..1])
 
+  marks = edge_marks.of(Frame.on_smallest(patches), plan.poles, patches)
   points = probes.scattered().filter(point => {
+    if marks.any(mark => (mark.at - Vector.of(point)).length() < 4.0) { return false }
     offset = Vector.of(point) - corner
     0.0 < offset.x < 69.0 and 0.0 < offset.y < 69.0 and is_uncovered(plan, rig, patches, point)
   })
