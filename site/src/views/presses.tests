@@ -1,5 +1,5 @@
 // Which lamp a press takes in the close view, by a mouse on a desktop and by a finger on a phone.
-import test_tabs { BrowserTab, css }
+import test_tabs { BrowserTab, css, wait }
 import ../hints/cases { Case }
 import ../shapes/vector { Vector }
 import ./close_player { Close, centered_on, look_closer, span }
@@ -53,6 +53,15 @@ test "a tap in a lamp's light, right by a wall, chooses that lamp and turns noth
   before = places(tab)
   hand.tap(42.6, 66.3)
   expect places(tab) == before and chosen(tab) == ["60° Pole D"]
+}
+
+// Pole C's beam meets the dome's north wall at a slant, and its edge passes just below this spot.
+test "a lit wall's glow doesn't make dark ground look like a beam to take hold of" {
+  case = cases.case_of(3, ["C 212", "D 57", "J 42", "B 197"])
+  close = look_closer(open_case(case), centered_on(116.0, 61.0))
+  close.tab.press("right")
+  wait(50ms)
+  expect close.color_at(107.1, 62.5).r < 30 and close.color_at(115.0, 62.5).r > 230
 }
 
 // Pole B is at (147, 53), and the view ends at 139.7. A phone's screen ends at 140.4.
