@@ -132,7 +132,7 @@ The twelve districts are checked as the page is built, and a suburb when it's ma
 
 **A press on a beam takes a lamp that lights the very spot that's shown under it.**
 - Proved: of the lamps that are found to reach the spot, one is picked. It's the chosen lamp if that's among them, or if there are none.
-- Only tested: which lamps reach a spot. That's held to the drawn beams, to within a centimeter. That poles and the knob come first, and that the press then takes the lamp that was picked.
+- Only tested: which lamps reach a spot. That's held to the beams' drawn outlines, to within a centimeter. That poles and the knob come first, and that the press then takes the lamp that was picked.
 
 What's proved about recording a move or a hint, and about switching the view, rests on Stet's experimental model of a page. It covers today's ways of moving a lamp. In case another is added, the page tests check these after every event:
 

@@ -35,7 +35,8 @@ pub fn shine(pen: Pen, plan: Plan, wedge: Wedge, color: LampColor) {
   pen.fill_style = glow
   pen.fill()
 
-  // The houses are drawn later, and hide the half of this line that's behind the wall.
+  // A wall's glow keeps inside the beam, so that only ground that's lit looks lit.
+  pen.clip()
   lines(pen, light.lit_walls)
   stroke(pen, color.faded(0.85), 1.5)
   pen.restore()
