@@ -45,10 +45,10 @@ async function faults() {
 }
 
 const results = [];
-await openDistrict(2, rig([1, 209], [6, 350], [0, 103], [8, 282]), { lit });
 for (const [width, height] of [[500, 800], [390, 700], [640, 950]]) {
   // The ring's line is thin, so reading it takes a screen with small pixels.
   await resize(width, height, 3);
+  await openDistrict(2, rig([1, 209], [6, 350], [0, 103], [8, 282]), { lit });
   results.push(await inPage(ringIsClosed));
   console.log(`${width} by ${height}: the ring is ${results.at(-1) ? "closed" : "cut open"}`);
 }
