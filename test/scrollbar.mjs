@@ -1,5 +1,6 @@
-#!/usr/bin/env node
+#!/usr/bin/env -S nice node
 // Looks at the built site beside a scrollbar that takes up room. A page test's window has none.
+// It runs beside the scripts that time hints, so it gives way to them.
 import { finish, inPage, openDistrict, resize, rig } from "./lib/browser.mjs";
 
 // Market Square is lit, which gives The Cloisters its power.
