@@ -77,6 +77,7 @@ A district or suburb that's first won with no hint shown in it, not even a verdi
 - **A second finger does nothing during a drag,** so a pinch on the picture can swing a lamp.
 - **A tap on a chalked pole hangs the usual lamp,** which may not be the chalked one.
 - **Hints name a lamp by color and angle,** which a screen reader can't always match to the tray.
+- **On a short screen, Tab can go to buttons that are hidden behind the win's message.**
 - **Very large text can push Hint off a narrow screen.**
 - **After a move to a sharper screen,** the picture is coarse until a reload.
 - **An address ending in "index.html" shows no game.**
