@@ -20,6 +20,35 @@ fn glows(tab: BrowserTab, number: Size, east: F64, south: F64) -> Bool {
   color_near(tab, number, east, south).r > 120
 }
 
+// README.md walks a newcomer through these steps.
+test "two taps and three keys win the first district, and the map then links to just three" {
+  set_time_limit(2m)
+  tab = open_tab("/")
+  tab.click("Light Lamplighter's Row")
+  tab.tap("Pole D")
+  for _ in 0..2 { tab.press("shift+left") }
+  tab.tap("Pole A")
+  expect places(tab) == ["Pole D, facing 64°", "Pole A, facing 229°"]
+  expect meter(tab) == ["92% lit", "1 dark patch"]
+  tab.press("shift+right")
+  expect tab.is_visible("Lamplighter's Row is lit")
+  expect tab.is_visible("A star, for lighting it with no hint")
+
+  tab.click("See it on the map")
+  links = [
+    "Lamplighter's Row, lit, with a star",
+    "Market Square, 3 lamps",
+    "Corn Exchange, 3 lamps",
+  ]
+  expect tab.count(css("nav a")) == 3
+  expect links.map(link => tab.attribute(link, "href") else "")
+    == ["?district=1", "?district=2", "?district=5"]
+
+  // `texts` puts a space before the words that are only for a screen reader.
+  names = [2, 3, 5, 6, 7, 8, 9, 10, 11].map(number => atlas.districts[number].name)
+  expect tab.texts(css(".cut-off")) == names.map(name => "{name} , no power yet")
+}
+
 test "a won district glows on the map, and its neighbors are offered" {
   set_time_limit(2m)
   tab = open_tab("/")

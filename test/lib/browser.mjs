@@ -72,6 +72,31 @@ export async function inPage(run, ...values) {
   return result.value;
 }
 
+// Calls a function in each page that's opened from now on, before the page's own code.
+export const beforeEachPage = (run) =>
+  send("Page.addScriptToEvaluateOnNewDocument", { source: `(${run})()` }, sessionId);
+
+// Presses a mouse button on the control that has one label, and lets go on the one that has another.
+export async function drag(from, to, button = "left") {
+  const steps = [["mouseMoved", from], ["mousePressed", from], ["mouseMoved", to], ["mouseReleased", to]];
+  for (const [index, [type, label]] of steps.entries()) {
+    const middle = await inPage((label) => {
+      const box = document.querySelector(`[aria-label="${label}"]`).getBoundingClientRect();
+      return { x: box.x + box.width / 2, y: box.y + box.height / 2 };
+    }, label);
+
+    const event = { type, ...middle, button: index === 0 ? "none" : button, clickCount: 1 };
+    await send("Input.dispatchMouseEvent", event, sessionId);
+  }
+
+  await inPage(() => new Promise(requestAnimationFrame));
+}
+
+export const click = (label, button) => drag(label, label, button);
+
+// Where each lamp is, as a screen reader is told.
+export const places = () => inPage(() => [...document.querySelectorAll(".lamp")].map((it) => it.ariaDescription));
+
 // It's a desktop's window, whose scrollbars take up room.
 export const resize = (width, height, pixelRatio = 1) => send(
   "Emulation.setDeviceMetricsOverride",
@@ -93,6 +118,11 @@ export async function openDistrict(number, lamps, { lit = [], suburbs = [] } = {
   await visit("/licenses.txt");
   const progress = JSON.stringify({ lit, latest: [[number, lamps]], suburbs });
   await inPage((text) => localStorage.setItem("progress", text), progress);
+  await revisitDistrict(number);
+}
+
+// Loads the page afresh, with whatever is saved.
+export async function revisitDistrict(number) {
   await visit(`/?district=${number + 1}`);
   await inPage(async () => {
     while (!document.querySelector(".hint")) await new Promise((resume) => setTimeout(resume, 2));

@@ -6,14 +6,12 @@ import ../rules/geometry { Point }
 import ../rules/samples { at }
 import ../rules/wedge { bearing, turn_between }
 import ../shapes/vector { Vector }
-import ./player { board, hint, in_pixels, looks_lit, meter, open_case, places, point_at }
+import ./player { advice, board, hint, in_pixels, looks_lit, meter, open_case, places, point_at }
 
 with test_tabs
 
 const can_win = "These poles can win"
 const cannot_win = "No turning can win from these poles"
-
-fn advice(tab: BrowserTab) -> Text { tab.texts(css(".advice")).join("") }
 
 fn shows_no_hint(tab: BrowserTab) -> Bool {
   advice(tab).starts_with("Swing") or advice(tab).starts_with("Drag a beam")
@@ -146,6 +144,17 @@ test "one lamp's move is the only step about a pole, and comes first if it's in 
   steps = follow(tab)
   expect steps[0] == "Hang the violet 40° lamp on pole F, as chalked."
   expect about_poles(steps).size == 1
+}
+
+// README.md gives this as a limit.
+test "a tap on a chalked pole hangs the usual lamp, and if that's the wrong one, the hints go" {
+  set_time_limit(2m)
+  tab = open_case(cases.one_move())
+  expect hint(tab) == cannot_win and hint(tab) == "Hang the violet 40° lamp on pole F, as chalked."
+  tab.tap("Pole F")
+  expect places(tab)
+    == ["Pole F, facing 106°", "Pole A, facing 240°", "Pole C, facing 200°", "Pole D, facing 171°"]
+  expect meter(tab) == ["88% lit", "8 dark patches"] and advice(tab).starts_with("Swing the beams")
 }
 
 test "when no one change wins, lamps of equal angle stand in, and just two move" {

@@ -95,9 +95,11 @@ pub fn open_case(case: Case) -> BrowserTab {
   open_with("/?district={case.number + 1}", progress)
 }
 
+pub fn advice(tab: BrowserTab) -> Text { tab.texts(css(".advice")).join("") }
+
 // Presses Hint, and returns what it says.
 pub fn hint(tab: BrowserTab) -> Text {
   tab.click("Hint")
   wait(50ms)
-  tab.texts(css(".advice")).join("")
+  advice(tab)
 }

@@ -1,9 +1,9 @@
-// Which lamp a press takes in the close view, by a mouse on a desktop and by a finger on a phone.
-import test_tabs { BrowserTab, css, wait }
+// Which pole or lamp a press takes, by a mouse on a desktop and by a finger on a phone.
+import test_tabs { BrowserTab, css, open_tab, wait }
 import ../hints/cases { Case }
 import ../shapes/vector { Vector }
 import ./close_player { Close, centered_on, look_closer, span }
-import ./player { open_case, places }
+import ./player { in_pixels, open_case, places }
 
 with test_tabs
 
@@ -26,6 +26,36 @@ fn Hand.drag(self, from: (F64, F64), to: (F64, F64)) {
 fn Hand.tap(self, x: F64, y: F64) { @drag((x, y), (x, y)) }
 
 fn chosen(tab: BrowserTab) -> List<Text> { tab.texts(css(".lamp[aria-pressed='true']")) }
+
+// Pole B is at (72, 54).
+test "a mouse reaches a pole from 6 meters but not 7, and a finger from 9.5 but not 10.5" {
+  set_time_limit(2m)
+  (is_finger, y, place) = each(
+    (false, 60.0, "Pole B, facing 149°"),
+    (false, 61.0, "In the tray"),
+    (true, 63.5, "Pole B, facing 149°"),
+    (true, 64.5, "In the tray"),
+  )
+
+  tab = open_tab("/?district=1")
+  if is_finger {
+    tab.finger_down(css("#stage"), in_pixels(tab, 72.0), in_pixels(tab, y))
+    tab.finger_up()
+  } else {
+    player.drag(tab, (72.0, y), (72.0, y))
+  }
+
+  expect places(tab) == [place, "In the tray"]
+}
+
+// A page test has no middle button, so test/mouse_buttons.mjs tries that.
+test "the right mouse button neither hangs a lamp nor chooses one" {
+  tab = open_tab("/?district=1")
+  for target in ["Pole B", "Lamp 2, 40°"] {
+    tab.right_click(target)
+    expect places(tab) == ["In the tray", "In the tray"] and chosen(tab) == ["50° Spare"]
+  }
+}
 
 test "a drag that starts in a lamp's light, right by a wall, swings that lamp" {
   set_time_limit(2m)

@@ -1,7 +1,7 @@
 // However a lamp is moved, the move is saved, and a win reaches the map.
 import json
 import random { Rng }
-import test_tabs { BrowserTab, open_tab }
+import test_tabs { BrowserTab, TestColor, open_tab, wait }
 import ../city/atlas
 import ../city/progress { Progress }
 import ../play/command { Command }
@@ -47,6 +47,34 @@ test "a win by a turn button reaches the map" {
   tab.click(button)
   expect tab.is_visible(won)
   expect_on_the_map(tab, 1)
+}
+
+// The colors at 36 spots, all over the picture.
+fn colors(tab: BrowserTab) -> List<TestColor> {
+  step = tab.bounding_box(player.board()).width / 6.0
+  List.filled_by(36, i => {
+    tab.color_at(player.board(), (F64(i % 6) + 0.5) * step, (F64(i / 6) + 0.5) * step)
+  })
+}
+
+test "the power fades in after a win, or comes on at once if stillness is preferred" {
+  set_time_limit(2m)
+  var at_rest = List<List<TestColor>>()
+  tab = open_aimed_at(238)
+  for is_still in [false, true] {
+    tab.set_reduced_motion(is_still)
+    tab.press("right")
+    wait(400ms)
+    early = colors(tab)
+    wait(2s)
+    late = colors(tab)
+    wait(1s)
+    expect (is_still, early == late, colors(tab) == late) == (is_still, is_still, true)
+    at_rest.push(late)
+    tab.press("left")
+  }
+
+  expect at_rest[0] == at_rest[1]
 }
 
 test "a move that spoils a win is saved, and the win stays on the map" {

@@ -3,7 +3,7 @@ import ../city/atlas
 import ../rules/darkness
 import ../rules/samples { at, rig_of }
 import ./player {
-  color_at, drag, hang, in_pixels, looks_like_ring, looks_lit, meter, open_with_lit, places,
+  advice, color_at, drag, hang, in_pixels, looks_like_ring, looks_lit, meter, open_with_lit, places,
   point_at,
 }
 
@@ -22,6 +22,17 @@ test "a lamp lights the street ahead of it, but not the houses or what's behind 
   expect places(tab) == ["Pole A, facing 229°", "In the tray"]
   expect looks_lit(tab, 100.0, 80.0)
   expect not looks_lit(tab, 196.0, 20.0) and not looks_lit(tab, 100.0, 140.0)
+}
+
+test "the advice follows the lamps out of the tray, and a screen reader hears what each pole holds" {
+  tab = open_tab("/?district=1")
+  expect advice(tab).starts_with("Tap a lettered pole")
+  tab.tap("Pole D")
+  expect advice(tab).starts_with("Drag a beam")
+  tab.tap("Pole A")
+  expect advice(tab).starts_with("Swing the beams")
+  expect ["A", "B", "C", "D"].map(pole => tab.attribute("Pole {pole}", "aria-description") else "")
+    == ["Holds lamp 2", "Empty", "Empty", "Holds lamp 1"]
 }
 
 test "the lamp that's picked in the tray is the one that's hung" {
