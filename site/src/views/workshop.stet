@@ -1,10 +1,8 @@
 // The screen on which a district is played.
 import icons { Icon }
-import worker
 import widgets/shortcuts
 import widgets/tooltips
 import ../city/lots { Lot }
-import ../hints/guide { Guide }
 import ../paint/board { Scene }
 import ../play/bench { Bench }
 import ../play/command { Command }
@@ -13,9 +11,10 @@ import ../play/hints
 import ../play/session { Session }
 import ../rules/darkness
 import ../rules/district { District }
-import ../rules/rig { Rig }
 import ../saved
 import ../sound
+import ../workshop/hinting
+import ../workshop/power { power_fade }
 import ./controls { HintButton, LampControls, LookCloserButton, SoundButton, Toolbar }
 import ./help { HelpButton }
 import ./pieces { CarriedLamp, PatchCounts, Poles }
@@ -24,35 +23,10 @@ import ./stage { Stage, pointer_of }
 import ./tray { Tray }
 import ./words
 
-const switch_on_ms = 1600.0
-
-// A hint is due in two seconds, and the page may still have the search to do after this wait.
-const worker_patience = 500ms
-
-// Only the loading is timed, so that a long search isn't stopped and begun again.
-fn has_worker() -> Bool {
-  await race(
-    () => await worker.run(() => true) else false,
-    () => {
-      await sleep(worker_patience)
-      false
-    },
-  )
-}
-
-// The search can take a second on a slow phone, so a worker does it if one can be loaded in time.
-fn first_hint(district: District, rig: Rig) -> Guide {
-  if not await has_worker() { return Guide.start(district, rig) }
-  await worker.run(() => Guide.start(district, rig)) else Guide.start(district, rig)
-}
-
 // `next` is the district to suggest once this one is won.
 pub view Workshop(number: Size, district: District, next: Lot?) {
   var session = Session(Bench(district.plan, saved.so_far.latest.get(number)))
   var last_saved = @session.bench.rig
-  var guide: Guide? = none
-  var is_working_out_hint = false
-  var power = 0.0
   var keys = shortcuts.Listener()
 
   live bench = @session.bench
@@ -64,25 +38,25 @@ pub view Workshop(number: Size, district: District, next: Lot?) {
   live street_stones = darkness.street_stone_count(district.plan)
   live patches = darkness.patches(district.plan, @rig)
   live marks = edge_marks.of(@frame, district.plan.poles, @patches)
-  live next_hint = @guide?.with_next_step()
-  live chalked = if not @is_won and @guide is some(guide) { hints.chalk_of(guide) } else { [] }
+  live hinter = hinting.hinter(number, district, @settled, @rig)
+  live power = power_fade(@is_won)
+  live chalked = if not @is_won and @hinter.guide is some(guide) {
+    hints.chalk_of(guide)
+  } else {
+    []
+  }
+
   live scene = Scene {
     rig: @rig,
     chosen: @bench.chosen,
     patches: @patches,
     edge_marks: @marks,
     hints: @chalked,
-    power: @power,
+    power: @power.level,
   }
 
   // The lamps that are moved are those of the district that's shown and judged.
   tested claim @bench.plan == district.plan
-
-  // The verdict and the steps are about the lamps that are shown.
-  tested claim @guide is not some(guide) or guide.rig == @settled
-
-  // No hint is shown without being counted against the star.
-  tested claim @guide is none or not saved.would_hint_cost_star(number)
 
   // Look closer is disabled by a win, so a close view that outlasted one couldn't be left by it.
   tested claim not @is_won or @frame is :whole
@@ -115,20 +89,12 @@ pub view Workshop(number: Size, district: District, next: Lot?) {
 
   fn after_move() {
     if @is_won { @session.show_whole() }
-    @is_working_out_hint = false
-    @guide = @guide?.after_move(@settled)
-  }
-
-  fn show_hint(hinted: Guide) {
-    claim saved.note_hint called
-
-    saved.note_hint(number, district)
-    @guide = hinted
+    @hinter.after_move(@settled)
   }
 
   fn take_hint() {
     @session.show_whole()
-    if @next_hint is some(hinted) { show_hint(hinted) } else { @is_working_out_hint = true }
+    @hinter.ask()
   }
 
   fn run(chosen: Command) {
@@ -169,17 +135,6 @@ pub view Workshop(number: Size, district: District, next: Lot?) {
     }
   }
 
-  task work_out_hint {
-    run while @is_working_out_hint
-
-    asked = @settled
-    first = await first_hint(district, asked)
-    @is_working_out_hint = false
-
-    // A move stops this task, but a drag that hasn't been let go doesn't.
-    if @rig == asked { show_hint(first) }
-  }
-
   // Otherwise the next move here would be saved over what another tab has done in this district.
   task follow_other_tabs {
     restart on @newest_saved
@@ -194,19 +149,6 @@ pub view Workshop(number: Size, district: District, next: Lot?) {
   // The saved lamps may win a district whose saved win was damaged.
   task restore_win {
     if @is_won and not saved.is_lit(number) { saved.record(number, district, @settled) }
-  }
-
-  task switch_on {
-    restart on @is_won
-
-    @power = 0.0
-    if not @is_won { return }
-    if Window.matches_media("(prefers-reduced-motion: reduce)") { @power = 1.0 }
-    start = await Window.next_frame()
-    while @power < 1.0 {
-      now = await Window.next_frame()
-      @power = min((now - start) / switch_on_ms, 1.0)
-    }
   }
 
   // A button that's let go in another window is never reported.
@@ -267,15 +209,17 @@ pub view Workshop(number: Size, district: District, next: Lot?) {
       if @is_won {
         <Victory name={district.name} has_star={saved.has_star(number)} next={next}/>
       } else {
-        <p class="advice" aria-live="polite">{words.hint(@guide) else words.advice(@bench.rig)}</p>
+        <p class="advice" aria-live="polite">
+          {words.hint(@hinter.guide) else words.advice(@bench.rig)}
+        </p>
       }
       <Toolbar bench={@bench} on.run={run(value)}>
         <SoundButton/>
         <HelpButton/>
         <HintButton
           costs_star={saved.would_hint_cost_star(number)}
-          disabled={@is_won or (@guide is not none and @next_hint is none)}
-          aria-busy={@is_working_out_hint}
+          disabled={@is_won or @hinter.has_run_out}
+          aria-busy={@hinter.is_working}
           on.click={take_hint()}
         />
       </Toolbar>
