@@ -15,12 +15,12 @@ pub type Guide {
   pub readonly rig: Rig,
   pub readonly goal: Rig,
   pub readonly verdict: Bool?,
-  pub readonly chalked: List<Step>,
+  pub readonly chalked_steps: List<Step>,
 }
   claim @plan.fits(@rig) and wins(@plan, @goal)
   // The verdict is never wrong, even once the lamps have moved.
   claim if @verdict is some(verdict) { verdict == can_win(@plan, @rig, none) }
-  claim every step in @chalked { is_to_do(step, @rig, @goal) }
+  claim every step in @chalked_steps { is_to_do(step, @rig, @goal) }
 
 fn pole_of(rig: Rig, lamp: Size) -> Size? { (try rig.mounts.get(lamp))?.pole }
 
@@ -35,14 +35,14 @@ pub fn Guide.start(district: District, rig: Rig) -> Guide {
   require district.plan.fits(rig)
   claim result.plan == district.plan and result.rig == rig
   claim (result.verdict is not none) == (rig.first_spare() is none)
-  claim result.verdict is none or result.chalked.is_empty()
+  claim result.verdict is none or result.chalked_steps.is_empty()
 
   var guide = Guide {
     plan: district.plan,
     rig,
     goal: goal.choose(district, rig),
     verdict: none,
-    chalked: [],
+    chalked_steps: [],
   }
 
   if rig.first_spare() is not none { return guide.with_next_step() else guide }
@@ -59,26 +59,26 @@ fn have_same_poles(rig: Rig, other: Rig) -> Bool {
 // Each further hint. Returns none if every step is done or chalked.
 pub fn Guide.with_next_step(self) -> Guide? {
   // The hints never run out before a win.
-  claim if result is none and @chalked.is_empty() { wins(@plan, @rig) }
+  claim if result is none and @chalked_steps.is_empty() { wins(@plan, @rig) }
   claim if result is some(next) {
     next.plan == @plan
       and next.rig == @rig
       and next.verdict == @verdict
       and is_turning(@goal, next.goal, none)
       and undoes_no_step(self, next)
-      and next.chalked.last() is some(step)
-      and next.chalked == @chalked + [step]
-      and not @chalked.has(step)
+      and next.chalked_steps.last() is some(step)
+      and next.chalked_steps == @chalked_steps + [step]
+      and not @chalked_steps.has(step)
   }
 
   var next = self
   next.spare_needless_turns()
   step = next.step_to_give() else {
-    proof if @chalked.is_empty() { more_light_wins(@plan, next.goal, @rig) }
+    proof if @chalked_steps.is_empty() { more_light_wins(@plan, next.goal, @rig) }
     return none
   }
 
-  next.chalked.push(step)
+  next.chalked_steps.push(step)
   next
 }
 
@@ -123,9 +123,9 @@ fn Guide.steps_to_give(self, gives_aim: Bool) -> List<Step> {
 
 // A trade is one step, which is chalked for just one of its two lamps.
 fn Guide.is_to_give(self, step: Step) -> Bool {
-  if not is_to_do(step, @rig, @goal) or @chalked.has(step) { return false }
+  if not is_to_do(step, @rig, @goal) or @chalked_steps.has(step) { return false }
   partner = @trades_with(step.lamp) else return true
-  step.gives_aim or not @chalked.has(Step { lamp: partner, gives_aim: false })
+  step.gives_aim or not @chalked_steps.has(Step { lamp: partner, gives_aim: false })
 }
 
 // The other lamp that's on the goal's pole for this one.
@@ -177,7 +177,7 @@ pub fn Guide.after_move(self, moved: Rig) -> Guide? {
     next.plan == @plan
       and next.rig == moved
       and next.goal == @goal
-      and next.chalked == @chalked.filter(step => is_to_do(step, moved, @goal))
+      and next.chalked_steps == @chalked_steps.filter(step => is_to_do(step, moved, @goal))
   }
 
   for lamp in 0..moved.mounts.size {
@@ -188,7 +188,7 @@ pub fn Guide.after_move(self, moved: Rig) -> Guide? {
     ..self,
     rig: moved,
     verdict: if have_same_poles(@rig, moved) { @verdict } else { none },
-    chalked: @chalked.filter(step => is_to_do(step, moved, @goal)),
+    chalked_steps: @chalked_steps.filter(step => is_to_do(step, moved, @goal)),
   }
 }
 
@@ -207,7 +207,7 @@ pub fn following_makes_progress(
   step: Step,
   aim_when_hung: Bearing,
 ) -> ProofOnly<Bool> {
-  require guide.chalked.has(step)
+  require guide.chalked_steps.has(step)
   claim result
 
   wanted = guide.goal.mounts[step.lamp] else panic("a step is for a lamp that the goal hangs")

@@ -20,14 +20,14 @@ fn following(guide: Guide, step: Step) -> Guide {
 
 // Takes up to `ahead` hints before doing each step, until a win. Returns the steps that were given.
 fn play(district: District, rig: Rig, ahead: Size = 1) -> List<Step> {
-  var guide = Guide.start(district, rig), given = copy guide.chalked
+  var guide = Guide.start(district, rig), given = copy guide.chalked_steps
   while not district.is_won_by(guide.rig) {
-    while guide.chalked.size < ahead and guide.with_next_step() is some(next) {
-      given.push(next.chalked[guide.chalked.size])
+    while guide.chalked_steps.size < ahead and guide.with_next_step() is some(next) {
+      given.push(next.chalked_steps[guide.chalked_steps.size])
       guide = next
     }
 
-    guide = following(guide, guide.chalked[0])
+    guide = following(guide, guide.chalked_steps[0])
   }
 
   expect given.size <= 2 * rig.mounts.size and Set.of(given).size == given.size
@@ -54,7 +54,7 @@ expect start(cases.trade()).verdict == false and poles_for(cases.trade()) == [po
 expect start(cases.one_move()).verdict == false and poles_for(cases.one_move()) == [pole(2)]
 
 expect start(cases.one_in_tray()).verdict is none
-  and start(cases.one_in_tray()).chalked == [pole(2)]
+  and start(cases.one_in_tray()).chalked_steps == [pole(2)]
 
 expect start(cases.two_moves()).verdict == false and poles_for(cases.two_moves()).size == 2
 expect poles_for(cases.all_in_tray()).size == 7
@@ -70,22 +70,23 @@ test "doing what the hints say wins, whether they're taken one at a time or ahea
 
 test "a trade is given once, and the verdict goes when it's made" {
   guide = hinted(start(cases.trade()))
-  expect guide.trades_with(1) == 3 and hinted(guide).chalked[1].gives_aim
+  expect guide.trades_with(1) == 3 and hinted(guide).chalked_steps[1].gives_aim
   traded = following(guide, pole(1))
-  expect guide.verdict == false and traded.verdict is none and traded.chalked.is_empty()
+  expect guide.verdict == false and traded.verdict is none and traded.chalked_steps.is_empty()
 }
 
 test "turning keeps the goal, the verdict and the chalk, until the step is done" {
   guide = hinted(start(cases.one_turn()))
   turned = after(guide, ["A 10", "D 200"]) else panic("it's kept")
-  expect (turned.goal, turned.verdict, turned.chalked) == (guide.goal, guide.verdict, [aim(1)])
-  expect hinted(turned).chalked == [aim(1), aim(0)] and hinted(turned).goal == guide.goal
-  expect following(turned, aim(1)).chalked.is_empty()
+  expect (turned.goal, turned.verdict, turned.chalked_steps)
+    == (guide.goal, guide.verdict, [aim(1)])
+  expect hinted(turned).chalked_steps == [aim(1), aim(0)] and hinted(turned).goal == guide.goal
+  expect following(turned, aim(1)).chalked_steps.is_empty()
 }
 
 test "a lamp that's been nudged harmlessly isn't sent back" {
   nudged = after(start(cases.one_turn()), ["A 244", "D 90"]) else panic("it's kept")
-  expect hinted(nudged).chalked == [aim(1)] and hinted(nudged).with_next_step() is none
+  expect hinted(nudged).chalked_steps == [aim(1)] and hinted(nudged).with_next_step() is none
 }
 
 test "taking a lamp down, or hanging one off the goal's pole, starts afresh" {
@@ -103,8 +104,8 @@ test "taking a lamp down, or hanging one off the goal's pole, starts afresh" {
 test "a lamp that a step sends to the tray doesn't start afresh" {
   var guide = start(case_of(11, ["tray", "tray", "tray", "tray", "tray", "tray", "B 0"]))
   while guide.with_next_step() is some(next) { guide = next }
-  expect guide.chalked.size == 14 and guide.in_the_way_of(0) == 6
+  expect guide.chalked_steps.size == 14 and guide.in_the_way_of(0) == 6
 
   displaced = following(guide, pole(0))
-  expect displaced.rig.mounts[6] is none and displaced.chalked.size == 13
+  expect displaced.rig.mounts[6] is none and displaced.chalked_steps.size == 13
 }

@@ -1,15 +1,15 @@
 // The picture of a district that's being played.
 import browser
+import ../play/chalk { Chalk }
 import ../play/edge_marks { EdgeMark }
 import ../play/frame { Frame, margin }
-import ../play/hints { Hint }
 import ../rules/darkness { Patch }
 import ../rules/plan { Plan }
 import ../rules/rig { Rig }
 import ../shapes/polygon { Edge, Polygon }
+import ./annotations
 import ./colors
 import ./lights
-import ./marks
 import ./strokes { Pen, blank_layer, outline, stamp, stroke }
 import ./scenery
 
@@ -19,7 +19,7 @@ pub data Scene {
   chosen: Size,
   patches: List<Patch>,
   edge_marks: List<EdgeMark>,
-  hints: List<Hint>,
+  chalk: List<Chalk>,
   power: F64,
 }
 
@@ -54,8 +54,8 @@ pub fn draw(pen: Pen, overlay: Overlay, plan: Plan, scene: Scene) {
   if scene.power > 0.0 { scenery.street_glow(pen, scene.power) }
   stamp(pen, overlay.layer)
   if scene.power > 0.0 { scenery.windows(pen, overlay.skylights, scene.power) }
-  marks.dark_stones(pen, scene.patches)
-  for hint in scene.hints { marks.chalk(pen, plan, hint) }
+  annotations.dots(pen, scene.patches)
+  for piece in scene.chalk { annotations.chalk(pen, plan, piece) }
 
   for pole in plan.poles { lights.pole(pen, pole) }
   if plan.wedge_of(scene.rig, scene.chosen) is some(wedge) {
@@ -67,6 +67,6 @@ pub fn draw(pen: Pen, overlay: Overlay, plan: Plan, scene: Scene) {
     lights.lamp(pen, wedge, colors.of_lamp(lamp))
   }
 
-  marks.rings(pen, scene.patches, margin - 1.0)
-  for mark in scene.edge_marks { marks.edge_mark(pen, mark) }
+  annotations.rings(pen, scene.patches, margin - 1.0)
+  for mark in scene.edge_marks { annotations.edge_mark(pen, mark) }
 }

@@ -1,4 +1,4 @@
-// The marks at the edge of a close view, which point to the patches that it leaves out.
+// An edge mark stands at the edge of a close view, and points to patches that the view leaves out.
 import ../rules/darkness { Patch }
 import ../rules/geometry { Point }
 import ../shapes/vector { Vector }

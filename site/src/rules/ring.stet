@@ -4,9 +4,11 @@ import ./paving { Stone, middle_of }
 
 const smallest_radius = 7
 const largest_radius = 28
-const marker_radius = 10
 
-// A stone that's this many steps inside its patch has room for a marker's ring round it.
+// This is for the ring at the heart of a sprawling patch.
+const heart_radius = 10
+
+// A stone that's this many steps inside its patch has room for that ring round it.
 const deep_enough = 8
 
 // A ring stands this far clear of the stones that it encloses.
@@ -42,7 +44,7 @@ pub fn around(stones: [Stone]) -> Ring {
   }
 
   if not ring.encloses_all(stones) {
-    return Ring { middle: middle_of(heart_of(stones)), radius: marker_radius }
+    return Ring { middle: middle_of(heart_of(stones)), radius: heart_radius }
   }
 
   while ring.radius > smallest_radius {

@@ -29,10 +29,10 @@ pub view Poles(plan: Plan, rig: Rig, frame: Frame, on.use: Size) {
   </div>
 }
 
-// The marks themselves are on the canvas. A screen reader has the meter's count.
-pub view PatchCounts(marks: [EdgeMark], frame: Frame) {
+// The edge marks themselves are on the canvas. A screen reader has the meter's count.
+pub view PatchCounts(edge_marks: [EdgeMark], frame: Frame) {
   <div class="patch-counts" aria-hidden="true">
-    for i, mark in marks key i {
+    for i, mark in edge_marks key i {
       if mark.rings.size == 1 { continue }
       <Pinned at={mark.at} frame={frame}><b class="patch-count">{mark.rings.size}</b></Pinned>
     }

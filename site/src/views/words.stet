@@ -1,7 +1,7 @@
 // The sentences that describe a district's state.
 import ../hints/guide { Guide, Step }
 import ../paint/colors
-import ../play/hints
+import ../play/chalk
 import ../rules/rig { Rig }
 
 // Poles are lettered from A, in reading order.
@@ -40,15 +40,15 @@ pub fn advice(rig: Rig) -> Str {
 // The latest step that's still to do, or else the verdict.
 pub fn hint(so_far: Guide?) -> Text? {
   guide = try so_far
-  if guide.chalked.last() is some(step) { return instruction(guide, step) }
+  if guide.chalked_steps.last() is some(step) { return instruction(guide, step) }
   if try guide.verdict { "These poles can win" } else { "No turning can win from these poles" }
 }
 
 fn instruction(guide: Guide, step: Step) -> Text {
-  given = hints.of(guide, step.lamp, step.gives_aim)
-  (lamp, pole) = (lamp_name(guide, step.lamp), "pole {pole_name(given.pole)}")
+  piece = chalk.for_lamp(guide, step.lamp, step.gives_aim)
+  (lamp, pole) = (lamp_name(guide, step.lamp), "pole {pole_name(piece.pole)}")
   if step.gives_aim {
-    return "Turn the {lamp} on {pole} to face {given.wedge.aim}°, as chalked."
+    return "Turn the {lamp} on {pole} to face {piece.wedge.aim}°, as chalked."
   }
 
   holder = guide.in_the_way_of(step.lamp) else return "Hang the {lamp} on {pole}, as chalked."

@@ -3,9 +3,9 @@ import icons { Icon }
 import widgets/tooltips
 import ../city/lots { Lot }
 import ../paint/board { Scene }
+import ../play/chalk
 import ../play/command { Command }
 import ../play/edge_marks
-import ../play/hints
 import ../play/session { Session }
 import ../rules/darkness
 import ../rules/district { District }
@@ -47,20 +47,20 @@ pub view WorkshopScreen(
   live rig = @session.rig()
   live street_stones = darkness.street_stone_count(district.plan)
   live patches = darkness.patches(district.plan, @rig)
-  live marks = edge_marks.of(@frame, district.plan.poles, @patches)
-  live chalked = if not is_won and hinter.guide is some(guide) { hints.chalk_of(guide) } else { [] }
+  live edge_marks = edge_marks.of(@frame, district.plan.poles, @patches)
+  live chalk = if not is_won and hinter.guide is some(guide) { chalk.of(guide) } else { [] }
   live scene = Scene {
     rig: @rig,
     chosen: @bench.chosen,
     patches: @patches,
-    edge_marks: @marks,
-    hints: @chalked,
+    edge_marks: @edge_marks,
+    chalk: @chalk,
     power: @power.level,
   }
 
   // The handler is also told which lamp is chalked for the pole.
   fn use_pole(pole: Size) {
-    on.use_pole((pole, @chalked.first_where(hint => hint.pole == pole)?.lamp))
+    on.use_pole((pole, @chalk.first_where(piece => piece.pole == pole)?.lamp))
   }
 
   // A button that's let go in another window is never reported.
@@ -93,7 +93,7 @@ pub view WorkshopScreen(
       on.pointermove={}
     >
       <Poles plan={district.plan} rig={@rig} frame={@frame} on.use={use_pole(value)}/>
-      <PatchCounts marks={@marks} frame={@frame}/>
+      <PatchCounts edge_marks={@edge_marks} frame={@frame}/>
       if @session.in_the_air() is some((lamp, at)) {
         <CarriedLamp lamp={lamp} spread={district.plan.lamps[lamp]} at={at} frame={@frame}/>
       }

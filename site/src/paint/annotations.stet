@@ -1,7 +1,7 @@
-// What's drawn over the district to guide the player.
+// What's drawn over the district to help the player: dots, rings, edge marks and chalk.
 import browser
+import ../play/chalk { Chalk }
 import ../play/edge_marks { EdgeMark }
-import ../play/hints { Hint }
 import ../rules/darkness { Patch }
 import ../rules/geometry
 import ../rules/paving
@@ -17,7 +17,7 @@ const ring_edge = "rgb(3 8 20 / 0.7)"
 const dot_size = 0.5
 
 // Each stone of a patch gets a dot, which shows how far the patch reaches beyond its ring.
-pub fn dark_stones(pen: Pen, patches: [Patch]) {
+pub fn dots(pen: Pen, patches: [Patch]) {
   pen.fill_style = "rgb(111 244 255 / 0.36)"
   for patch in patches {
     for stone in patch.stones {
@@ -56,19 +56,19 @@ pub fn edge_mark(pen: Pen, mark: EdgeMark) {
   fill(pen, ring_color)
 }
 
-// A hint is chalked in its lamp's color, round the pole or along the edge of the light.
-pub fn chalk(pen: Pen, plan: Plan, hint: Hint) {
-  if hint.gives_aim {
-    light = beam.cast(plan.buildings, hint.wedge)
+// Chalk is in its lamp's color, and goes round the pole or along the edge of the light.
+pub fn chalk(pen: Pen, plan: Plan, piece: Chalk) {
+  if piece.gives_aim {
+    light = beam.cast(plan.buildings, piece.wedge)
     outline(pen, [light.tip] + light.rim)
   } else {
-    circle(pen, Vector.of(hint.wedge.tip), 7.2)
+    circle(pen, Vector.of(piece.wedge.tip), 7.2)
   }
 
   pen.save()
   pen.line_join = :round
   pen.set_line_dash([2.4, 2.1])
   stroke(pen, "rgb(3 8 20 / 0.8)", 1.6)
-  stroke(pen, colors.of_lamp(hint.lamp).hex, 0.8)
+  stroke(pen, colors.of_lamp(piece.lamp).hex, 0.8)
   pen.restore()
 }
