@@ -2,6 +2,7 @@
 import browser
 import ../play/chalk { Chalk }
 import ../play/edge_marks { EdgeMark }
+import ../play/frame { margin }
 import ../rules/darkness { Patch }
 import ../rules/geometry
 import ../rules/paving
@@ -27,10 +28,13 @@ pub fn dots(pen: Pen, patches: [Patch]) {
   }
 }
 
-// A ring is flattened where it would run more than `room` meters past the district's edge. The dark
-// edges all come first, so that none cuts another ring.
-pub fn rings(pen: Pen, patches: [Patch], room: F64) {
-  (least, most) = (-room, F64(geometry.side) + room)
+// A ring is flattened this many meters past the district's edge. That's a meter inside the whole
+// picture, so all of its line shows, which reaches 0.85 meters to each side.
+const ring_overhang = margin - 1.0
+
+// The dark edges all come first, so that none cuts another ring.
+pub fn rings(pen: Pen, patches: [Patch]) {
+  (least, most) = (-ring_overhang, F64(geometry.side) + ring_overhang)
   for (color, width) in [(ring_edge, 1.7), (ring_color, 0.8)] {
     for patch in patches {
       outline(pen, List.filled_by(120, i => {

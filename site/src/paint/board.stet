@@ -67,6 +67,6 @@ pub fn draw(pen: Pen, overlay: Overlay, plan: Plan, scene: Scene) {
     lights.lamp(pen, wedge, colors.of_lamp(lamp))
   }
 
-  annotations.rings(pen, scene.patches, margin - 1.0)
+  annotations.rings(pen, scene.patches)
   for mark in scene.edge_marks { annotations.edge_mark(pen, mark) }
 }

@@ -10,9 +10,18 @@ import ./frame { Frame }
 // The chosen lamp's knob is drawn this many meters in front of it.
 pub const knob_distance = 16.0
 
-// `reach` is how near to a pole counts as on it, in meters. A finger needs more than a mouse.
-// `frame` is the picture that it's pointing into.
-pub data Pointer { id: Int, at: Vector, reach: F64, frame: Frame = :whole }
+// A press this many meters from the knob's middle takes it. That's nearly twice the knob as it's
+// drawn, and still clear of a finger's reach round the lamp's own pole.
+const knob_reach = 4.0
+
+// A press this many meters from a pole is on it. A mouse's reach just covers the pole's button.
+// A finger is less exact, and on a phone its reach makes a target about 36 pixels across.
+pub const mouse_reach = 6.5
+pub const finger_reach = 10.0
+
+// `reach` is how near to a pole counts as on it, and `frame` is the picture that it's pointing
+// into.
+pub data Pointer { id: Int, at: Vector, reach: F64, frame: Frame }
 
 // A swinging lamp keeps its aim `offset` degrees clockwise from the pointer.
 type Hold = swinging(offset: Int) | carrying(is_from_tray: Bool)
@@ -72,7 +81,7 @@ fn shines_on(bench: Bench, lamp: Size, at: Vector) -> Bool {
 // The knob comes before a pole that's near it, which a finger's reach would otherwise take.
 fn is_on_knob(bench: Bench, at: Vector) -> Bool {
   wedge = bench.plan.wedge_of(bench.rig, bench.chosen) else return false
-  (knob_of(wedge) - at).length() <= 4.0
+  (knob_of(wedge) - at).length() <= knob_reach
 }
 
 pub fn knob_of(wedge: Wedge) -> Vector {

@@ -13,7 +13,9 @@ fn bench_with(mounts: [(Size, Bearing)]) -> Bench {
   Bench(plan, rig_of(plan, mounts))
 }
 
-fn mouse(x: F64, y: F64) -> Pointer { Pointer { id: 1, at: Vector { x, y }, reach: 6.0 } }
+fn mouse(x: F64, y: F64) -> Pointer {
+  Pointer { id: 1, at: Vector { x, y }, reach: 6.0, frame: :whole }
+}
 
 fn drag(edit bench: Bench, from: (F64, F64), to: (F64, F64), frame: Frame = :whole) {
   var grip = Grip.in_district(bench, Pointer { ..mouse(from.0, from.1), frame }) else return
@@ -164,7 +166,7 @@ test "passing over a pole on the way doesn't disturb its lamp" {
 test "a finger on the knob swings the beam, even with an empty pole in reach" {
   plan = Plan { ..courtyard(), poles: [at(20, 20), at(44, 20)] }
   bench = Bench(plan, rig_of(plan, [(0, 90)]))
-  finger = Pointer { id: 1, at: Vector { x: 36.0, y: 20.0 }, reach: 10.0 }
+  finger = Pointer { id: 1, at: Vector { x: 36.0, y: 20.0 }, reach: 10.0, frame: :whole }
   expect Grip.in_district(bench, finger)?.rig == bench.rig
 }
 

@@ -1,5 +1,6 @@
 // The buttons beside the district.
 import icons { Icon }
+import page
 import ../play/bench { Bench }
 import ../play/command { Command }
 import ../rules/rig { Rig }
@@ -21,6 +22,9 @@ pub view LampControls(bench: Bench, rig: Rig, on.run: Command) {
     </CommandButton>
   </div>
 }
+
+// Where the buttons above are on the screen, if they're there.
+pub fn lamp_controls_box() -> page.Rect? { page.rect(".lamp-controls") }
 
 pub view Toolbar(bench: Bench, on.run: Command, children: view()) {
   <div class="toolbar">

@@ -2,6 +2,7 @@
 import icons { Icon }
 import page
 import ../city/lots { Lot }
+import ./controls { lamp_controls_box }
 import ./words
 
 pub view Meter(percent: Int, patch_count: Size) {
@@ -15,8 +16,8 @@ pub view Meter(percent: Int, patch_count: Size) {
 // On a short screen, the win's message rises over the controls so as to stay in sight.
 fn covers_turn_buttons() -> Bool {
   page.rect(".won") is some(message)
-    and page.rect(".lamp-controls") is some(controls)
-    and message.overlaps(controls)
+    and lamp_controls_box() is some(buttons)
+    and message.overlaps(buttons)
 }
 
 // `next` is the district to suggest.

@@ -3,7 +3,7 @@ import browser
 import page
 import ../paint/board { Overlay, Scene }
 import ../play/frame { Frame }
-import ../play/grip { Pointer }
+import ../play/grip { Pointer, finger_reach, mouse_reach }
 import ../rules/plan { Plan }
 import ../shapes/vector { Vector }
 import ./sharp_canvas { SharpCanvas }
@@ -45,5 +45,5 @@ pub fn pointer_of(event: PointerEvent, frame: Frame) -> Pointer {
   box = page.rect("#stage") else panic("the stage is on the page")
   pixels = Vector { x: event.client_x - box.x, y: event.client_y - box.y }
   at = frame.spot_at(pixels / max(box.width, 1.0))
-  Pointer { id: event.id, at, reach: if event.touch { 10.0 } else { 6.5 }, frame }
+  Pointer { id: event.id, at, reach: if event.touch { finger_reach } else { mouse_reach }, frame }
 }

@@ -23,6 +23,8 @@ pub view Tray(
         aria-description={words.lamp_place(rig, lamp)}
         aria-pressed={lamp == chosen}
         on.pointerdown={if event.button == 0 { on.lift((lamp, event)) }}
+        // With a handler for moves too, the button keeps the pointer until it's let go, wherever
+        // that is. The moves themselves bubble up to the screen, which follows the drag.
         on.pointermove={}
         on.click={if event.click_count == 0 { on.pick(lamp) }}
       >

@@ -90,6 +90,8 @@ pub view WorkshopScreen(
       scene={@scene}
       frame={@frame}
       on.pointerdown={if event.button == 0 { @session.press_district(pointer_of(event, @frame)) }}
+      // With a handler for moves too, the stage keeps the pointer when a drag leaves it, or leaves
+      // the window. The moves themselves bubble up to <main>.
       on.pointermove={}
     >
       <Poles plan={district.plan} rig={@rig} frame={@frame} on.use={use_pole(value)}/>
