@@ -1,13 +1,14 @@
 // Wedges of Light. The address chooses between the city's map and one district, as in ?district=3.
+import ./address
 import ./city/lots { Lot }
 import ./saved
 import ./views/city { City }
 import ./views/workshop { Workshop }
 
 // An address that names no district, or one that the power hasn't reached, gets the map.
-fn lot_at(address: Str) -> Lot? {
-  number = try address.to_int()
-  saved.all_lots.first_where(lot => lot.number + 1 == number and lot.supply != :cut_off)
+fn lot_at(text: Str) -> Lot? {
+  number = try address.district_number(text)
+  saved.all_lots.first_where(lot => lot.number == number and lot.supply != :cut_off)
 }
 
 view Page(district: Text = "") at "/" {

@@ -1,8 +1,8 @@
 // The districts as the map shows them.
 import ../rules/district { District }
 import ../rules/rig { Rig }
+import ./grid { are_side_by_side }
 import ./old_city
-import ./progress { are_side_by_side }
 import ./suburbs
 
 pub type Supply = cut_off | waiting | lit(Rig)

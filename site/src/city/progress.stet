@@ -7,9 +7,6 @@ import ./old_city
 
 part progress_reading
 
-// Districts are numbered from 0, in rows of this many on the map.
-pub const columns = 4
-
 // `lit` has the rig that last won each district, and `latest` has each one's lamps as they were
 // left.
 pub type Progress {
@@ -76,8 +73,4 @@ pub fn Progress.add_suburb(edit self, index: Size, take suburb: Draft) {
   if index != @suburbs.size { return }
   @suburbs.push(suburb)
   _ = @hinted.swap_remove(old_city.drafts.size + index)
-}
-
-pub fn are_side_by_side(a: Size, b: Size) -> Bool {
-  (a % columns - b % columns).abs() + (a / columns - b / columns).abs() == 1
 }

@@ -1,7 +1,7 @@
 // The picture of the whole city. Each lit district glows with the very lamps that won it.
 import browser
+import ../city/grid { are_side_by_side }
 import ../city/lots { Lot }
-import ../city/progress { are_side_by_side }
 import ../rules/geometry { side }
 import ../shapes/polygon { Edge, Polygon }
 import ../shapes/townscape

@@ -1,6 +1,6 @@
 // Where things lie on the map of the city, in meters from its northwest corner.
 import random { Rng }
-import ../city/progress { columns }
+import ../city/grid { columns }
 import ./polygon { Polygon }
 import ./vector { Vector }
 

@@ -1,6 +1,7 @@
 // The first screen: the map of the city, from which a district is chosen.
 import browser
 import icons { Icon }
+import ../address
 import ../city/lots { Lot }
 import ../paint/city_map
 import ../rules/geometry
@@ -32,7 +33,7 @@ pub view City(all: [Lot]) {
         <Icon name={icons.star}/>{star_count.with_noun("star", "stars")}
       </p>
       if lots.easiest_waiting(all) is some(next) {
-        <a class="button primary" href="?district={next.number + 1}">
+        <a class="button primary" href={address.of_district(next.number)}>
           "Light {next.district.name}"
         </a>
       }
@@ -86,14 +87,14 @@ view Signpost(lot: Lot) {
       <span>{name} <small class="sr-only">", no power yet"</small></span>
     </p>
     :waiting => {
-      <a class="waiting" href="?district={lot.number + 1}" aria-label="{name}, {lamps}">
+      <a class="waiting" href={address.of_district(lot.number)} aria-label="{name}, {lamps}">
         <Searchlights plan={lot.district.plan}/>
         <span>{name} <small>{lamps}</small></span>
       </a>
     }
     :lit(_) => {
       star = if lot.has_star() { ", with a star" } else { "" }
-      <a class="lit" href="?district={lot.number + 1}" aria-label="{name}, lit{star}">
+      <a class="lit" href={address.of_district(lot.number)} aria-label="{name}, lit{star}">
         if lot.has_star() { <i class="star"><Icon name={icons.star}/></i> }
         <span>{name}</span>
       </a>

@@ -1,6 +1,7 @@
 // How near a district is to being won, and what's shown when it is.
 import icons { Icon }
 import page
+import ../address
 import ../city/lots { Lot }
 import ./controls { lamp_controls_box }
 import ./words
@@ -48,9 +49,9 @@ pub view Victory(name: Str, has_star: Bool, next: Lot?) {
         <Icon name={icons.star}/>"A star, for lighting it with no hint"
       </p>
     }
-    <a class="button primary" href="?">"See it on the map"</a>
+    <a class="button primary" href={address.of_map()}>"See it on the map"</a>
     if next is some(lot) {
-      <a class="button" href="?district={lot.number + 1}">"On to {lot.district.name}"</a>
+      <a class="button" href={address.of_district(lot.number)}>"On to {lot.district.name}"</a>
     }
   </section>
 }

@@ -2,6 +2,7 @@
 import icons { Icon }
 import random
 import router
+import ../address
 import ../city/old_city
 import ../city/suburbs
 import ../saved
@@ -25,7 +26,7 @@ pub view SurveyButton() {
       await sleep(40ms)
       suburb = suburbs.survey(index, edit rng) else continue
       saved.add_suburb(index, suburb)
-      router.push("?district={old_city.drafts.size + index + 1}")
+      router.push(address.of_district(old_city.drafts.size + index))
       @is_surveying = false
       return
     }

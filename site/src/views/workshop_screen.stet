@@ -1,6 +1,7 @@
 // Lays out the screen on which a district is played, and passes on what the player does there.
 import icons { Icon }
 import widgets/tooltips
+import ../address
 import ../city/lots { Lot }
 import ../paint/board { Scene }
 import ../play/chalk
@@ -81,7 +82,7 @@ pub view WorkshopScreen(
     on.keydown={@keyboard.press(event)}
   >
     <header>
-      <a class="back" href="?"><Icon name={icons.map}/>"City map"</a>
+      <a class="back" href={address.of_map()}><Icon name={icons.map}/>"City map"</a>
       <h1>{district.name}</h1>
     </header>
     <Stage
