@@ -1,4 +1,4 @@
-// What a button or a key can do to the bench.
+// What a button or a key can do.
 import widgets/shortcuts
 import ./bench { Bench }
 
@@ -12,21 +12,19 @@ pub table Command | label: Str                  | keys: Str {
   undo            | "Undo"                      | "mod+z"
   redo            | "Redo"                      | "mod+shift+z"
   clear           | "Take all down"             | ""
+  look_closer     | "Look closer"               | "z"
 }
 
-// Looking closer has a key too, but does nothing to the bench.
-pub type Shortcut = run(Command) | look_closer
+pub const all_shortcuts: List<shortcuts.Command<Command>> =
+  Command.all.map(it => { shortcuts.Command { id: it, label: it.label, keys: it.keys } })
 
-pub const all_shortcuts: List<shortcuts.Command<Shortcut>> = Command.all.map(it => {
-  shortcuts.Command { id: Shortcut.run(it), label: it.label, keys: it.keys }
-}) + [shortcuts.Command { id: Shortcut.look_closer, label: "Look closer", keys: "z" }]
-
+// Look closer is also disabled by a win, which the bench doesn't judge.
 pub fn Command.can_run(self, bench: Bench) -> Bool {
   match self {
     :turn_left | :turn_right | :swing_left | :swing_right | :take_down => {
       bench.rig.mounts[bench.chosen] is not none
     }
-    :next_lamp => true
+    :next_lamp | :look_closer => true
     :undo => bench.can_undo()
     :redo => bench.can_redo()
     :clear => bench.rig.mounts.any(mount => mount is not none)
@@ -44,5 +42,6 @@ pub fn Command.run(self, edit bench: Bench) {
     :undo => bench.undo()
     :redo => bench.redo()
     :clear => bench.clear()
+    :look_closer => panic("Look closer changes the view, so it's run on the session")
   }
 }

@@ -28,6 +28,7 @@ test "Look closer magnifies the ring in the same space, and Z brings back the pi
   (whole, box, lamps, saved) =
     (picture(tab), tab.bounding_box(board()), places(tab), player.stored(tab))
   expect tab.attribute("Look closer", "aria-pressed") == "false"
+  expect tab.attribute("Look closer", "aria-keyshortcuts") == "Z"
 
   close_to_two_stones(tab).expect_ring(Vector { x: 105.0, y: 82.0 }, 7.0)
   expect tab.bounding_box(board()) == box and picture(tab) != whole

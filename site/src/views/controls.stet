@@ -56,8 +56,15 @@ pub view HintButton(costs_star: Bool, ...button) {
 }
 
 pub view LookCloserButton(is_on: Bool, ...button) {
-  <button class="look-closer" aria-pressed={is_on} aria-keyshortcuts="Z" ...>
-    <Icon name={if is_on { icons.zoom_out } else { icons.zoom_in }}/>"Look closer"
+  command = Command.look_closer
+
+  <button
+    class="look-closer"
+    aria-pressed={is_on}
+    aria-keyshortcuts={command.keys.upper_ascii()}
+    ...
+  >
+    <Icon name={if is_on { icons.zoom_out } else { icons.zoom_in }}/>{command.label}
   </button>
 }
 

@@ -116,6 +116,9 @@ test "a tab that hasn't yet heard of another's win doesn't save over it" {
 type Pole = Int where 0 <= it < 4
 type Step = command(Command) | enter(Pole) | carry(Pole, Pole) | from_tray(Pole) | solve | reload
 
+// Look closer moves no lamp, and would hide the poles that these steps use.
+const bench_commands = Command.all.filter(command => command != :look_closer)
+
 fn label(pole: Pole) -> Text { "Pole {words.pole_name(pole)}" }
 
 fn take_step(tab: BrowserTab, step: Step) {
@@ -172,7 +175,7 @@ test "Undo and Redo are saved, and so is each win that they return to" {
 test "every command, and every other way to move a lamp, is saved from a win" {
   set_time_limit(3m)
   moves: List<Step> = [:enter(1), :carry(0, 3), :carry(0, 1), :from_tray(3)]
-  steps = Command.all.map(command => Step.command(command)) + moves
+  steps = bench_commands.map(command => Step.command(command)) + moves
   expect play(steps.flat_map(step => [Step.solve, step])) > 0
 }
 
@@ -184,7 +187,7 @@ fn random_step(edit rng: Rng) -> Step {
     2 => :from_tray(pole)
     3 => :solve
     4 => :reload
-    else => :command(Command.all[rng.below(Command.all.size)])
+    else => :command(bench_commands[rng.below(bench_commands.size)])
   }
 }
 

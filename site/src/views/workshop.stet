@@ -95,10 +95,9 @@ pub view Workshop(number: Size, district: District, next: Lot?) {
     session={edit @session}
     is_won={@is_won}
     hinter={@hinter}
-    on.run={run(value)}
+    on.run={if value == :look_closer { toggle_close_view() } else { run(value) }}
     on.use_pole={use_pole(value.0, value.1)}
     on.let_go={let_go(value)}
-    on.look_closer={toggle_close_view()}
     on.hint={take_hint()}
   />
 }

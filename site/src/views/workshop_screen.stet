@@ -33,15 +33,9 @@ pub view WorkshopScreen(
   on.run: Command,
   on.use_pole: (Size, Size?),
   on.let_go: Int,
-  on.look_closer,
   on.hint,
 ) {
-  live keyboard = keys.keyboard(
-    on.escape: @session.cancel(),
-    on.run: on.run(value),
-    on.look_closer: on.look_closer(),
-  )
-
+  live keyboard = keys.keyboard(on.escape: @session.cancel(), on.run: on.run(value))
   live power = power_fade(is_won)
   live bench = @session.bench
   live frame = @session.frame
@@ -110,7 +104,7 @@ pub view WorkshopScreen(
         <LookCloserButton
           is_on={@frame is :close(_)}
           disabled={is_won}
-          on.click={on.look_closer()}
+          on.click={on.run(:look_closer)}
         />
       </div>
       <Tray
