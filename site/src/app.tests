@@ -2,7 +2,8 @@ import test_tabs { BrowserTab, TestColor, css, open_blank_tab, open_tab, wait }
 import ./city/atlas
 import ./rules/samples { at }
 import ./shapes/townscape
-import ./views/player { hang, meter, open_with_lit, places, solve }
+import ./testing/opening { open_with, with_lit }
+import ./testing/player { hang, meter, places, solve }
 
 with test_tabs
 
@@ -75,7 +76,7 @@ test "the map shows the player's own lighting, and not the one that was checked"
 }
 
 test "the district that's suggested is the waiting one with the fewest lamps" {
-  expect open_with_lit("/", [0, 1]).texts(css("header .button")) == ["Light Corn Exchange"]
+  expect open_with("/", with_lit([0, 1])).texts(css("header .button")) == ["Light Corn Exchange"]
 }
 
 test "the next district starts afresh, and Back returns to the one that was won" {
@@ -89,7 +90,7 @@ test "the next district starts afresh, and Back returns to the one that was won"
 }
 
 test "a district stays on the map when its lamps are taken down afterward" {
-  tab = open_with_lit("/", [0])
+  tab = open_with("/", with_lit([0]))
   tab.click("Lamplighter's Row, lit, with a star")
   tab.click("Take all down")
   tab.click("City map")
@@ -109,7 +110,7 @@ test "a win in another tab reaches the map" {
 
 test "lighting the last district wakes the whole city" {
   set_time_limit(2m)
-  tab = open_with_lit("/", [0, 1, 2, 3, 4, 5, 6, 7, 8, 9, 10])
+  tab = open_with("/", with_lit([0, 1, 2, 3, 4, 5, 6, 7, 8, 9, 10]))
   tab.click("Light Old Town")
   solve(tab, atlas.districts[11])
   tab.click("See it on the map")
@@ -135,7 +136,7 @@ test "searchlights sweep the districts that are waiting, unless stillness is pre
 
 test "the map and the largest district fit a phone, held either way" {
   (width, height) = each((360, 700), (740, 360))
-  tab = open_with_lit("/", [0, 1, 2, 3, 7])
+  tab = open_with("/", with_lit([0, 1, 2, 3, 7]))
   tab.resize(width, height)
   expect not tab.overflows_horizontally(css("main"))
   tab.click("Old Town, 7 lamps")
@@ -169,7 +170,7 @@ fn expect_nothing_cut_off(tab: BrowserTab, window: (Int, Int)) {
 
 test "in any window, all of the district shows at a size that can be played" {
   set_time_limit(3m)
-  tab = open_with_lit("/?district=12", [7])
+  tab = open_with("/?district=12", with_lit([7]))
   for (width, height) in windows() {
     tab.resize(width, height)
     stage = tab.bounding_box(css("#stage"))
@@ -182,7 +183,7 @@ test "in any window, all of the district shows at a size that can be played" {
 
 test "in any window, the map's title, links and buttons can all be reached" {
   set_time_limit(3m)
-  tab = open_with_lit("/", [0])
+  tab = open_with("/", with_lit([0]))
   tab.set_frame_rate(4)
   for (width, height) in windows() {
     tab.resize(width, height)
@@ -192,7 +193,7 @@ test "in any window, the map's title, links and buttons can all be reached" {
 
 test "clicking and typing at random breaks nothing" {
   set_time_limit(3m)
-  tab = open_with_lit(each("/", "/?district=2"), [0])
+  tab = open_with(each("/", "/?district=2"), with_lit([0]))
   tab.set_frame_rate(2)
   tab.run_random_steps(40)
 }

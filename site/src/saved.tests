@@ -1,8 +1,9 @@
 import json
-import test_tabs { BrowserTab, becomes_true, css, open_blank_tab, open_tab }
+import test_tabs { BrowserTab, becomes_true, css, open_tab }
 import ./city/atlas
 import ./rules/samples { at }
-import ./views/player { hang, meter, places, point_at, solve, with_lit }
+import ./testing/opening { open_with, open_with_text, with_lit }
+import ./testing/player { hang, meter, places, point_at, solve }
 
 with test_tabs
 
@@ -59,13 +60,6 @@ const nonsense = [
   `oops`,
 ]
 
-fn open_with_text(address: Str, text: Str) -> BrowserTab {
-  tab = open_blank_tab()
-  tab.store(:local, "progress", text)
-  tab.visit(address)
-  tab
-}
-
 fn open_with_lamps(mounts: Str) -> BrowserTab {
   open_with_text("/?district=1", `{"lit":[],"latest":[` + first_rig(mounts) + `]}`)
 }
@@ -118,7 +112,7 @@ test "a new suburb doesn't inherit the win of one that's missing from what's sav
   set_time_limit(2m)
   var progress = with_lit([0])
   progress.record(12, atlas.districts[1], atlas.districts[1].solution)
-  tab = open_with_text("/", json.encode(progress))
+  tab = open_with("/", progress)
   tab.click("Survey a new suburb")
   expect becomes_true(2s, () => tab.texts(css("h1")) == ["Alder Green"])
   tab.click("City map")

@@ -1,11 +1,11 @@
-import ../hints/cases
-import ../rules/paving
 import ../play/bench { Bench }
-import ../shapes/beam
-import ./planner
-import ./suburbs
+import ../rules/paving
 import ../rules/samples { at }
 import ../rules/wedge
+import ../shapes/beam
+import ../testing/cases
+import ./planner
+import ./suburbs
 
 test "every district can be won by an unsteady hand" {
   planner.expect_playable(districts[each(0..12)])

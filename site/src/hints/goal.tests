@@ -1,6 +1,6 @@
 import random
 import ../city/atlas
-import ./cases { muddled }
+import ../testing/cases { muddled }
 
 fn poles_of(rig: Rig) -> List<Size?> { rig.mounts.map(mount => mount?.pole) }
 

@@ -1,7 +1,7 @@
 import random
 import ../city/atlas
 import ../play/bench { Bench }
-import ./cases { Case, case_of, muddled }
+import ../testing/cases { Case, case_of, muddled }
 
 fn start(case: Case) -> Guide { Guide.start(case.district(), case.rig) }
 fn hinted(guide: Guide) -> Guide { guide.with_next_step() else panic("there's a step to give") }

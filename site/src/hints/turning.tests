@@ -1,7 +1,7 @@
 import random
 import ../city/atlas
 import ../rules/district { District }
-import ./cases { case_of, muddled }
+import ../testing/cases { case_of, muddled }
 
 test "one lamp's turn wins Lamplighter's Row, and the other's can't" {
   case = cases.one_turn()

@@ -1,26 +1,21 @@
 // Reads the district's canvas back, and holds it to the rules.
 import test_tabs { BrowserTab, TestColor, css, wait }
 import ../city/atlas
-import ../hints/cases
 import ../play/edge_marks
 import ../rules/darkness
 import ../rules/geometry { Point }
 import ../rules/paving { middle_of }
 import ../rules/wedge { bearing }
 import ../shapes/vector { Vector }
-import ../views/player { hang, meter, open_with, point_at, with_lit }
+import ../testing/cases { Case }
+import ../testing/opening { Device, open_case }
+import ../testing/player { hang, meter, point_at }
 import ./probes { Look, is_plainly, shadow_of }
 
 with test_tabs
 
 // A dot is half a meter wide, so this takes a screen with small pixels.
-fn open_district(number: Size, rig: Rig) -> BrowserTab {
-  var progress = with_lit([0, 1, 2, 3, 4, 5, 6, 7, 8, 9, 10, 11])
-  progress.record(number, atlas.districts[number], rig)
-  tab = open_with("/?district={number + 1}", progress)
-  tab.resize(900, 540, pixel_ratio: 3.0)
-  tab
-}
+const sharp = Device { window: (900, 540), pixel_ratio: 3.0 }
 
 data Canvas { tab: BrowserTab, scale: F64, corner: Vector = Vector { x: -4.0, y: -4.0 } }
 
@@ -135,7 +130,7 @@ const patch_counts = [1, 2, 5, 3, 3, 3, 4, 5, 2, 3, 7, 7]
 test "every beam and building is drawn, and every patch is ringed, dotted and counted" {
   set_time_limit(3m)
   number = each(0..12)
-  tab = open_district(number, askew(number))
+  tab = open_case(Case { number, rig: askew(number) }, device: sharp)
   expect expect_true_picture(tab, atlas.districts[number].plan, askew(number))
     == patch_counts[number]
   expect meter(tab)[1] == patch_counts[number].with_noun("dark patch", "dark patches")
@@ -145,7 +140,7 @@ test "the beams, rings and dots follow a drag before it's let go" {
   set_time_limit(2m)
   var rig = askew(11)
   rig.take_down(0)
-  tab = open_district(11, rig)
+  tab = open_case(Case { number: 11, rig }, device: sharp)
 
   // This hangs that lamp back on pole B, and points it at 122 degrees.
   point_at(tab, 7.0, 7.0)
@@ -161,7 +156,7 @@ test "of seven patches, the close view is of the smallest, and is as true as the
   patches = darkness.patches(plan, rig).sorted_by(patch => patch.stones.size)
   expect patches[0].stones.size < patches[1].stones.size
 
-  tab = open_district(number, rig)
+  tab = open_case(Case { number, rig }, device: sharp)
   tab.press("z")
   start = Vector.of(patches[0].ring.middle) - 104.0 / 3.0
   corner = Vector { x: start.x.clamp(-4.0, 404.0 / 3.0), y: start.y.clamp(-4.0, 404.0 / 3.0) }
@@ -196,7 +191,7 @@ test "no light is drawn through any building of any district" {
     List.filled_by(plan.buildings.size, index => shadow_of(plan, index)).filter_map(found => found)
   expect shadows.size == shadow_counts[number]
 
-  tab = open_district(number, Rig(plan.lamps.size))
+  tab = open_case(Case { number, rig: Rig(plan.lamps.size) }, device: sharp)
   for shadow in shadows {
     hang(tab, shadow.wedge.tip, shadow.wedge.aim)
     canvas = Canvas.of(tab)
@@ -206,16 +201,10 @@ test "no light is drawn through any building of any district" {
   }
 }
 
-fn open_edge_case(width: Int, height: Int) -> BrowserTab {
-  tab = player.open_case(cases.at_the_edge())
-  tab.resize(width, height, pixel_ratio: 3.0)
-  tab
-}
-
 test "a ring at the district's edge is a closed line, and all in view" {
   set_time_limit(2m)
   (width, height) = each((1280, 800), (390, 844))
-  tab = open_edge_case(width, height)
+  tab = open_case(cases.at_the_edge(), device: Device { ..sharp, window: (width, height) })
   patches = darkness.patches(atlas.districts[2].plan, cases.at_the_edge().rig)
   expect patches.size == 1 and patches[0].ring.middle.x + patches[0].ring.radius > 204
   expect_ringed(Canvas.of(tab), patches, step: 5)
@@ -228,7 +217,7 @@ test "a ring at the district's edge is a closed line, and all in view" {
 test "a pole that holds a lamp keeps its letter, on dark ground" {
   set_time_limit(2m)
   (width, height) = each((1280, 800), (390, 844))
-  tab = open_edge_case(width, height)
+  tab = open_case(cases.at_the_edge(), device: Device { ..sharp, window: (width, height) })
   expect tab.texts(css(".pole")) == ["A", "B", "C", "D", "E", "F", "G", "H", "I"]
 
   canvas = Canvas.of(tab)

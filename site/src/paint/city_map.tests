@@ -1,11 +1,11 @@
 // Reads the map's canvases back. board.tests holds a district's own picture to the rules.
-import json
-import test_tabs { BrowserTab, TestColor, css, open_blank_tab, wait }
+import test_tabs { BrowserTab, TestColor, css, wait }
 import ../city/atlas
 import ../rules/geometry { Point }
-import ../rules/samples { rig_of }
 import ../rules/plan { Plan }
-import ../views/player { color_at, open_with_lit, with_lit }
+import ../rules/samples { rig_of }
+import ../testing/opening { Device, open_with, with_lit }
+import ../testing/player { color_at }
 import ./probes { Look, is_plainly }
 
 with test_tabs
@@ -31,7 +31,7 @@ test "a won district has the same beams and shadows on the map as on its board" 
   points = probes.one_in_each_mix(district.plan, district.solution)
   expect points.size > 2 * district.plan.lamps.size
 
-  tab = open_with_lit("/?district={number + 1}", [number])
+  tab = open_with("/?district={number + 1}", with_lit([number]))
   tab.set_frame_rate(4)
   wait(3s)
   on_board = points.map(point => color_at(tab, F64(point.x), F64(point.y)))
@@ -46,7 +46,7 @@ test "a won district has the same beams and shadows on the map as on its board" 
 test "each district glows on the map if it's been won, and not otherwise" {
   set_time_limit(3m)
   won: List<Int> = each([0, 2, 5, 7, 8, 10], [1, 3, 4, 6, 9, 11])
-  tab = open_with_lit("/", won)
+  tab = open_with("/", with_lit(won))
   wait(100ms)
   for number, district in atlas.districts {
     point = probes.one_in_each_mix(district.plan, district.solution)[0]
@@ -58,10 +58,7 @@ test "each district glows on the map if it's been won, and not otherwise" {
 // If stillness is preferred, they just face the middle, from the first pole and the last.
 test "a waiting district's searchlights stop at its buildings" {
   set_time_limit(2m)
-  tab = open_blank_tab()
-  tab.set_reduced_motion(true)
-  tab.store(:local, "progress", json.encode(with_lit([10])))
-  tab.visit("/")
+  tab = open_with("/", with_lit([10]), device: Device { prefers_stillness: true })
   wait(100ms)
 
   plan = Plan { ..atlas.districts[11].plan, lamps: [24, 24] }

@@ -1,11 +1,11 @@
 import random
 import ../city/atlas
-import ../hints/cases
 import ../rules/plan { Plan }
 import ../rules/samples { at, courtyard, rig_of }
 import ../rules/wedge { Bearing }
 import ../shapes/beam { Beam, is_inside }
 import ../shapes/polygon { Polygon }
+import ../testing/cases
 
 // The first two lamps have a spread of 90 degrees, and the third has 30.
 fn bench_with(mounts: [(Size, Bearing)]) -> Bench {

@@ -1,7 +1,7 @@
 // Steps for page tests in the close view, with places given in the district's meters.
 import test_tabs { BrowserTab, TestColor, css, wait }
 import ../shapes/vector { Vector }
-import ./player { board }
+import ../testing/player { board }
 
 pub const span = 208.0 / 3.0
 pub const ring_color = TestColor { r: 111, g: 244, b: 255, a: 255 }

@@ -1,10 +1,10 @@
 // Plays in the close view, and reads its picture back. Each view's corner is worked out by hand.
-import json
 import test_tabs { BrowserTab, TestColor, css, open_tab, wait }
-import ../hints/cases
 import ../shapes/vector { Vector }
+import ../testing/cases
+import ../testing/opening { Device, open_case, open_with, stored, with_lit }
+import ../testing/player { board, meter, places }
 import ./close_player { Close, centered_on, is_close, look_closer, span }
-import ./player { board, meter, open_case, places }
 
 with test_tabs
 
@@ -25,8 +25,7 @@ fn close_to_two_stones(tab: BrowserTab) -> Close { look_closer(tab, centered_on(
 test "Look closer magnifies the ring in the same space, and Z brings back the picture as it was" {
   set_time_limit(2m)
   tab = open_case(cases.two_stones())
-  (whole, box, lamps, saved) =
-    (picture(tab), tab.bounding_box(board()), places(tab), player.stored(tab))
+  (whole, box, lamps, saved) = (picture(tab), tab.bounding_box(board()), places(tab), stored(tab))
   expect tab.attribute("Look closer", "aria-pressed") == "false"
   expect tab.attribute("Look closer", "aria-keyshortcuts") == "Z"
 
@@ -36,7 +35,7 @@ test "Look closer magnifies the ring in the same space, and Z brings back the pi
 
   tab.press("z")
   expect not is_close(tab) and picture(tab) == whole and poles(tab).size == 7
-  expect places(tab) == lamps and player.stored(tab) == saved and tab.is_disabled("Undo")
+  expect places(tab) == lamps and stored(tab) == saved and tab.is_disabled("Undo")
 }
 
 // A joint is 0.22 meters wide, which is 5 of this screen's pixels. Stretched, it would be blurred.
@@ -53,7 +52,7 @@ test "the paving is drawn afresh in the close view, so its joints are sharp" {
 
 test "the view stays put through turns and Undo, and a reload shows the whole district" {
   set_time_limit(2m)
-  tab = open_case(cases.case_of(2, ["B 210", "G 350", "A 103", "I 282"]))
+  tab = open_case(cases.at_the_edge(aim: 210))
   tab.resize(390, 844)
   whole = picture(tab)
   close = look_closer(tab, Vector { x: 204.0 - span, y: 83.0 - span / 2.0 })
@@ -186,7 +185,7 @@ test "at the district's edge on a phone, the ring is a closed line, and a tap in
 
 test "another tab's move leaves the view put, and a win by a key in either tab ends it" {
   set_time_limit(2m)
-  tab = open_case(cases.case_of(2, ["B 210", "G 350", "A 103", "I 282"]))
+  tab = open_case(cases.at_the_edge(aim: 210))
   other = open_tab("/?district=3")
   close = look_closer(tab, Vector { x: 204.0 - span, y: 83.0 - span / 2.0 })
   for _ in 0..2 { other.press("left") }
@@ -249,11 +248,8 @@ test "the help explains Look closer, and lists its key" {
 
 test "the buttons fit a touch screen that's 320 pixels wide, and none moves for the close view" {
   set_time_limit(2m)
-  tab = test_tabs.open_blank_tab()
-  tab.add_touch_screen()
-  tab.resize(320, 640)
-  tab.store(:local, "progress", json.encode(player.with_lit([7])))
-  tab.visit("/?district=12")
+  phone = Device { window: (320, 640), has_touch_screen: true }
+  tab = open_with("/?district=12", with_lit([7]), device: phone)
 
   parts = css("aside button, .meter")
   boxes = tab.bounding_boxes(parts)

@@ -1,6 +1,6 @@
 import test_tabs { css, open_tab }
 import ../rules/samples { at }
-import ./player { hang, places, point_at }
+import ../testing/player { hang, places, point_at }
 
 with test_tabs
 

@@ -2,12 +2,13 @@
 import random
 import test_tabs { BrowserTab, css, open_tab, wait }
 import ../city/atlas
-import ../hints/cases { Case }
 import ../rules/darkness { Patch }
 import ../rules/wedge { bearing }
 import ../shapes/vector { Vector }
+import ../testing/cases { Case }
+import ../testing/opening { open_case }
+import ../testing/player { meter, places }
 import ./close_player { Close, centered_on, look_closer, ring_color, span }
-import ./player { meter, open_case, places }
 
 with test_tabs
 
@@ -51,7 +52,7 @@ fn counts(tab: BrowserTab) -> List<Int> {
 
 test "a patch that's out of view keeps its mark when the last ring in sight goes" {
   set_time_limit(2m)
-  tab = open_case(cases.case_of(3, ["C 212", "D 57", "J 42", "B 197"]))
+  tab = open_case(cases.far_apart())
   close = look_closer(tab, centered_on(116.0, 61.0))
   left_edge = Vector { x: 85.0, y: 63.0 }
   close.expect_ring(Vector { x: 116.0, y: 61.0 }, 7.0)
@@ -109,7 +110,7 @@ test "a mark follows another tab's move" {
 // The mark is four meters in from the left edge, and level with the view's middle.
 test "a mark's point is toward its patch, and it's large enough to make out on a small phone" {
   set_time_limit(2m)
-  tab = open_case(cases.case_of(3, ["C 212", "D 57", "J 42", "B 197"]))
+  tab = open_case(cases.far_apart())
   tab.resize(320, 640, pixel_ratio: 2.0)
   close = look_closer(tab, centered_on(116.0, 61.0))
   middle = Vector { x: 120.0 - span / 2.0, y: 61.0 }

@@ -1,12 +1,13 @@
 // Plays by the hints' words, as a player would, and reads their chalk back.
 import test_tabs { BrowserTab, css, open_tab, wait }
 import ../city/atlas
-import ../hints/cases
 import ../rules/geometry { Point }
 import ../rules/samples { at }
 import ../rules/wedge { bearing, turn_between }
 import ../shapes/vector { Vector }
-import ./player { advice, board, hint, in_pixels, looks_lit, meter, open_case, places, point_at }
+import ../testing/cases
+import ../testing/opening { open_case }
+import ../testing/player { advice, board, hint, in_pixels, looks_lit, meter, places, point_at }
 
 with test_tabs
 

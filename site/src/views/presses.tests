@@ -1,9 +1,10 @@
 // Which pole or lamp a press takes, by a mouse on a desktop and by a finger on a phone.
 import test_tabs { BrowserTab, css, open_tab, wait }
-import ../hints/cases { Case }
 import ../shapes/vector { Vector }
+import ../testing/cases { Case }
+import ../testing/opening { open_case }
+import ../testing/player { in_pixels, places }
 import ./close_player { Close, centered_on, look_closer, span }
-import ./player { in_pixels, open_case, places }
 
 with test_tabs
 
@@ -87,7 +88,7 @@ test "a tap in a lamp's light, right by a wall, chooses that lamp and turns noth
 
 // Pole C's beam meets the dome's north wall at a slant, and its edge passes just below this spot.
 test "a lit wall's glow doesn't make dark ground look like a beam to take hold of" {
-  case = cases.case_of(3, ["C 212", "D 57", "J 42", "B 197"])
+  case = cases.far_apart()
   close = look_closer(open_case(case), centered_on(116.0, 61.0))
   close.tab.press("right")
   wait(50ms)

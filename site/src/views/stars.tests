@@ -3,8 +3,10 @@ import test_tabs { BrowserTab, css, open_blank_tab, open_tab, wait }
 import ../city/atlas
 import ../city/draft { Draft }
 import ../city/old_city
-import ../hints/cases
-import ./player { hint, open_with, solve, with_lit }
+import ../testing/opening {
+  open_aimed_at, open_with, open_with_text, store_from_elsewhere, stored, with_lit,
+}
+import ../testing/player { hint, solve }
 
 with test_tabs
 
@@ -45,26 +47,15 @@ test "a win with no hint has a star for good, and a hint is remembered across a 
 }
 
 test "a city that was saved with three wins before there were stars has three" {
-  tab = open_blank_tab()
   wins = json.encode(with_lit([0, 1, 4]).lit)
-  tab.store(:local, "progress", `{"lit":` + wins + `,"latest":` + wins + `,"suburbs":[]}`)
-  tab.visit("/")
+  tab = open_with_text("/", `{"lit":` + wins + `,"latest":` + wins + `,"suburbs":[]}`)
   expect tallies(tab) == ["3 of 12 districts lit", "3 stars"] and tab.count(css(".star")) == 3
 }
 
 test "a new city has no stars" { expect tallies(open_tab("/"))[1] == "0 stars" }
 
-// The first district, one degree short of a win.
-fn open_nearly_won() -> BrowserTab {
-  var progress = with_lit([])
-  progress.record(0, atlas.districts[0], cases.case_of(0, ["D 65", "A 238"]).rig)
-  tab = open_with("/?district=1", progress)
-  tab.click("Pole A")
-  tab
-}
-
 test "a verdict alone costs the star, even when the browser won't save" {
-  tab = open_nearly_won()
+  tab = open_aimed_at(238)
   tab.set_storage_full(each(false, true))
   expect hint(tab) == "These poles can win"
   tab.press("right")
@@ -72,7 +63,7 @@ test "a verdict alone costs the star, even when the browser won't save" {
 }
 
 test "a hint that's dropped, or left behind, costs nothing" {
-  tab = open_nearly_won()
+  tab = open_aimed_at(238)
   tab.click("Hint")
   if each(false, true) {
     tab.click("City map")
@@ -90,17 +81,17 @@ test "a hint that's dropped, or left behind, costs nothing" {
 }
 
 test "a tab that hasn't yet heard of another's hint earns no star" {
-  tab = open_nearly_won()
-  var theirs = player.stored(tab)
+  tab = open_aimed_at(238)
+  var theirs = stored(tab)
   theirs.note_hint(0, atlas.districts[0])
-  tab.store(:local, "progress", json.encode(theirs), is_heard: false)
+  store_from_elsewhere(tab, theirs, is_heard: false)
   tab.press("right")
   expect tab.is_visible("Lamplighter's Row is lit") and not tab.is_visible(earned)
 }
 
 test "a hint in a tab that hasn't yet heard of another's win takes no star away" {
   tab = open_tab("/?district=1")
-  tab.store(:local, "progress", json.encode(with_lit([0])), is_heard: false)
+  store_from_elsewhere(tab, with_lit([0]), is_heard: false)
   _ = hint(tab)
   tab.visit("/")
   expect tallies(tab) == ["1 of 12 districts lit", "1 star"]

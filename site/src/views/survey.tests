@@ -1,8 +1,8 @@
-import json
-import test_tabs { BrowserTab, TestColor, becomes_true, css, open_blank_tab, open_tab, wait }
+import test_tabs { BrowserTab, TestColor, becomes_true, css, open_tab, wait }
 import ../city/draft { Draft, Lamp, Spot }
 import ../city/progress { Progress }
-import ./player { open_with, open_with_lit, places, solve, stored, with_lit }
+import ../testing/opening { Device, open_with, store_from_elsewhere, stored, with_lit }
+import ../testing/player { places, solve }
 
 with test_tabs
 
@@ -10,7 +10,7 @@ const button = "Survey a new suburb"
 
 test "a suburb is surveyed, survives a reload, and joins the map once it's lit" {
   set_time_limit(2m)
-  tab = open_with_lit("/", [0])
+  tab = open_with("/", with_lit([0]))
   tab.double_click(button)
   expect becomes_true(2s, () => tab.texts(css("h1")) == ["Alder Green"])
   [suburb] = stored(tab).suburbs else panic("there should be just one")
@@ -25,7 +25,7 @@ test "a suburb is surveyed, survives a reload, and joins the map once it's lit" 
 
 test "someone who leaves for a district during a survey stays in that district" {
   set_time_limit(2m)
-  tab = open_with_lit("/", [0])
+  tab = open_with("/", with_lit([0]))
   tab.click(button)
   tab.click("Light Market Square")
   wait(2s)
@@ -35,7 +35,7 @@ test "someone who leaves for a district during a survey stays in that district" 
 test "whatever is pressed on the map just before leaving it, the player stays where they went" {
   set_time_limit(3m)
   leaves_by_back = each(false, true)
-  tab = open_with_lit("/?district=1", [0])
+  tab = open_with("/?district=1", with_lit([0]))
   tab.set_frame_rate(4)
   tab.click("City map")
   buttons = tab.texts(css("main button"))
@@ -54,12 +54,12 @@ test "whatever is pressed on the map just before leaving it, the player stays wh
 test "a newcomer isn't offered a suburb" { expect not open_tab("/").is_visible(button) }
 
 test "a saved suburb is offered only if its lighting passes the check" {
-  tab = open_with_lit("/", [0])
+  tab = open_with("/", with_lit([0]))
   sound = old_city.drafts[1]
   var progress = stored(tab)
   progress.add_suburb(0, Draft { ..sound, name: "Short End", lamps: sound.lamps[1..].list() })
   progress.add_suburb(1, Draft { ..sound, name: "Sound End" })
-  tab.store(:local, "progress", json.encode(progress))
+  store_from_elsewhere(tab, progress)
   expect tab.texts(css(".waiting")).last() == "Sound End 3 lamps"
   expect not tab.has_text(css("nav"), "Short End")
   tab.visit("/?district=13")
@@ -70,10 +70,10 @@ test "a saved suburb that has no street isn't offered" {
   corners: List<Spot> = each([(5, 5), (5, 5), (5, 5)], [(0, 0), (200, 0), (200, 200), (0, 200)])
   lamp = Lamp { spread: 40, pole: 0, aim: 0 }
   solid = Draft { name: "Solid End", buildings: [corners], poles: [(100, 100)], lamps: [lamp] }
-  tab = open_with_lit("/", [0])
+  tab = open_with("/", with_lit([0]))
   var progress = stored(tab)
   progress.add_suburb(0, solid)
-  tab.store(:local, "progress", json.encode(progress))
+  store_from_elsewhere(tab, progress)
   tab.visit("/?district=13")
   expect tab.is_visible("1 of 12 districts lit") and not tab.has_text(css("main"), "Solid End")
 }
@@ -89,7 +89,7 @@ fn with_suburb_like(number: OldDistrict) -> Progress {
 
 test "a suburb that another tab has surveyed afresh is played with its own lamps" {
   tab = open_with("/?district=13", with_suburb_like(1))
-  tab.store(:local, "progress", json.encode(with_suburb_like(11)))
+  store_from_elsewhere(tab, with_suburb_like(11))
   expect places(tab) == List.filled(7, "In the tray".text())
 }
 
@@ -106,13 +106,10 @@ test "whichever suburb replaces another, each screen shows just what it would if
 
   // The new suburb has as many lamps as the old one, or fewer, or more.
   (before, after) = each((1, 4), (11, 0), (0, 9))
-  tab = open_blank_tab()
-  tab.set_reduced_motion(true)
-  tab.store(:local, "progress", json.encode(with_suburb_like(before)))
-  tab.visit(address)
+  tab = open_with(address, with_suburb_like(before), device: Device { prefers_stillness: true })
   old_picture = picture(tab, css(canvas))
 
-  tab.store(:local, "progress", json.encode(with_suburb_like(after)))
+  store_from_elsewhere(tab, with_suburb_like(after))
   (words, new_picture) = (tab.screen(), picture(tab, css(canvas)))
   expect new_picture != old_picture
   tab.reload()

@@ -1,26 +1,18 @@
 // The win's message, which on a short screen comes up over the turn buttons.
-import json
-import test_tabs { BoundingBox, BrowserTab, css, open_blank_tab, wait }
-import ../hints/cases
-import ./player { places, with_lit }
+import test_tabs { BoundingBox, BrowserTab, css, wait }
+import ../testing/cases
+import ../testing/opening { Device, open_case }
+import ../testing/player { places }
 
 with test_tabs
 
 const won = "The Cloisters is lit"
 
-// Other districts are waiting, so the message has both of its links.
-fn open_cloisters(first_lamp: Str, width: Int, height: Int) -> BrowserTab {
-  case = cases.case_of(2, [first_lamp, "G 350", "A 103", "I 282"])
-  var progress = with_lit([0, 1])
-  progress.record(case.number, case.district(), case.rig)
+// With just these lit, other districts are waiting, so the message has both of its links.
+const lit: List<Int> = [0, 1]
 
-  tab = open_blank_tab()
-  tab.add_touch_screen()
-  tab.resize(width, height)
-  tab.set_frame_rate(4)
-  tab.store(:local, "progress", json.encode(progress))
-  tab.visit("/?district=3")
-  tab
+fn phone(width: Int, height: Int) -> Device {
+  Device { window: (width, height), has_touch_screen: true, frame_rate: 4 }
 }
 
 // Puts a finger on whatever is now at the middle of a box.
@@ -36,7 +28,7 @@ fn tap(tab: BrowserTab, box: BoundingBox) {
 
 test "one tap too many on a turn button doesn't leave the district, and a later tap does" {
   set_time_limit(2m)
-  tab = open_cloisters("B 210", 390, 664)
+  tab = open_case(cases.at_the_edge(aim: 210), lit: lit, device: phone(390, 664))
   button = tab.bounding_box("Turn counterclockwise")
   for count in 1..=4 {
     tap(tab, button)
@@ -58,7 +50,7 @@ test "on any screen, no tap where a turn button was follows a link for a second 
   set_time_limit(3m)
   (width, height) =
     each((320, 600), (360, 640), (390, 664), (390, 720), (390, 760), (740, 360), (568, 320))
-  tab = open_cloisters("B 208", width, height)
+  tab = open_case(cases.at_the_edge(aim: 208), lit: lit, device: phone(width, height))
 
   // On the last screen, this scrolls down to the buttons.
   tab.focus("Take down")
@@ -87,7 +79,11 @@ test "on any screen, no tap where a turn button was follows a link for a second 
 
 test "a key follows a link at once, and so does a tap where the message covers no turn button" {
   is_covering = each(true, false)
-  tab = open_cloisters("B 208", 390, if is_covering { 664 } else { 900 })
+  tab = open_case(
+    cases.at_the_edge(aim: 208),
+    lit: lit,
+    device: phone(390, if is_covering { 664 } else { 900 }),
+  )
   tab.tap("Turn counterclockwise")
   if is_covering {
     tab.press_in("See it on the map", "enter")
@@ -99,7 +95,7 @@ test "a key follows a link at once, and so does a tap where the message covers n
 }
 
 test "a second win, after Undo, gets its own second" {
-  tab = open_cloisters("B 208", 390, 664)
+  tab = open_case(cases.at_the_edge(aim: 208), lit: lit, device: phone(390, 664))
   button = tab.bounding_box("Turn counterclockwise")
   tap(tab, button)
   wait(2s)

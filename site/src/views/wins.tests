@@ -1,29 +1,16 @@
 // However a lamp is moved, the move is saved, and a win reaches the map.
-import json
 import random { Rng }
 import test_tabs { BrowserTab, TestColor, open_tab, wait }
 import ../city/atlas
-import ../city/progress { Progress }
 import ../play/command { Command }
 import ../rules/rig { Rig }
-import ../rules/samples { at, rig_of }
-import ../rules/wedge { Bearing }
-import ./player { hang, open_with, open_with_lit, places, solve, stored, with_lit }
+import ../testing/opening { open_aimed_at, open_with, store_from_elsewhere, stored, with_lit }
+import ../testing/player { hang, places, solve }
 import ./words
 
 with test_tabs
 
 const won = "Lamplighter's Row is lit"
-
-// The first district, with its second lamp at this aim. It's won from 239 to 249 degrees.
-fn open_aimed_at(aim: Bearing) -> BrowserTab {
-  district = atlas.districts[0]
-  var progress = Progress()
-  progress.record(0, district, rig_of(district.plan, [(3, 65), (0, aim)]))
-  tab = open_with("/?district=1", progress)
-  tab.click("Pole A")
-  tab
-}
 
 fn expect_on_the_map(tab: BrowserTab, lit_count: Size) {
   tab.visit("/")
@@ -94,7 +81,7 @@ test "a win reaches the map even when the browser won't save" {
 }
 
 test "two tabs that take turns keep each other's wins" {
-  (first, second) = (open_with_lit("/?district=2", [0]), open_tab("/?district=5"))
+  (first, second) = (open_with("/?district=2", with_lit([0])), open_tab("/?district=5"))
   for lamp in 0..3 {
     for (tab, number) in [(first, 1), (second, 4)] {
       district = atlas.districts[number]
@@ -107,8 +94,8 @@ test "two tabs that take turns keep each other's wins" {
 }
 
 test "a tab that hasn't yet heard of another's win doesn't save over it" {
-  tab = open_with_lit("/?district=2", [0])
-  tab.store(:local, "progress", json.encode(with_lit([0, 4])), is_heard: false)
+  tab = open_with("/?district=2", with_lit([0]))
+  store_from_elsewhere(tab, with_lit([0, 4]), is_heard: false)
   solve(tab, atlas.districts[1])
   expect_on_the_map(tab, 3)
 }

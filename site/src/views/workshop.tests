@@ -2,9 +2,9 @@ import test_tabs { css, open_tab }
 import ../city/atlas
 import ../rules/darkness
 import ../rules/samples { at, rig_of }
-import ./player {
-  advice, color_at, drag, hang, in_pixels, looks_like_ring, looks_lit, meter, open_with_lit, places,
-  point_at,
+import ../testing/opening { open_with, with_lit }
+import ../testing/player {
+  advice, color_at, drag, hang, in_pixels, looks_like_ring, looks_lit, meter, places, point_at,
 }
 
 with test_tabs
@@ -156,7 +156,7 @@ test "dark stones are dotted, and lit ones aren't" {
 }
 
 test "a building's shadow is drawn across the street behind it" {
-  tab = open_with_lit("/?district=3", [0, 1])
+  tab = open_with("/?district=3", with_lit([0, 1]))
   hang(tab, atlas.districts[2].plan.poles[0], 135)
   expect looks_lit(tab, 40.0, 44.0) and looks_lit(tab, 30.0, 110.0)
   expect not looks_lit(tab, 164.0, 168.0)

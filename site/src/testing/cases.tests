@@ -1,9 +1,9 @@
-// Lamps as they might stand when a player asks for a hint.
+// Lamps as they might stand in a district, for any test to start from.
 import random { Rng }
 import ../city/atlas
 import ../rules/district { District }
 import ../rules/rig { Mount, Rig }
-import ../rules/wedge { bearing }
+import ../rules/wedge { Bearing, bearing }
 
 pub data Case { number: Size, rig: Rig }
 
@@ -30,7 +30,14 @@ pub fn two_moves() -> Case {
   case_of(9, ["G 55", "K 330", "A 220", "D 191", "B 184", "H 102"])
 }
 
-pub fn at_the_edge() -> Case { case_of(2, ["B 209", "G 350", "A 103", "I 282"]) }
+// The Cloisters has one patch, at its east edge, which shrinks until the first lamp wins at 207°.
+pub fn at_the_edge(aim: Bearing = 209) -> Case {
+  case_of(2, ["B {aim}", "G 350", "A 103", "I 282"])
+}
+
+// Observatory Hill has a patch by its dome, at (116, 61), and another far to the west.
+pub fn far_apart() -> Case { case_of(3, ["C 212", "D 57", "J 42", "B 197"]) }
+
 pub fn two_stones() -> Case { case_of(4, ["A 139", "D 30", "G 287"]) }
 pub fn beside_a_pole() -> Case { case_of(6, ["J 61", "D 158", "C 266", "F 63"]) }
 pub fn all_in_tray() -> Case { Case { number: 11, rig: Rig(7) } }

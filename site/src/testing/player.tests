@@ -1,9 +1,5 @@
 // Steps for page tests, with places given in the district's meters.
-import json
-import test_tabs { BrowserTab, TestColor, css, open_blank_tab, wait }
-import ../city/atlas
-import ../city/progress { Progress }
-import ../hints/cases { Case }
+import test_tabs { BrowserTab, TestColor, css, wait }
 import ../rules/district { District }
 import ../rules/geometry { Point }
 import ../rules/rig { Mount }
@@ -61,38 +57,6 @@ pub fn solve(tab: BrowserTab, district: District) {
     Mount { pole, aim } = mount else panic("a solution uses every lamp")
     hang(tab, district.plan.poles[pole], aim)
   }
-}
-
-// The progress of someone who has already lit these districts, which are numbered from 0.
-pub fn with_lit(numbers: [Int]) -> Progress {
-  var progress = Progress()
-  for number in numbers {
-    progress.record(number, atlas.districts[number], atlas.districts[number].solution)
-  }
-
-  progress
-}
-
-pub fn stored(tab: BrowserTab) -> Progress {
-  json.try_decode<Progress>(tab.stored(:local, "progress") else "") else panic("nothing is saved")
-}
-
-pub fn open_with(address: Str, progress: Progress) -> BrowserTab {
-  tab = open_blank_tab()
-  tab.store(:local, "progress", json.encode(progress))
-  tab.visit(address)
-  tab
-}
-
-pub fn open_with_lit(address: Str, numbers: [Int]) -> BrowserTab {
-  open_with(address, with_lit(numbers))
-}
-
-// Every other district is lit, so that this one has power.
-pub fn open_case(case: Case) -> BrowserTab {
-  var progress = with_lit(List.filled_by(12, number => number).filter(it => it != case.number))
-  progress.record(case.number, case.district(), case.rig)
-  open_with("/?district={case.number + 1}", progress)
 }
 
 pub fn advice(tab: BrowserTab) -> Text { tab.texts(css(".advice")).join("") }
