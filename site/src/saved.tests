@@ -3,7 +3,8 @@ import test_tabs { BrowserTab, becomes_true, css, open_tab }
 import ./city/atlas
 import ./rules/samples { at }
 import ./testing/opening { open_with, open_with_text, with_lit }
-import ./testing/player { hang, meter, places, point_at, solve }
+import ./testing/picture { meters, whole_view }
+import ./testing/player { hang, meter, places, solve }
 
 with test_tabs
 
@@ -19,12 +20,12 @@ test "lighting every street wins, and turning a lamp away again takes the banner
 
 test "sweeping through the answer doesn't win until the beam is let go there" {
   tab = open_tab("/?district=1")
+  whole = whole_view(tab)
   hang(tab, at(12, 110), 65)
-  point_at(tab, 188.0, 24.0)
-  tab.pointer_down()
-  point_at(tab, 88.0, 75.0)
+  whole.press(meters(188, 24))
+  whole.move_to(meters(88, 75))
   expect meter(tab)[0] == "100% lit" and not tab.is_visible(won)
-  tab.pointer_up()
+  whole.let_go()
   expect tab.is_visible(won)
 }
 

@@ -1,5 +1,5 @@
 // Reads the district's canvas back, and holds it to the rules.
-import test_tabs { BrowserTab, TestColor, css, wait }
+import test_tabs { BrowserTab, css }
 import ../city/atlas
 import ../play/edge_marks
 import ../rules/darkness
@@ -9,7 +9,8 @@ import ../rules/wedge { bearing }
 import ../shapes/vector { Vector }
 import ../testing/cases { Case }
 import ../testing/opening { Device, open_case }
-import ../testing/player { hang, meter, point_at }
+import ../testing/picture { Picture, board, close_view, meters, wait_for_paint, whole_view }
+import ../testing/player { hang, meter }
 import ./probes { Look, is_plainly, shadow_of }
 
 with test_tabs
@@ -17,19 +18,8 @@ with test_tabs
 // A dot is half a meter wide, so this takes a screen with small pixels.
 const sharp = Device { window: (900, 540), pixel_ratio: 3.0 }
 
-data Canvas { tab: BrowserTab, scale: F64, corner: Vector = Vector { x: -4.0, y: -4.0 } }
-
-fn Canvas.of(tab: BrowserTab) -> Canvas {
-  wait(50ms)
-  Canvas { tab, scale: tab.bounding_box(player.board()).width / 208.0 }
-}
-
-fn Canvas.color_at(self, spot: Vector) -> TestColor {
-  @tab.color_at(player.board(), (spot.x - @corner.x) * @scale, (spot.y - @corner.y) * @scale)
-}
-
-fn Canvas.look_at(self, point: Point) -> Look {
-  color = @color_at(Vector.of(point))
+fn look_at(picture: Picture, point: Point) -> Look {
+  color = picture.color_at(Vector.of(point))
   brightest = max(color.r, max(color.g, color.b))
   if brightest > 120 { return :lit }
   if brightest < 22 { return :bare }
@@ -52,56 +42,46 @@ fn distance_from_ring(patch: Patch, spot: Vector) -> F64 {
   ((spot - Vector.of(patch.ring.middle)).length() - F64(patch.ring.radius)).abs()
 }
 
-// This goes all round each ring, which is flattened three meters past the district's edge.
-fn expect_ringed(canvas: Canvas, patches: [Patch], step: Size = 45) {
-  for patch in patches {
-    for degrees in 0..360 by step {
-      round = Vector.of(patch.ring.middle) + Vector.along(F64(degrees)) * F64(patch.ring.radius)
-      spot = Vector { x: round.x.clamp(-3.0, 203.0), y: round.y.clamp(-3.0, 203.0) }
-      expect (spot, canvas.color_at(spot)) == (spot, TestColor { r: 111, g: 244, b: 255, a: 255 })
-    }
-  }
-}
-
 // A sliver's stones may be too near a beam's edge to read, so it only has to show one dot.
-fn expect_dotted(canvas: Canvas, plan: Plan, rig: Rig, patches: [Patch]) {
+fn expect_dotted(picture: Picture, plan: Plan, rig: Rig, patches: [Patch]) {
   for patch in patches {
     points = patch.stones.map(middle_of).filter(point => is_uncovered(plan, rig, patches, point))
     plain = points.filter(point => is_plainly(plan, rig, point, :dotted))
     for point in [plain.first(), plain.last()].filter_map(point => point) {
-      expect (point, canvas.look_at(point)) == (point, Look.dotted)
+      expect (point, look_at(picture, point)) == (point, Look.dotted)
     }
 
-    expect points.any(point => canvas.look_at(point) == :dotted)
+    expect points.any(point => look_at(picture, point) == :dotted)
   }
 }
 
 // This reads a scattering of stones, and one for each building and each beam.
-fn expect_ground(canvas: Canvas, plan: Plan, rig: Rig, patches: [Patch]) {
+fn expect_ground(picture: Picture, plan: Plan, rig: Rig, patches: [Patch]) {
   points = probes.scattered().filter(point => is_uncovered(plan, rig, patches, point))
   for look in [Look.lit, :dotted, :roof] {
     for i, point in points.filter(point => is_plainly(plan, rig, point, look)) {
-      if i % 40 == 0 { expect (point, canvas.look_at(point)) == (point, look) }
+      if i % 40 == 0 { expect (point, look_at(picture, point)) == (point, look) }
     }
   }
 
   for building in plan.buildings {
-    expect canvas.look_at(Polygon.of(building).middle().rounded()) == :roof
+    expect look_at(picture, Polygon.of(building).middle().rounded()) == :roof
   }
 
   for lamp in 0..plan.lamps.size {
     point =
       probes.lit_only_by(plan, rig, lamp, points) else panic("lamp {lamp} lights nothing alone")
-    expect (lamp, canvas.look_at(point)) == (lamp, Look.lit)
+    expect (lamp, look_at(picture, point)) == (lamp, Look.lit)
   }
 }
 
 // Returns how many patches there are.
 fn expect_true_picture(tab: BrowserTab, plan: Plan, rig: Rig) -> Size {
-  (canvas, patches) = (Canvas.of(tab), darkness.patches(plan, rig))
-  expect_ground(canvas, plan, rig, patches)
-  expect_ringed(canvas, patches)
-  expect_dotted(canvas, plan, rig, patches)
+  wait_for_paint()
+  (picture, patches) = (whole_view(tab), darkness.patches(plan, rig))
+  expect_ground(picture, plan, rig, patches)
+  for patch in patches { picture.expect_ring(patch.ring.middle, patch.ring.radius) }
+  expect_dotted(picture, plan, rig, patches)
   patches.size
 }
 
@@ -141,11 +121,11 @@ test "the beams, rings and dots follow a drag before it's let go" {
   var rig = askew(11)
   rig.take_down(0)
   tab = open_case(Case { number: 11, rig }, device: sharp)
+  whole = whole_view(tab)
 
   // This hangs that lamp back on pole B, and points it at 122 degrees.
-  point_at(tab, 7.0, 7.0)
-  tab.pointer_down()
-  point_at(tab, 92.0, 60.0)
+  whole.press(meters(7, 7))
+  whole.move_to(meters(92, 60))
   expect expect_true_picture(tab, atlas.districts[11].plan, askew(11)) == patch_counts[11]
 }
 
@@ -158,16 +138,14 @@ test "of seven patches, the close view is of the smallest, and is as true as the
 
   tab = open_case(Case { number, rig }, device: sharp)
   tab.press("z")
-  start = Vector.of(patches[0].ring.middle) - 104.0 / 3.0
-  corner = Vector { x: start.x.clamp(-4.0, 404.0 / 3.0), y: start.y.clamp(-4.0, 404.0 / 3.0) }
-  canvas = Canvas { tab, scale: 3.0 * Canvas.of(tab).scale, corner }
-  expect_ringed(canvas, patches[..1])
-  expect_dotted(canvas, plan, rig, patches[..1])
+  picture = close_view(tab, patches[0].ring.middle)
+  picture.expect_ring(patches[0].ring.middle, patches[0].ring.radius)
+  expect_dotted(picture, plan, rig, patches[..1])
 
   marks = edge_marks.of(Frame.on_smallest(patches), plan.poles, patches)
   points = probes.scattered().filter(point => {
     if marks.any(mark => (mark.at - Vector.of(point)).length() < 4.0) { return false }
-    offset = Vector.of(point) - corner
+    offset = Vector.of(point) - picture.corner
     0.0 < offset.x < 69.0 and 0.0 < offset.y < 69.0 and is_uncovered(plan, rig, patches, point)
   })
 
@@ -175,7 +153,7 @@ test "of seven patches, the close view is of the smallest, and is as true as the
     plain = points.filter(point => is_plainly(plan, rig, point, look))
     expect not plain.is_empty()
     for i, point in plain {
-      if i % 5 == 0 { expect (point, canvas.look_at(point)) == (point, look) }
+      if i % 5 == 0 { expect (point, look_at(picture, point)) == (point, look) }
     }
   }
 }
@@ -194,9 +172,10 @@ test "no light is drawn through any building of any district" {
   tab = open_case(Case { number, rig: Rig(plan.lamps.size) }, device: sharp)
   for shadow in shadows {
     hang(tab, shadow.wedge.tip, shadow.wedge.aim)
-    canvas = Canvas.of(tab)
-    expect (shadow, canvas.look_at(shadow.lit)) == (shadow, Look.lit)
-    expect (shadow, canvas.look_at(shadow.hidden)) == (shadow, Look.dotted)
+    wait_for_paint()
+    picture = whole_view(tab)
+    expect (shadow, look_at(picture, shadow.lit)) == (shadow, Look.lit)
+    expect (shadow, look_at(picture, shadow.hidden)) == (shadow, Look.dotted)
     tab.click("Take all down")
   }
 }
@@ -207,9 +186,9 @@ test "a ring at the district's edge is a closed line, and all in view" {
   tab = open_case(cases.at_the_edge(), device: Device { ..sharp, window: (width, height) })
   patches = darkness.patches(atlas.districts[2].plan, cases.at_the_edge().rig)
   expect patches.size == 1 and patches[0].ring.middle.x + patches[0].ring.radius > 204
-  expect_ringed(Canvas.of(tab), patches, step: 5)
+  whole_view(tab).expect_ring(patches[0].ring.middle, patches[0].ring.radius, step: 5)
 
-  box = tab.bounding_box(player.board())
+  box = tab.bounding_box(board())
   expect box.x >= 0.0 and box.x + box.width <= F64(width)
   expect box.y >= 0.0 and box.y + box.height <= F64(height)
 }
@@ -220,10 +199,12 @@ test "a pole that holds a lamp keeps its letter, on dark ground" {
   tab = open_case(cases.at_the_edge(), device: Device { ..sharp, window: (width, height) })
   expect tab.texts(css(".pole")) == ["A", "B", "C", "D", "E", "F", "G", "H", "I"]
 
-  canvas = Canvas.of(tab)
+  wait_for_paint()
+  picture = whole_view(tab)
   for lamp in 0..4 {
     wedge = atlas.districts[2].plan.wedge_of(cases.at_the_edge().rig, lamp) else panic("it's hung")
     (tip, ahead) = (Vector.of(wedge.tip), Vector.along(F64(wedge.aim)))
-    expect canvas.color_at(tip + ahead * 2.5).r < 30 and canvas.color_at(tip + ahead * 3.8).b > 230
+    expect picture.color_at(tip + ahead * 2.5).r < 30
+      and picture.color_at(tip + ahead * 3.8).b > 230
   }
 }

@@ -5,7 +5,7 @@ import ../rules/geometry { Point }
 import ../rules/plan { Plan }
 import ../rules/samples { rig_of }
 import ../testing/opening { Device, open_with, with_lit }
-import ../testing/player { color_at }
+import ../testing/picture { whole_view }
 import ./probes { Look, is_plainly }
 
 with test_tabs
@@ -32,9 +32,10 @@ test "a won district has the same beams and shadows on the map as on its board" 
   expect points.size > 2 * district.plan.lamps.size
 
   tab = open_with("/?district={number + 1}", with_lit([number]))
+  whole = whole_view(tab)
   tab.set_frame_rate(4)
   wait(3s)
-  on_board = points.map(point => color_at(tab, F64(point.x), F64(point.y)))
+  on_board = points.map(point => whole.color_at(Vector.of(point)))
   tab.click("See it on the map")
   wait(300ms)
   for i, point in points {

@@ -1,29 +1,11 @@
-// Steps for page tests, with places given in the district's meters.
-import test_tabs { BrowserTab, TestColor, css, wait }
+// What a player does on a district's screen, and what they're told there.
+import test_tabs { BrowserTab, css, wait }
 import ../rules/district { District }
 import ../rules/geometry { Point }
 import ../rules/rig { Mount }
 import ../rules/wedge { Bearing }
 import ../shapes/vector { Vector }
-
-pub fn board() -> Text { css("#board") }
-
-// The picture is 208 meters across, since it shows four beyond each edge of the district.
-pub fn in_pixels(tab: BrowserTab, meters: F64) -> F64 {
-  (meters + 4.0) / 208.0 * tab.bounding_box(board()).width
-}
-
-pub fn color_at(tab: BrowserTab, x: F64, y: F64) -> TestColor {
-  wait(50ms)
-  tab.color_at(board(), in_pixels(tab, x), in_pixels(tab, y))
-}
-
-pub fn looks_lit(tab: BrowserTab, x: F64, y: F64) -> Bool { color_at(tab, x, y).r > 90 }
-
-pub fn looks_like_ring(tab: BrowserTab, x: F64, y: F64) -> Bool {
-  color = color_at(tab, x, y)
-  color.r < 130 and color.g > 220 and color.b > 220
-}
+import ./picture { Picture, close_view, wait_for_paint, whole_view }
 
 pub fn meter(tab: BrowserTab) -> List<Text> { tab.texts(css(".meter p")) }
 
@@ -34,22 +16,10 @@ pub fn places(tab: BrowserTab) -> List<Text> {
   })
 }
 
-pub fn point_at(tab: BrowserTab, x: F64, y: F64) {
-  tab.point_at(css("#stage"), in_pixels(tab, x), in_pixels(tab, y))
-}
-
-pub fn drag(tab: BrowserTab, from: (F64, F64), to: (F64, F64)) {
-  point_at(tab, from.0, from.1)
-  tab.pointer_down()
-  point_at(tab, to.0, to.1)
-  tab.pointer_up()
-}
-
 // Hangs the next lamp on a pole, and aims it in the same drag.
 pub fn hang(tab: BrowserTab, pole: Point, aim: Bearing) {
   start = Vector.of(pole)
-  end = start + Vector.along(F64(aim)) * 60.0
-  drag(tab, (start.x, start.y), (end.x, end.y))
+  whole_view(tab).drag(start, start + Vector.along(F64(aim)) * 60.0)
 }
 
 pub fn solve(tab: BrowserTab, district: District) {
@@ -66,4 +36,14 @@ pub fn hint(tab: BrowserTab) -> Text {
   tab.click("Hint")
   wait(50ms)
   advice(tab)
+}
+
+pub fn is_close(tab: BrowserTab) -> Bool { tab.attribute("Look closer", "aria-pressed") == "true" }
+
+// Presses Look closer, which should go to the ring that has this middle.
+pub fn look_closer(tab: BrowserTab, middle: Point) -> Picture {
+  tab.click("Look closer")
+  wait_for_paint()
+  expect is_close(tab)
+  close_view(tab, middle)
 }

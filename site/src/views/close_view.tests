@@ -1,40 +1,32 @@
-// Plays in the close view, and reads its picture back. Each view's corner is worked out by hand.
-import test_tabs { BrowserTab, TestColor, css, open_tab, wait }
+// Plays in the close view, and reads its picture back. Each ring's middle is given by hand.
+import test_tabs { BrowserTab, css, open_tab }
+import ../rules/samples { at }
 import ../shapes/vector { Vector }
 import ../testing/cases
 import ../testing/opening { Device, open_case, open_with, stored, with_lit }
-import ../testing/player { board, meter, places }
-import ./close_player { Close, centered_on, is_close, look_closer, span }
+import ../testing/picture { Picture, board, close_view, colors_all_over, meters, whole_view }
+import ../testing/player { hint, is_close, look_closer, meter, places }
 
 with test_tabs
 
-// Pixels from all over the picture.
-fn picture(tab: BrowserTab) -> List<TestColor> {
-  wait(50ms)
-  step = tab.bounding_box(board()).width / 6.0
-  List.filled_by(
-    36,
-    i => tab.color_at(board(), (F64(i % 6) + 0.5) * step, (F64(i / 6) + 0.5) * step),
-  )
-}
-
 fn poles(tab: BrowserTab) -> List<Text> { tab.texts(css(".pole")) }
 
-fn close_to_two_stones(tab: BrowserTab) -> Close { look_closer(tab, centered_on(105.0, 82.0)) }
+fn close_to_two_stones(tab: BrowserTab) -> Picture { look_closer(tab, at(105, 82)) }
 
 test "Look closer magnifies the ring in the same space, and Z brings back the picture as it was" {
   set_time_limit(2m)
   tab = open_case(cases.two_stones())
-  (whole, box, lamps, saved) = (picture(tab), tab.bounding_box(board()), places(tab), stored(tab))
+  (at_first, box, lamps, saved) =
+    (colors_all_over(tab), tab.bounding_box(board()), places(tab), stored(tab))
   expect tab.attribute("Look closer", "aria-pressed") == "false"
   expect tab.attribute("Look closer", "aria-keyshortcuts") == "Z"
 
-  close_to_two_stones(tab).expect_ring(Vector { x: 105.0, y: 82.0 }, 7.0)
-  expect tab.bounding_box(board()) == box and picture(tab) != whole
+  close_to_two_stones(tab).expect_ring(at(105, 82), 7)
+  expect tab.bounding_box(board()) == box and colors_all_over(tab) != at_first
   expect meter(tab) == ["99% lit", "1 dark patch"] and tab.is_disabled("Undo")
 
   tab.press("z")
-  expect not is_close(tab) and picture(tab) == whole and poles(tab).size == 7
+  expect not is_close(tab) and colors_all_over(tab) == at_first and poles(tab).size == 7
   expect places(tab) == lamps and stored(tab) == saved and tab.is_disabled("Undo")
 }
 
@@ -44,7 +36,7 @@ test "the paving is drawn afresh in the close view, so its joints are sharp" {
   tab.resize(1280, 800, pixel_ratio: 2.0)
   close = close_to_two_stones(tab)
   [stone, beside, within, joint] = [0.3, 0.17, 0.05, 0.0].map(
-    by => close.color_at(104.0 + by, 61.0).r
+    by => close.color_at(meters(104.0 + by, 61)).r
   ) else panic("there are four")
 
   expect (stone - beside).abs() <= 1 and (within - joint).abs() <= 1 and stone - joint > 15
@@ -54,45 +46,44 @@ test "the view stays put through turns and Undo, and a reload shows the whole di
   set_time_limit(2m)
   tab = open_case(cases.at_the_edge(aim: 210))
   tab.resize(390, 844)
-  whole = picture(tab)
-  close = look_closer(tab, Vector { x: 204.0 - span, y: 83.0 - span / 2.0 })
-  close.expect_ring(Vector { x: 198.0, y: 83.0 }, 16.0)
+  at_first = colors_all_over(tab)
+  close = look_closer(tab, at(198, 83))
+  close.expect_ring(at(198, 83), 16)
 
   tab.click("Turn counterclockwise")
   tab.click("Turn counterclockwise")
-  close.expect_ring(Vector { x: 199.0, y: 73.0 }, 7.0)
+  close.expect_ring(at(199, 73), 7)
   tab.click("Undo")
-  close.expect_ring(Vector { x: 198.0, y: 83.0 }, 16.0)
+  close.expect_ring(at(198, 83), 16)
 
   tab.reload()
-  expect not is_close(tab) and picture(tab) == whole
+  expect not is_close(tab) and colors_all_over(tab) == at_first
 }
 
 test "a pole keeps its letter, and its lamp goes back to it from outside the close view" {
   tab = open_case(cases.beside_a_pole())
   width = tab.bounding_box("Pole F").width
-  close = look_closer(tab, Vector { x: -4.0, y: 72.0 - span / 2.0 })
+  close = look_closer(tab, at(1, 72))
   (stage, pole) = (tab.bounding_box(board()), tab.bounding_box("Pole F"))
   middle = Vector { x: pole.x - stage.x, y: pole.y - stage.y } + pole.width / 2.0
-  expect poles(tab) == ["F"] and (middle - close.pixel(5.0, 73.0)).length() < 1.0
+  expect poles(tab) == ["F"] and (middle - close.pixel(meters(5, 73))).length() < 1.0
   expect (pole.width - 3.0 * width).abs() < 1.0
 
   // Pole D is at (7, 31), just above the view.
-  (x, y) = each((70.0, 73.0), (-7.0, 73.0), (7.0, 36.8))
-  close.point_at(5.0, 73.0)
-  tab.pointer_down()
-  close.point_at(x, y)
+  outside = each(meters(70, 73), meters(-7, 73), meters(7, 36.8))
+  close.press(meters(5, 73))
+  close.move_to(outside)
   carried = tab.bounding_box(css(".carried"))
-  expect (carried.x + carried.width / 2.0 - stage.x - close.pixel(x, y).x).abs() < 1.0
-  tab.pointer_up()
+  expect (carried.x + carried.width / 2.0 - stage.x - close.pixel(outside).x).abs() < 1.0
+  close.let_go()
   expect places(tab)[3] == "Pole F, facing 63°" and tab.is_disabled("Undo")
 }
 
 test "the poles in view take lamps by a tap, a drag or a key, and the others are gone" {
   tab = open_tab("/?district=1")
-  close = look_closer(tab, centered_on(99.0, 69.0))
+  close = look_closer(tab, at(99, 69))
   expect poles(tab) == ["B", "C"]
-  close.tap(128.0, 84.0)
+  close.tap(meters(128, 84), hand: :finger)
   expect places(tab) == ["Pole C, facing 240°", "In the tray"]
   tab.drag("Lamp 2, 40°", "Pole B")
   expect places(tab) == ["Pole C, facing 240°", "Pole B, facing 149°"]
@@ -106,32 +97,31 @@ test "the poles in view take lamps by a tap, a drag or a key, and the others are
 // Pole C's button would stick out past the right edge, which is at 133.7.
 test "a press just outside the close view does nothing, even beside a pole" {
   tab = open_tab("/?district=1")
-  look_closer(tab, centered_on(99.0, 69.0)).drag((134.0, 84.0), (128.0, 84.0))
+  look_closer(tab, at(99, 69)).drag(meters(134, 84), meters(128, 84))
   expect places(tab) == ["In the tray", "In the tray"]
 }
 
 test "going in or out gives up a drag, and the view is of the lamps as they were" {
   set_time_limit(2m)
   tab = open_case(cases.two_stones())
+  whole = whole_view(tab)
   lamps = places(tab)
   toggle = each("z", "enter")
-  player.point_at(tab, 120.0, 70.0)
-  tab.pointer_down()
-  player.point_at(tab, 116.0, 72.0)
+  whole.press(meters(120, 70))
+  whole.move_to(meters(116, 72))
   expect meter(tab)[1] == "No dark patches"
   tab.press_in("Look closer", toggle)
-  close = Close { tab, corner: centered_on(105.0, 82.0) }
-  close.point_at(90.0, 60.0)
-  tab.pointer_up()
+  close = close_view(tab, at(105, 82))
+  close.move_to(meters(90, 60))
+  close.let_go()
   expect places(tab) == lamps
-  close.expect_ring(Vector { x: 105.0, y: 82.0 }, 7.0)
+  close.expect_ring(at(105, 82), 7)
 
-  close.point_at(120.0, 70.0)
-  tab.pointer_down()
-  close.point_at(116.0, 72.0)
+  close.press(meters(120, 70))
+  close.move_to(meters(116, 72))
   expect places(tab) != lamps
   tab.press_in("Look closer", toggle)
-  tab.pointer_up()
+  whole.let_go()
   expect not is_close(tab) and places(tab) == lamps and tab.is_disabled("Undo")
 }
 
@@ -159,11 +149,10 @@ fn expect_whole_and_won(tab: BrowserTab) {
 test "a drag turns a lamp as it does in the whole view, and its win brings that back for good" {
   tab = open_case(cases.two_stones())
   close = close_to_two_stones(tab)
-  close.point_at(120.0, 70.0)
-  tab.pointer_down()
-  close.point_at(116.0, 72.0)
+  close.press(meters(120, 70))
+  close.move_to(meters(116, 72))
   expect places(tab)[0] == "Pole A, facing 143°" and is_close(tab)
-  tab.pointer_up()
+  close.let_go()
   expect_whole_and_won(tab)
 
   tab.press("z")
@@ -176,9 +165,9 @@ test "at the district's edge on a phone, the ring is a closed line, and a tap in
   set_time_limit(2m)
   tab = open_case(cases.at_the_edge())
   tab.resize(390, 844)
-  close = look_closer(tab, Vector { x: 204.0 - span, y: 77.0 - span / 2.0 })
-  close.expect_ring(Vector { x: 199.0, y: 77.0 }, 9.0, step: 5)
-  close.tap(199.0, 77.0)
+  close = look_closer(tab, at(199, 77))
+  close.expect_ring(at(199, 77), 9, step: 5)
+  close.tap(meters(199, 77), hand: :finger)
   expect places(tab)[0] == "Pole B, facing 207°"
   expect_whole_and_won(tab)
 }
@@ -187,9 +176,9 @@ test "another tab's move leaves the view put, and a win by a key in either tab e
   set_time_limit(2m)
   tab = open_case(cases.at_the_edge(aim: 210))
   other = open_tab("/?district=3")
-  close = look_closer(tab, Vector { x: 204.0 - span, y: 83.0 - span / 2.0 })
+  close = look_closer(tab, at(198, 83))
   for _ in 0..2 { other.press("left") }
-  close.expect_ring(Vector { x: 199.0, y: 73.0 }, 7.0)
+  close.expect_ring(at(199, 73), 7)
   expect not is_close(other)
 
   each(tab, other).press("left")
@@ -210,28 +199,29 @@ test "Hint brings back the whole district, which a second tab shows throughout" 
   set_time_limit(2m)
   tab = open_case(cases.two_stones())
   other = open_tab("/?district=5")
-  whole = picture(tab)
+  at_first = colors_all_over(tab)
   _ = close_to_two_stones(tab)
-  expect picture(other) == whole and not is_close(other)
-  expect player.hint(tab) == "These poles can win"
-  expect not is_close(tab) and picture(tab) == whole and picture(other) == whole
+  expect colors_all_over(other) == at_first and not is_close(other)
+  expect hint(tab) == "These poles can win"
+  expect not is_close(tab)
+    and colors_all_over(tab) == at_first
+    and colors_all_over(other) == at_first
 
   // Looking closer keeps the hints, and a later one brings the district back as the first did.
   _ = close_to_two_stones(tab)
   expect tab.is_visible("These poles can win")
-  expect player.hint(tab).starts_with("Turn") and not is_close(tab)
+  expect hint(tab).starts_with("Turn") and not is_close(tab)
 }
 
 test "Hint gives up a drag in the close view, since the ground under it changes" {
   tab = open_case(cases.two_stones())
   lamps = places(tab)
   close = close_to_two_stones(tab)
-  close.point_at(120.0, 70.0)
-  tab.pointer_down()
-  close.point_at(116.0, 72.0)
+  close.press(meters(120, 70))
+  close.move_to(meters(116, 72))
   tab.press_in("Hint", "enter")
-  close.point_at(90.0, 60.0)
-  tab.pointer_up()
+  close.move_to(meters(90, 60))
+  close.let_go()
   expect places(tab) == lamps and not is_close(tab)
 }
 

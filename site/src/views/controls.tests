@@ -1,6 +1,7 @@
 import test_tabs { css, open_tab }
 import ../rules/samples { at }
-import ../testing/player { hang, places, point_at }
+import ../testing/picture { meters, whole_view }
+import ../testing/player { hang, places }
 
 with test_tabs
 
@@ -47,13 +48,13 @@ test "Undo brings back lamps that were all taken down, and Redo takes them again
 
 test "a key in the middle of a drag ends it, and letting go doesn't undo the key" {
   tab = open_tab("/?district=1")
+  whole = whole_view(tab)
   hang(tab, at(72, 54), 90)
-  point_at(tab, 122.0, 54.0)
-  tab.pointer_down()
-  point_at(tab, 72.0, 104.0)
+  whole.press(meters(122, 54))
+  whole.move_to(meters(72, 104))
   tab.press("backspace")
-  point_at(tab, 22.0, 104.0)
-  tab.pointer_up()
+  whole.move_to(meters(22, 104))
+  whole.let_go()
   expect places(tab) == ["In the tray", "In the tray"]
 }
 

@@ -7,7 +7,8 @@ import ../rules/wedge { bearing, turn_between }
 import ../shapes/vector { Vector }
 import ../testing/cases
 import ../testing/opening { open_case }
-import ../testing/player { advice, board, hint, in_pixels, looks_lit, meter, places, point_at }
+import ../testing/picture { meters, wait_for_paint, whole_view }
+import ../testing/player { advice, hint, meter, places, solve }
 
 with test_tabs
 
@@ -20,11 +21,9 @@ fn shows_no_hint(tab: BrowserTab) -> Bool {
 
 // The picture all round a pole, where its chalk would be.
 fn round_pole(tab: BrowserTab, pole: Point) -> List<test_tabs.TestColor> {
-  wait(50ms)
-  List.filled_by(12, i => {
-    spot = Vector.of(pole) + Vector.along(F64(i) * 30.0) * 7.2
-    tab.color_at(board(), in_pixels(tab, spot.x), in_pixels(tab, spot.y))
-  })
+  wait_for_paint()
+  whole = whole_view(tab)
+  List.filled_by(12, i => whole.color_at(Vector.of(pole) + Vector.along(F64(i) * 30.0) * 7.2))
 }
 
 fn word_after(words: Str, before: Str) -> Text {
@@ -194,16 +193,17 @@ test "a step's chalk outlasts a turn, and goes when it's done, and Undo then sta
 
 test "hints can be taken ahead, and each aim is chalked along its beam's edge" {
   tab = open_tab("/?district=1")
+  whole = whole_view(tab)
   expect hint(tab) == "Hang the gold 50° lamp on pole D, as chalked."
   expect hint(tab) == "Hang the rose 40° lamp on pole A, as chalked."
-  expect not [40.0, 41.0, 42.0, 43.0, 44.0].any(x => looks_lit(tab, x, 110.0))
+  expect not [40.0, 41.0, 42.0, 43.0, 44.0].any(x => whole.looks_lit(meters(x, 110)))
   expect hint(tab) == "Turn the gold 50° lamp on pole D to face 65°, as chalked."
 
   // That wedge's right edge is due east.
-  expect [40.0, 41.0, 42.0, 43.0, 44.0].any(x => looks_lit(tab, x, 110.0))
+  expect [40.0, 41.0, 42.0, 43.0, 44.0].any(x => whole.looks_lit(meters(x, 110)))
   expect hint(tab) == "Turn the rose 40° lamp on pole A to face 243°, as chalked."
   expect tab.is_disabled("Hint")
-  player.solve(tab, atlas.districts[0])
+  solve(tab, atlas.districts[0])
   expect tab.is_visible("Lamplighter's Row is lit")
 }
 
@@ -215,6 +215,7 @@ test "a step to a taken pole names the lamp that's there" {
 
 test "a hint is dropped if the lamps move while it's being worked out" {
   tab = open_case(cases.one_turn())
+  whole = whole_view(tab)
   mover = each("key", "drag", "other tab")
   other = open_tab("/?district=1")
   tab.click("Hint")
@@ -223,9 +224,8 @@ test "a hint is dropped if the lamps move while it's being worked out" {
     "key" => tab.press("right")
     "other tab" => other.press_in("Pole A", "right")
     else => {
-      point_at(tab, 100.0, 70.0)
-      tab.pointer_down()
-      point_at(tab, 100.0, 100.0)
+      whole.press(meters(100, 70))
+      whole.move_to(meters(100, 100))
     }
   }
 

@@ -1,7 +1,8 @@
-import test_tabs { BrowserTab, TestColor, becomes_true, css, open_tab, wait }
+import test_tabs { BrowserTab, becomes_true, css, open_tab, wait }
 import ../city/draft { Draft, Lamp, Spot }
 import ../city/progress { Progress }
 import ../testing/opening { Device, open_with, store_from_elsewhere, stored, with_lit }
+import ../testing/picture { colors_all_over }
 import ../testing/player { places, solve }
 
 with test_tabs
@@ -93,13 +94,6 @@ test "a suburb that another tab has surveyed afresh is played with its own lamps
   expect places(tab) == List.filled(7, "In the tray".text())
 }
 
-// The colors of a canvas, on a grid of six points by six.
-fn picture(tab: BrowserTab, canvas: Str) -> List<TestColor> {
-  wait(100ms)
-  step = tab.bounding_box(canvas).width / 7.0
-  List.filled_by(36, i => tab.color_at(canvas, F64(1 + i % 6) * step, F64(1 + i / 6) * step))
-}
-
 test "whichever suburb replaces another, each screen shows just what it would if loaded afresh" {
   set_time_limit(3m)
   (address, canvas) = each(("/?district=13", "#board"), ("/", "[href='?district=13'] canvas"))
@@ -107,11 +101,11 @@ test "whichever suburb replaces another, each screen shows just what it would if
   // The new suburb has as many lamps as the old one, or fewer, or more.
   (before, after) = each((1, 4), (11, 0), (0, 9))
   tab = open_with(address, with_suburb_like(before), device: Device { prefers_stillness: true })
-  old_picture = picture(tab, css(canvas))
+  old_picture = colors_all_over(tab, canvas: canvas)
 
   store_from_elsewhere(tab, with_suburb_like(after))
-  (words, new_picture) = (tab.screen(), picture(tab, css(canvas)))
+  (words, new_picture) = (tab.screen(), colors_all_over(tab, canvas: canvas))
   expect new_picture != old_picture
   tab.reload()
-  expect tab.screen() == words and picture(tab, css(canvas)) == new_picture
+  expect tab.screen() == words and colors_all_over(tab, canvas: canvas) == new_picture
 }

@@ -2,6 +2,7 @@
 import test_tabs { BoundingBox, BrowserTab, css, wait }
 import ../testing/cases
 import ../testing/opening { Device, open_case }
+import ../testing/picture { board }
 import ../testing/player { places }
 
 with test_tabs
@@ -58,7 +59,7 @@ test "on any screen, no tap where a turn button was follows a link for a second 
   tap(tab, buttons[0])
   message = tab.bounding_box(css(".won"))
   expect message.y >= 0.0 and message.y + message.height <= F64(height)
-  expect not message.overlaps(tab.bounding_box(player.board()))
+  expect not message.overlaps(tab.bounding_box(board()))
 
   for pause in [0ms, 450ms] {
     wait(pause)

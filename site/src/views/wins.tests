@@ -1,10 +1,11 @@
 // However a lamp is moved, the move is saved, and a win reaches the map.
 import random { Rng }
-import test_tabs { BrowserTab, TestColor, open_tab, wait }
+import test_tabs { BrowserTab, TestColor, open_tab }
 import ../city/atlas
 import ../play/command { Command }
 import ../rules/rig { Rig }
 import ../testing/opening { open_aimed_at, open_with, store_from_elsewhere, stored, with_lit }
+import ../testing/picture { colors_all_over }
 import ../testing/player { hang, places, solve }
 import ./words
 
@@ -36,14 +37,6 @@ test "a win by a turn button reaches the map" {
   expect_on_the_map(tab, 1)
 }
 
-// The colors at 36 spots, all over the picture.
-fn colors(tab: BrowserTab) -> List<TestColor> {
-  step = tab.bounding_box(player.board()).width / 6.0
-  List.filled_by(36, i => {
-    tab.color_at(player.board(), (F64(i % 6) + 0.5) * step, (F64(i / 6) + 0.5) * step)
-  })
-}
-
 test "the power fades in after a win, or comes on at once if stillness is preferred" {
   set_time_limit(2m)
   var at_rest = List<List<TestColor>>()
@@ -51,12 +44,10 @@ test "the power fades in after a win, or comes on at once if stillness is prefer
   for is_still in [false, true] {
     tab.set_reduced_motion(is_still)
     tab.press("right")
-    wait(400ms)
-    early = colors(tab)
-    wait(2s)
-    late = colors(tab)
-    wait(1s)
-    expect (is_still, early == late, colors(tab) == late) == (is_still, is_still, true)
+    early = colors_all_over(tab, after: 400ms)
+    late = colors_all_over(tab, after: 2s)
+    later = colors_all_over(tab, after: 1s)
+    expect (is_still, early == late, later == late) == (is_still, is_still, true)
     at_rest.push(late)
     tab.press("left")
   }

@@ -3,25 +3,26 @@ import ../city/atlas
 import ../rules/darkness
 import ../rules/samples { at, rig_of }
 import ../testing/opening { open_with, with_lit }
-import ../testing/player {
-  advice, color_at, drag, hang, in_pixels, looks_like_ring, looks_lit, meter, places, point_at,
-}
+import ../testing/picture { meters, wait_for_paint, whole_view }
+import ../testing/player { advice, hang, meter, places }
 
 with test_tabs
 
 test "a district starts as one dark patch, with its lamps in the tray" {
   tab = open_tab("/?district=1")
+  whole = whole_view(tab)
   expect meter(tab) == ["0% lit", "1 dark patch"]
   expect tab.texts(css(".lamp")) == ["50° Spare", "40° Spare"]
-  expect not looks_lit(tab, 100.0, 80.0)
+  expect not whole.looks_lit(meters(100, 80))
 }
 
 test "a lamp lights the street ahead of it, but not the houses or what's behind it" {
   tab = open_tab("/?district=1")
+  whole = whole_view(tab)
   tab.click("Pole A")
   expect places(tab) == ["Pole A, facing 229°", "In the tray"]
-  expect looks_lit(tab, 100.0, 80.0)
-  expect not looks_lit(tab, 196.0, 20.0) and not looks_lit(tab, 100.0, 140.0)
+  expect whole.looks_lit(meters(100, 80))
+  expect not whole.looks_lit(meters(196, 20)) and not whole.looks_lit(meters(100, 140))
 }
 
 test "the advice follows the lamps out of the tray, and a screen reader hears what each pole holds" {
@@ -44,6 +45,7 @@ test "the lamp that's picked in the tray is the one that's hung" {
 
 test "each dark patch is counted, and has a ring drawn on it" {
   tab = open_tab("/?district=1")
+  whole = whole_view(tab)
   hang(tab, at(12, 110), 80)
   hang(tab, at(188, 24), 255)
   plan = atlas.districts[0].plan
@@ -51,17 +53,18 @@ test "each dark patch is counted, and has a ring drawn on it" {
   expect patches.size == 2 and meter(tab)[1] == "2 dark patches"
   for patch in patches {
     (x, y) = (F64(patch.ring.middle.x), F64(patch.ring.middle.y))
-    expect looks_like_ring(tab, x, y + F64(patch.ring.radius))
+    expect whole.looks_like_ring(meters(x, y + F64(patch.ring.radius)))
   }
 }
 
 test "a beam follows a drag, and the picture follows the beam" {
   tab = open_tab("/?district=1")
+  whole = whole_view(tab)
   hang(tab, at(72, 54), 90)
-  expect looks_lit(tab, 130.0, 56.0) and not looks_lit(tab, 72.0, 100.0)
-  drag(tab, (122.0, 54.0), (72.0, 104.0))
+  expect whole.looks_lit(meters(130, 56)) and not whole.looks_lit(meters(72, 100))
+  whole.drag(meters(122, 54), meters(72, 104))
   expect places(tab)[0] == "Pole B, facing 180°"
-  expect not looks_lit(tab, 130.0, 56.0) and looks_lit(tab, 72.0, 100.0)
+  expect not whole.looks_lit(meters(130, 56)) and whole.looks_lit(meters(72, 100))
 }
 
 test "a lamp is dragged from the tray to a pole, on to another, and back to the tray" {
@@ -83,24 +86,25 @@ test "a lamp that's dropped on a full pole sends the other one to the tray" {
 
 test "Escape gives up a drag, and the rest of it does nothing" {
   tab = open_tab("/?district=1")
+  whole = whole_view(tab)
   hang(tab, at(72, 54), 90)
-  point_at(tab, 122.0, 54.0)
-  tab.pointer_down()
-  point_at(tab, 72.0, 104.0)
+  whole.press(meters(122, 54))
+  whole.move_to(meters(72, 104))
   expect places(tab)[0] == "Pole B, facing 180°"
   tab.press("escape")
-  point_at(tab, 22.0, 104.0)
-  tab.pointer_up()
+  whole.move_to(meters(22, 104))
+  whole.let_go()
   expect places(tab)[0] == "Pole B, facing 90°"
 }
 
 test "a second finger is ignored, and an interrupted touch changes nothing" {
   tab = open_tab("/?district=1")
-  stage = css("#stage")
-  tab.finger_down(stage, in_pixels(tab, 72.0), in_pixels(tab, 54.0))
-  tab.finger_down(stage, in_pixels(tab, 128.0), in_pixels(tab, 84.0), finger: 2)
-  tab.finger_move(stage, in_pixels(tab, 72.0), in_pixels(tab, 104.0))
-  tab.finger_move(stage, in_pixels(tab, 150.0), in_pixels(tab, 54.0), finger: 2)
+  whole = whole_view(tab)
+  (second_from, second_to) = (whole.pixel(meters(128, 84)), whole.pixel(meters(150, 54)))
+  whole.press(meters(72, 54), hand: :finger)
+  tab.finger_down(css("#stage"), second_from.x, second_from.y, finger: 2)
+  whole.move_to(meters(72, 104), hand: :finger)
+  tab.finger_move(css("#stage"), second_to.x, second_to.y, finger: 2)
   tab.finger_up(finger: 2)
   expect places(tab) == ["Pole B, facing 180°", "In the tray"]
   tab.cancel_touch()
@@ -109,12 +113,12 @@ test "a second finger is ignored, and an interrupted touch changes nothing" {
 
 test "a stray touch that's interrupted doesn't end the mouse's drag" {
   tab = open_tab("/?district=1")
-  point_at(tab, 72.0, 54.0)
-  tab.pointer_down()
-  point_at(tab, 72.0, 104.0)
+  whole = whole_view(tab)
+  whole.press(meters(72, 54))
+  whole.move_to(meters(72, 104))
   tab.finger_down(css(".advice"), 20.0, 20.0)
   tab.cancel_touch()
-  tab.pointer_up()
+  whole.let_go()
   expect places(tab)[0] == "Pole B, facing 180°"
 }
 
@@ -122,9 +126,9 @@ test "wherever another pointer lands, and however it ends, a drag comes out the 
   set_time_limit(2m)
   is_canceled = each(false, true)
   tab = open_tab("/?district=1")
-  point_at(tab, 72.0, 54.0)
-  tab.pointer_down()
-  point_at(tab, 72.0, 104.0)
+  whole = whole_view(tab)
+  whole.press(meters(72, 54))
+  whole.move_to(meters(72, 104))
 
   for target in ["#stage", "[aria-label='Pole D']", ".lamp:last-child", ".advice", "h1"] {
     tab.finger_down(css(target), 20.0, 20.0)
@@ -133,8 +137,8 @@ test "wherever another pointer lands, and however it ends, a drag comes out the 
     expect (target, places(tab)) == (target, ["Pole B, facing 180°", "In the tray"])
   }
 
-  point_at(tab, 122.0, 54.0)
-  tab.pointer_up()
+  whole.move_to(meters(122, 54))
+  whole.let_go()
   expect places(tab) == ["Pole B, facing 90°", "In the tray"]
 }
 
@@ -149,17 +153,20 @@ test "the meter gives the share of the street that's lit" {
 test "dark stones are dotted, and lit ones aren't" {
   tab = open_tab("/?district=1")
   tab.resize(1280, 800, pixel_ratio: 3.0)
+  whole = whole_view(tab)
   hang(tab, at(72, 54), 180)
-  (dot, between) = (color_at(tab, 141.0, 51.0), color_at(tab, 142.0, 52.0))
+  wait_for_paint()
+  (dot, between) = (whole.color_at(meters(141, 51)), whole.color_at(meters(142, 52)))
   expect dot.b > 60 and between.b < 30
-  expect color_at(tab, 73.0, 101.0).b < color_at(tab, 73.0, 101.0).r / 2
+  expect whole.color_at(meters(73, 101)).b < whole.color_at(meters(73, 101)).r / 2
 }
 
 test "a building's shadow is drawn across the street behind it" {
   tab = open_with("/?district=3", with_lit([0, 1]))
+  whole = whole_view(tab)
   hang(tab, atlas.districts[2].plan.poles[0], 135)
-  expect looks_lit(tab, 40.0, 44.0) and looks_lit(tab, 30.0, 110.0)
-  expect not looks_lit(tab, 164.0, 168.0)
+  expect whole.looks_lit(meters(40, 44)) and whole.looks_lit(meters(30, 110))
+  expect not whole.looks_lit(meters(164, 168))
 }
 
 test "a lamp's icon is as wide as its wedge" {
@@ -172,8 +179,8 @@ test "a lamp's icon is as wide as its wedge" {
 
 test "leaving for another window gives up a drag" {
   tab = open_tab("/?district=1")
-  point_at(tab, 72.0, 54.0)
-  tab.pointer_down()
+  whole = whole_view(tab)
+  whole.press(meters(72, 54))
   expect places(tab)[0] == "Pole B, facing 149°"
   tab.hide()
   tab.show()
