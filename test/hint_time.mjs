@@ -28,7 +28,8 @@ const suburb = {
     .map(([spread, pole, aim]) => ({ spread, pole, aim })),
 };
 
-// The ticket's two largest cases, and then the slowest lamps that a search found in three places.
+// Old Town with every lamp in the tray, Cathedral Close where no one change can win, and then the
+// slowest lamps that a search found in three places.
 const cases = [
   [11, rig(...Array(7).fill(null))],
   [9, rig([6, 55], [10, 330], [0, 220], [3, 191], [1, 184], [7, 102])],

@@ -1,33 +1,14 @@
+// What survives a reload, a second tab, damaged text and a browser that won't save.
 import json
 import test_tabs { BrowserTab, becomes_true, css, open_tab }
 import ./city/atlas
 import ./rules/samples { at }
 import ./testing/opening { open_with, open_with_text, with_lit }
-import ./testing/picture { meters, whole_view }
-import ./testing/player { hang, meter, places, solve }
+import ./testing/player { hang, places, solve }
 
 with test_tabs
 
 const won = "Lamplighter's Row is lit"
-
-test "lighting every street wins, and turning a lamp away again takes the banner down" {
-  tab = open_tab("/?district=1")
-  solve(tab, atlas.districts[0])
-  expect meter(tab) == ["100% lit", "No dark patches"] and tab.is_visible(won)
-  for _ in 0..3 { tab.press("shift+left") }
-  expect not tab.is_visible(won)
-}
-
-test "sweeping through the answer doesn't win until the beam is let go there" {
-  tab = open_tab("/?district=1")
-  whole = whole_view(tab)
-  hang(tab, at(12, 110), 65)
-  whole.press(meters(188, 24))
-  whole.move_to(meters(88, 75))
-  expect meter(tab)[0] == "100% lit" and not tab.is_visible(won)
-  whole.let_go()
-  expect tab.is_visible(won)
-}
 
 test "the lamps are where they were left after a reload" {
   tab = open_tab("/?district=1")

@@ -26,7 +26,8 @@ expect moves_for(cases.one_in_tray()) == [(2, 'F')]
 expect moves_for(cases.two_moves()).size == 2
 expect moves_for(cases.all_in_tray()).size == 7
 
-// Every change that the ticket allows, written without the code's list of them.
+// Each way to hang one lamp on an empty pole, or to have two hung lamps trade poles, written
+// without the code's list of them.
 fn after_one_change(plan: Plan, rig: Rig) -> List<List<Size?>> {
   var found = List<List<Size?>>()
   for lamp, from in poles_of(rig) {

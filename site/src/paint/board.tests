@@ -5,12 +5,13 @@ import ../play/edge_marks
 import ../rules/darkness
 import ../rules/geometry { Point }
 import ../rules/paving { middle_of }
+import ../rules/samples { at }
 import ../rules/wedge { bearing }
 import ../shapes/vector { Vector }
 import ../testing/cases { Case }
 import ../testing/opening { Device, open_case }
 import ../testing/picture { Picture, board, close_view, meters, wait_for_paint, whole_view }
-import ../testing/player { hang, meter }
+import ../testing/player { hang, look_closer, meter }
 import ./probes { Look, is_plainly, shadow_of }
 
 with test_tabs
@@ -178,6 +179,14 @@ test "no light is drawn through any building of any district" {
     expect (shadow, look_at(picture, shadow.hidden)) == (shadow, Look.dotted)
     tab.click("Take all down")
   }
+}
+
+// Pole C's beam meets the dome's north wall at a slant, and its edge passes just below this spot.
+test "a lit wall's glow doesn't make dark ground look like a beam to take hold of" {
+  close = look_closer(open_case(cases.far_apart()), at(116, 61))
+  close.tab.press("right")
+  wait_for_paint()
+  expect close.color_at(meters(107.1, 62.5)).r < 30 and close.color_at(meters(115, 62.5)).r > 230
 }
 
 test "a ring at the district's edge is a closed line, and all in view" {

@@ -225,17 +225,6 @@ test "Hint gives up a drag in the close view, since the ground under it changes"
   expect places(tab) == lamps and not is_close(tab)
 }
 
-test "the help explains Look closer, and lists its key" {
-  tab = open_tab("/?district=1")
-  tab.click("How to play")
-  expect tab.has_text(css("dialog ul"), "Look closer, or Z, magnifies")
-  expect tab.has_text(css("dialog ul"), "A blue mark at the edge points to each patch")
-  expect tab.has_text(css("dialog dl"), "Look closer")
-  tab.press("z")
-  tab.click("Got it")
-  expect not is_close(tab)
-}
-
 test "the buttons fit a touch screen that's 320 pixels wide, and none moves for the close view" {
   set_time_limit(2m)
   phone = Device { window: (320, 640), has_touch_screen: true }

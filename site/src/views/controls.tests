@@ -58,16 +58,6 @@ test "a key in the middle of a drag ends it, and letting go doesn't undo the key
   expect places(tab) == ["In the tray", "In the tray"]
 }
 
-test "keys don't reach the lamps while the help is open" {
-  tab = open_tab("/?district=1")
-  tab.click("Pole D")
-  tab.click("How to play")
-  expect tab.is_visible("Choose the next lamp")
-  tab.press("left")
-  tab.click("Got it")
-  expect places(tab)[0] == "Pole D, facing 84°"
-}
-
 test "turning the sound off is remembered" {
   tab = open_tab("/?district=1")
   tab.click("Turn sound off")

@@ -4,7 +4,7 @@ import ../rules/geometry { Point }
 import ../rules/samples { at }
 import ../testing/cases { Case }
 import ../testing/opening { open_case }
-import ../testing/picture { Hand, Picture, meters, wait_for_paint, whole_view }
+import ../testing/picture { Hand, Picture, meters, whole_view }
 import ../testing/player { look_closer, places }
 
 with test_tabs
@@ -67,14 +67,6 @@ test "a tap in a lamp's light, right by a wall, chooses that lamp and turns noth
   before = places(close.tab)
   close.tap(meters(42.6, 66.3), hand: hand)
   expect places(close.tab) == before and chosen(close.tab) == ["60° Pole D"]
-}
-
-// Pole C's beam meets the dome's north wall at a slant, and its edge passes just below this spot.
-test "a lit wall's glow doesn't make dark ground look like a beam to take hold of" {
-  close = look_closer(open_case(cases.far_apart()), at(116, 61))
-  close.tab.press("right")
-  wait_for_paint()
-  expect close.color_at(meters(107.1, 62.5)).r < 30 and close.color_at(meters(115, 62.5)).r > 230
 }
 
 // Pole B is at (147, 53), and the view ends at 139.7. A phone's screen ends at 140.4.

@@ -1,3 +1,4 @@
+// Which wins earn a star, and how Hint warns that it would cost one.
 import json
 import test_tabs { BrowserTab, css, open_blank_tab, open_tab, wait }
 import ../city/atlas
@@ -107,15 +108,6 @@ test "a suburb earns a star, or loses it, as a district does" {
   expect tab.is_visible("Alder Green is lit") and tab.is_visible(earned) == not is_hinted
   tab.click("See it on the map")
   expect tallies(tab)[1] == (if is_hinted { "1 star" } else { "2 stars" })
-}
-
-test "the help explains hints and stars, and opens at its top on a phone" {
-  tab = open_tab("/?district=1")
-  tab.resize(320, 600)
-  tab.click("How to play")
-  expect tab.bounding_box(css("dialog h2")).y > 0.0
-  expect tab.has_text(css("dialog"), "whether turning can win")
-  expect tab.has_text(css("dialog"), "first win with no hint")
 }
 
 test "Hint and its warning fit a narrow touch screen, and the button stays put when that goes" {

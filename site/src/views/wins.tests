@@ -1,12 +1,13 @@
-// However a lamp is moved, the move is saved, and a win reaches the map.
+// Winning a district. However a lamp is moved, the move is saved, and a win reaches the map.
 import random { Rng }
 import test_tabs { BrowserTab, TestColor, open_tab }
 import ../city/atlas
 import ../play/command { Command }
 import ../rules/rig { Rig }
+import ../rules/samples { at }
 import ../testing/opening { open_aimed_at, open_with, store_from_elsewhere, stored, with_lit }
-import ../testing/picture { colors_all_over }
-import ../testing/player { hang, places, solve }
+import ../testing/picture { colors_all_over, meters, whole_view }
+import ../testing/player { hang, meter, places, solve }
 import ./words
 
 with test_tabs
@@ -17,6 +18,25 @@ fn expect_on_the_map(tab: BrowserTab, lit_count: Size) {
   tab.visit("/")
   expect tab.is_visible("{lit_count} of 12 districts lit")
   expect tab.is_visible("Lamplighter's Row, lit, with a star")
+}
+
+test "lighting every street wins, and turning a lamp away again takes the banner down" {
+  tab = open_tab("/?district=1")
+  solve(tab, atlas.districts[0])
+  expect meter(tab) == ["100% lit", "No dark patches"] and tab.is_visible(won)
+  for _ in 0..3 { tab.press("shift+left") }
+  expect not tab.is_visible(won)
+}
+
+test "sweeping through the answer doesn't win until the beam is let go there" {
+  tab = open_tab("/?district=1")
+  whole = whole_view(tab)
+  hang(tab, at(12, 110), 65)
+  whole.press(meters(188, 24))
+  whole.move_to(meters(88, 75))
+  expect meter(tab)[0] == "100% lit" and not tab.is_visible(won)
+  whole.let_go()
+  expect tab.is_visible(won)
 }
 
 test "a win by a key reaches the map" {

@@ -1,3 +1,4 @@
+// Hangs and swings lamps in the whole view, and reads back what the screen shows.
 import test_tabs { css, open_tab }
 import ../city/atlas
 import ../rules/darkness
