@@ -2,74 +2,127 @@
 
 The power is coming back to a blacked-out city, but each district gets only a few narrow floodlights. Hang them on its poles, and swivel them until no corner stays dark. Each district that you finish glows on the city's map, with the very beams that won it, and passes the power on to its neighbors.
 
-There are twelve districts, and the page can survey up to 24 suburbs of its own making. It's written in Stet, whose pages are experimental, and it has been tried only in Chromium.
+There are twelve districts, and the page can survey up to 24 suburbs of its own making. It's written in Stet, whose pages are experimental, and has been tried only in Chromium.
 
-    stet run --watch    # serves it at http://127.0.0.1:8080
-    stet release        # writes the site to site/dist
+## Win a first district
+
+Run `stet run --watch`, and open http://127.0.0.1:8080.
+
+1. Press **Light Lamplighter's Row**.
+2. Tap pole D to hang the 50° lamp, and press Shift+Left twice to turn it.
+3. Tap pole A to hang the 40° lamp. The meter says "92% lit" and "1 dark patch".
+4. Press Shift+Right once. The district is lit, with a star, and the map now offers Market Square and Corn Exchange.
 
 ## How to play
 
 - **Tap an empty pole** to hang the next lamp, or drag a lamp there from the tray.
 - **Drag a beam** to swing it. A tap in the dark swings the chosen lamp just far enough to face that spot.
 - **Drag a lamp** to another pole to move it, or off the district to take it down.
-- **Look closer**, or Z, magnifies the smallest dark patch three times.
-- **Hint** says whether your poles can win, and then chalks up one step at a time. A first win with no hint earns a star.
-- With a keyboard, Tab and Enter choose lamps and poles, and the left and right arrows turn. The **?** button lists the rest.
+- **Press Look closer or Hint** if you're stuck.
+- **With a keyboard,** Tab and Enter choose lamps and poles, and the left and right arrows turn. The **?** button lists the rest.
 
-In either view, a press takes a lamp whose light reaches that very spot. It takes the chosen lamp if that's one of several, or if none does, as on a roof or past the district's edge. Poles and the knob come first.
+## The rules, and what's proved
 
-On a short screen, the win's message comes up over the turn buttons. Its links then ignore taps and clicks for its first second, though not the keyboard.
+A rule that's called proved holds for every input. **Every other rule is only tested.** No proof reaches the screen or the browser's storage. So it's always only tested that the page draws and says what was worked out, that presses and keys do what they should, and that saves survive.
 
-Your lamps, wins and suburbs are saved in the browser. Two tabs on one district show the same lamps, and a move in one clears the other's Undo. Leaving the map stops a survey that's under way.
+### Light and poles
 
-If a saved entry is damaged, only that one is lost, along with any power that it passed on. A damaged suburb takes its win with it, and a damaged list of hints takes the stars. If the text isn't JSON at all, the page starts afresh. The next save keeps any text that couldn't all be read aside, under another key.
+It's proved that light never passes through a building. A spot is lit exactly when it's in a lamp's wedge, and the line from that lamp touches no building. Each wedge has its lamp's pole, aim and angle. Two lamps are never on one pole, and two poles never stand on one spot.
 
-## What counts as dark
+It's only tested which spots a wedge holds, and that a drawn beam, which is worked out separately, covers the same stones.
 
-The brief leaves this open. A district is 200 meters square and is paved with 2-meter stones, and a stone is lit if light reaches its middle. One dark stone by itself is forgiven. Two or more that touch, even at a corner, are a patch, and any patch prevents a win. So a hairline of shadow that runs between the stones' middles doesn't count.
+### Dark patches
 
-Every stone of a patch is dotted. A sliver is circled whole, and a sprawling patch gets a ring at its heart. A ring that would run off the whole picture is flattened along its edge, so it's always a closed line there.
+The brief leaves open what counts as dark. Here a district is 200 meters square, and is paved with 2-meter stones. One dark stone by itself is forgiven. Two or more that touch, even at a corner, are a patch, and any patch prevents a win.
 
-## The close view
+It's proved that:
+- Stones pave the whole district, and one is dark exactly when its middle is neither lit nor built on. So a hairline of shadow between the middles doesn't count.
+- The patches hold exactly the stones that prevent a win, and finding them always finishes. Each is in one piece, and touches no other.
+- Each patch has its own ring. That encloses at least one of its stones, and all of them if their middles fit in a 34-meter square.
+- The meter says 100% only when there's no patch.
 
-Look closer, or Z, shows a third of the picture's width in the same space. It's centered on the ring of the patch with the fewest stones, and shifted just enough to stay inside the whole picture. Then it stays put, whatever the lamps do. That ring is whole when the view opens. Other rings may be cut off or out of view.
+What counts as inside a ring is only tested, and so are the meter's other figures. So is the rest of the drawing: every stone of a patch is dotted, a sprawling patch is ringed at its heart, and a ring that would run off the whole picture is flattened along its edge, so that it stays closed.
 
-Every patch is still pointed out. If its ring's middle is out of view, it gets a mark just inside the picture's edge, in the rings' color, with its point toward the patch. Patches that lie in nearly one direction share a mark, which has their count and points to the farthest. A mark steps aside for a pole, follows the lamps as a ring does, and makes no difference to a press. The whole view has no marks.
+### The districts on offer
 
-The same button or key brings back the whole district, and so do a press of Hint and a win, even one in another tab. It's disabled while the lamps win. Any change of view gives up a drag that's under way. The close view isn't saved, shared between tabs or undone, and holding Z down counts as one press.
+The twelve districts are checked as the page is built, and a suburb when it's made and whenever it's loaded. It's proved that:
+- Every checked district can hang its own lamps so as to light every street stone, and so win. None is won with no lamp hung.
+- No pole is on or in a building, and no building covers ground outside the box round its corners.
+- The check leaves out no building, pole or lamp. It refuses only a plan that breaks one of these rules, or puts two poles on one spot.
 
-A press does what it would at that spot in the whole view, so a pole's reach is magnified along with the pole. There are two exceptions:
+Every survey also checks that the new suburb's lighting reaches every whole meter of street. A test asks that of the twelve districts, whose lightings miss one point in Crooked Lane and one in Six Ways. It's only tested that the screens offer only checked districts, that a well-formed building is accepted, and that a survey finds a suburb. Leaving the map stops a survey.
 
-- A pole is out of view if its middle is. It then has no letter, and can't be pressed, dropped on or reached by Tab, even if its rim shows.
-- A lamp that's carried out of the close view and let go returns to where it was, even over the tray. One that's let go in view, but past the district's edge, is still taken down. A beam that's swung out of the view keeps its new aim.
+### Presses
 
-## Hints
+Poles and the chosen lamp's knob come first. Any other press, in either view, picks a lamp whose light reaches that very spot. It picks the chosen lamp if that's one of several, or if none reaches, as on a roof or past the district's edge. That choice is proved. It's only tested that the press then takes that lamp, and which lamps reach a spot, which is held to the drawn beams to within a centimeter.
 
-**The verdict.** When every lamp is hung, the first hint says only whether turning can win from these poles. That's exact, over all whole-degree aims, and counts a win that leaves a forgiven stone dark. With a lamp in the tray, hints begin with a step.
+On a short screen, the win's message comes up over the turn buttons. Its links then ignore taps and clicks for a second, though not the keyboard.
 
-**The goal** is a winning lighting that's chosen from the lamps as they stand, by the first of these that works:
+### Wins and saving
 
-1. Turning one lamp.
-2. Turning several.
-3. Hanging one lamp on an empty pole, or having two hung lamps trade poles, and then turning.
-4. The district's checked lighting, with lamps of equal angle standing in for each other so that the fewest move.
+It's proved that recording a win lists its district as lit, that no other move does, and that no move undoes it. The map counts a district as lit exactly when it's on that list and its saved lamps do win. Each way of moving a lamp calls the step that records any change. It's only tested that this step comes after the move and records the lamps that are shown, and which districts the power has reached.
 
-A lamp stays in the tray if the goal can do without it. A lamp is turned only if the goal would fail with it left as it is, and that's asked again at each hint, so a harmless nudge isn't sent back.
+Lamps, wins and suburbs are saved in the browser, and checked as they're loaded. So a change to a district, or to what counts as dark, takes off the map any win that no longer holds. Two tabs on one district show the same lamps, and a move in one clears the other's Undo.
 
-**The steps.** Each further hint gives one step, in words and in chalk, and all poles come before any aim. A trade is one step. The words are those of the latest step that's still to do. A step is done when its lamp is let go on that pole, or at exactly that aim, and then its chalk goes. A win hides any chalk that's left.
+If a saved entry is damaged, only that one is lost, along with any power that it passed on. A damaged suburb takes its win with it. The next save keeps any text that couldn't all be read aside, under another key.
 
-Turning lamps keeps the goal. Hanging a lamp off the goal's pole for it, or taking one down, clears the chalk and the verdict, even by Undo or in another tab. A lamp that's displaced by one going to its goal's pole doesn't count. The verdict goes as soon as any lamp changes poles, since it was about the old ones. A hint is dropped, and costs nothing, if the lamps move while it's being worked out. Chalk doesn't survive a reload.
+### The close view
 
-With a keyboard, Enter on a taken pole only chooses the lamp that's there, unless the lamp that's picked in the tray is chalked for that pole.
+Look closer, or Z, switches to the close view and back, and holding Z counts as one press. It's disabled while the lamps win. It's proved that:
+- The view goes close exactly when it was whole and there's a patch.
+- It shows a third of the whole picture's width, and lies inside that picture. It's centered on the ring of a patch with the fewest stones, unless an edge stops it, and has room for that whole ring.
+- Switching leaves the lamps, the chosen lamp and Undo as they were, and records neither a move nor a hint. It gives up any drag, as if that hadn't begun.
+- Turning a spot into a place in the picture, and back, gives the same spot.
+- A pole that's out of view can't be pressed or dropped on. A lamp that's carried out of view and let go, even over the tray, returns to where it was.
+- Each patch whose ring's middle is out of view belongs to an edge mark, and the edge marks' counts add up to just those patches. The whole view has none.
 
-## Stars
+The rest is only tested:
+- The view fills the same space and is sharp, and its picture, letters and pointer line up. It stays put whatever the lamps do, so other rings may be cut off. It isn't saved, shared between tabs or undone.
+- Hint and a win, even in another tab, end the close view just as the button does. Nothing else moves the view. The button and Z do nothing but switch it, and the meter depends only on the lamps.
+- A press does what it would at that spot in the whole view, so a pole's reach is magnified too. A lamp that's let go in view, but past the district's edge, is still taken down. A beam that's swung out of view keeps its new aim.
+- A pole is out of view if its middle is, even if its rim shows. It then has no letter, and Tab skips it.
+- An edge mark stands just inside the picture, clear of the poles and other edge marks, and points toward its patch. It has the rings' color, follows the lamps as a ring does, and makes no difference to a press. Patches in nearly one direction share one, which shows their count and points to the farthest.
 
-A district or suburb that's first won with no hint shown in it, not even a verdict, earns a star. Hints are saved as they're shown, so no reload, Undo or second tab wipes one out. Hints after the win cost nothing, and wins from before there were stars have theirs. If the saved list of hints is damaged, nobody can say where they were taken, so every district and suburb on the map counts as hinted. The wins are kept.
+### Hints
+
+Hints lead to a *goal*, which is a winning lighting. It's chosen from the lamps as they stand, by the first of these that works:
+
+1. Turn one lamp.
+2. Turn several.
+3. Hang one lamp on an empty pole, or have two hung lamps trade poles, and then turn.
+4. Take the district's checked lighting, with lamps of equal angle standing in for each other so that the fewest move.
+
+It's proved that:
+- The goal always wins, and the search keeps to 1 or 2, in that order, whenever it can.
+- The first hint is just a *verdict* exactly when every lamp is hung. For as long as that stands, it says "can win" exactly when some whole-degree aims win from those poles, even by leaving a forgiven stone dark.
+- A lamp has at most two *steps*, which are its pole and its aim. A hint moves no lamp, and never gives a step that's done or already chalked.
+- Doing what the hints say wins. Neither a hint nor doing its step undoes another step or clears the hints, and the steps never run out before a win.
+- Turning lamps keeps the goal and the verdict. A step stays chalked until it's done, or the hints start afresh.
+
+The rest is only tested:
+- The search ends, is about the lamps on the board, and finds the nearest goal.
+- Any hint but a verdict gives one step, in words and in *chalk*. All poles come before any aim, and a trade is one step. The words are those of the latest step that's still to do.
+- A lamp stays in the tray if the goal can do without it, and is turned only if the goal would fail otherwise. That's asked again at each hint, so a harmless nudge isn't sent back.
+- A step is done when its lamp is let go on that pole, or at exactly that aim. A win hides any chalk that's left, and chalk doesn't survive a reload.
+- Hanging a lamp off the goal's pole for it, or taking one down, starts the hints afresh, even by Undo or in another tab. A lamp that's displaced by one going to its goal's pole doesn't count. The verdict goes as soon as any lamp changes poles.
+- A hint is dropped, and costs nothing, if the lamps move while it's being worked out.
+- Enter on a taken pole only chooses the lamp that's there, unless the lamp that's picked in the tray is chalked for that pole.
+
+A hint never waits on the connection for more than two seconds, and should come within that time. Both are only measured. The first hint's search runs in a worker, or on the page if that hasn't loaded in half a second. The slowest lamps that were found, in the three largest districts and some 330 six-lamp suburbs, take about half a second on a desktop, or a second on a stalled connection. No phone has been timed.
+
+### Stars
+
+A district or suburb earns a star if it's first won with no hint shown in it, not even a verdict. It's proved that:
+- The step that shows a hint always records one, which lists its district as hinted. A hint after the win costs nothing.
+- Nothing else in play changes which districts are hinted, except that a new suburb starts unhinted.
+- The map gives a star to exactly the districts that are lit and not hinted.
+
+It's only tested that every hint goes through that step and is saved at once for the right district, so that no reload, Undo or second tab wipes it out. Wins from before there were stars have theirs. If the saved list of hints is damaged, every district and suburb on the map counts as hinted, and the wins are kept.
 
 ## Limits
 
-- **Some dark is forgiven.** A district can be won with thin shadows left, and no ring on them. The most that a search found in the twelve districts was about 120 square meters in all, as 30 stones in The Flatiron. One suburb left about 195.
-- **A patch has one ring,** however far its arms reach. The rest of it is only dotted.
+- **Some dark is forgiven.** A win can leave thin shadows with no ring on them. The most that a search found in the twelve districts was about 120 square meters, as 30 stones in The Flatiron. One suburb left about 195.
+- **A patch has one ring,** however far its arms reach.
 - **Saved text that isn't JSON starts the page afresh,** without a word. The text is kept, but nothing on the page can bring it back.
 - **The last save wins.** If two tabs save within a few milliseconds, one change can be lost, since the browser has no lock on that storage. A tab that hasn't yet heard of another's move in the same district also saves over it.
 - **A hint is remembered only as well as the browser saves it.** With its storage full, a reload forgets the hint. So does a save by a tab that's still running the page from before there were stars.
@@ -82,82 +135,27 @@ A district or suburb that's first won with no hint shown in it, not even a verdi
 - **After a move to a sharper screen,** the picture is coarse until a reload.
 - **An address ending in "index.html" shows no game.**
 
-## The rules, and how they're kept
+## Working on it
 
-`stet prove` proves the claims for every input. The rules are in site/src, in rules/, hints/, city/ and play/.
+    stet prove            # proves the claims
+    stet test --scripts   # runs the tests, and the scripts in test/
+    stet release          # writes the site to site/dist
 
-**No proof reaches the screen or the browser's storage.** So for every rule below, it's only tested that the page draws and says what was worked out, that presses and keys do what they should, and that saves survive a reload, a second tab and damage.
-
-**Light never passes through a building.**
-- Proved: a spot is lit exactly when it's in a lamp's wedge, and the line from that lamp touches no building. Each wedge has its lamp's pole, aim and angle.
-- Only tested: which spots a wedge holds, and that a drawn beam, which is worked out separately, covers the same stones.
-
-**Each pole holds at most one lamp.**
-- Proved: two lamps are never on one pole, and two poles never stand on one spot.
-
-**Every dark patch that prevents a win is pointed out, in either view.**
-- Proved: stones pave the whole district, and one is dark exactly when its middle is neither lit nor built on. The patches hold exactly the stones that prevent a win, and finding them always finishes. Each is in one piece, touches no other, and has its own ring. The ring encloses at least one of its stones, and all of them if their middles fit in a 34-meter square. The meter says 100% only when there's no patch.
-- Proved: each patch whose ring's middle is out of view belongs to a mark, and the marks' counts add up to just those patches. The whole view has no marks.
-- Only tested: what counts as inside a ring, that a sprawling patch's ring is at its heart, and the meter's other figures. What counts as out of view, where a mark stands and points, and that it's clear of the poles and the other marks.
-
-**A district is offered only after a full lighting has been checked.**
-- Proved: every district has a way to hang its own lamps that lights every street stone, and so wins. None is won with no lamp hung. No pole is on or in a building, and no building covers ground outside the box round its corners. The check leaves out no building, pole or lamp, and refuses only a plan that breaks one of these rules or puts two poles on one spot.
-- Checked on every survey: a new suburb's lighting also reaches every whole meter of street.
-- Only tested: that the screens offer only checked districts, that a well-formed building is accepted, and that a survey finds a suburb. The twelve districts' lightings are tested at every whole meter too, and miss one point in Crooked Lane and one in Six Ways.
-
-The twelve districts are checked as the page is built, and a suburb when it's made and whenever it's loaded. Saved lamps and wins are checked as they're loaded too. So a change to a district, or to what counts as dark, takes off the map any win that no longer holds.
-
-**Each completed district joins the map.**
-- Proved: recording a win marks its district as lit. No other move does, and no move takes the mark away. The map counts a district as lit exactly when it's marked and its saved lamps do win. Each way of moving a lamp calls the step that records any change.
-- Only tested: that this step comes after the move and records the lamps that are shown, and which districts the power has reached.
-
-**The verdict is never wrong.**
-- Proved: the first hint gives a verdict exactly when every lamp is hung. For as long as that stands, it says "can win" exactly when some whole-degree aims win from those poles.
-- Only tested: that the search ends, and that it's about the lamps on the board.
-
-**Doing what the hints say wins, in at most two steps for each lamp.**
-- Proved: the goal always wins. The search for it turns just one lamp if that can win, and keeps every pole if turning can. A lamp's only steps are its pole and its aim. A hint moves no lamp, and never gives a step that's done or already chalked. Neither a hint nor doing its step undoes another step or clears the hints, and the steps never run out before a win. Turning lamps keeps the goal and the verdict. Chalk goes only when its step is done, or the hints start afresh.
-- Only tested: what counts as done, and which moves start the hints afresh. That the hints lead to the nearest goal, that poles come before aims, and that no lamp is turned needlessly.
-
-**A star is never given where a hint came first, and play never takes one away.**
-- Proved: recording a hint marks its district as hinted, unless it's already won. Nothing else in play adds or removes a mark, except that a new suburb starts unmarked. The map gives a star to exactly the districts that are lit and unmarked. The step that shows a hint always records one.
-- Only tested: that every hint goes through that step, and is recorded for the right district.
-
-**Going into or out of the close view never moves a lamp, changes the meter or costs a star.** A drag that's under way is given up, so its lamp and the meter go back to how they were before it.
-- Proved: switching the view leaves the lamps, the chosen lamp and Undo as they were, records neither a move nor a hint, and ends any drag. It goes close exactly when it was whole and there's a patch.
-- Only tested: that the button and Z do nothing but switch it, and that the meter depends only on the lamps. That Hint and a win bring back the whole district, and that nothing else moves the view.
-
-**In the close view, a tap or a drag acts on the spot that's shown under it.**
-- Proved: the view is a third as wide as the whole picture, and lies inside it. It's centered on the ring of a patch with the fewest stones, unless an edge stops it, and has room for that whole ring. Turning a spot into a place in the picture, and back, gives the same spot. A pole that's out of view can't be pressed or dropped on, and a lamp that's carried out of view and let go changes nothing.
-- Only tested: what counts as out of view, that the picture, the letters and the pointer line up, and that the picture is sharp.
-
-**A press on a beam takes a lamp that lights the very spot that's shown under it.**
-- Proved: of the lamps that are found to reach the spot, one is picked. It's the chosen lamp if that's among them, or if there are none.
-- Only tested: which lamps reach a spot. That's held to the beams' drawn outlines, to within a centimeter. That poles and the knob come first, and that the press then takes the lamp that was picked.
-
-What's proved about recording a move or a hint, and about switching the view, rests on Stet's experimental model of a page. It covers today's ways of moving a lamp. In case another is added, the page tests check these after every event:
-
-- No move is waiting to be recorded.
-- The lamps that are moved, and the hints, are those of the district that's shown.
-- No hint is shown without being counted against the star.
-- The view is whole while the lamps win.
-
-**A hint never waits on the connection for more than two seconds,** and should come within that time. Both are only measured. The first hint's search runs in a worker, or on the page if that hasn't loaded in half a second. test/hint_connection.mjs asks the built site for hints on slow, stalled and refused connections, and checks that nothing changes when they come back. test/hint_time.mjs times the slowest lamps that were found, in the three largest districts and some 330 suburbs of six lamps. The worst takes about half a second on a desktop machine, or a second on a stalled connection. No phone has been timed.
-
-The pictures are tested by reading pixels back at points that the rules pick, and not at every stone. In each of the twelve districts, that's every beam, building, ring and patch of one arrangement, and a shadow of each building that casts a wide one. A suburb's beams are tested only as outlines.
-
-Page tests also cover the mouse, fingers and keys, drags that are interrupted, Undo, hints, stars, the close view and its marks, stray taps after a win, two tabs that take turns, and windows down to 320 by 220 pixels. Their windows have no scrollbar, so test/scrollbar.mjs checks on the built site that the picture's full width shows beside one. Nothing tests how the sounds sound.
-
-## Where things are, in site/src
-
-| | |
+| In site/src | What it holds |
 |-|-|
 | rules/ | buildings, wedges, lamps on poles, darkness, and the check that makes a district |
-| city/ | the twelve districts, the planner that chose their poles and lamps, suburbs, and progress |
-| hints/ | whether turning can win, the goal, and the steps that lead to it |
-| play/ | what presses, drags and keys do, what's in view, and what's marked and chalked, with no page in it |
-| shapes/ | the outlines of beams, roofs and the map |
-| paint/ | drawing those on a canvas, and the tests that read it back |
+| city/ | the twelve districts and their planner, suburbs, the map's grid, and progress |
+| hints/ | the verdict, the goal and the steps |
+| play/ | what presses and commands do, the close view, edge marks and chalk, with no page in it |
+| workshop/ | the jobs of a district's screen: saving, hinting, keys, sounds and the power's fade |
+| shapes/, paint/ | the outlines of beams, roofs and the map, and drawing them on a canvas |
 | views/ | the two screens and their parts |
+| testing/ | the cases and helpers that tests share |
 
-Of Stet's own parts, the page uses the look, icons, dialog, tooltips, shortcuts and extra/undo. It leaves out extra/zoomable and extra/gestures, since they pan and zoom by drags and arrow keys, which here move a lamp or a beam. The close view has to stay put, and is drawn afresh so that it's sharp. It leaves out toasts, since a win's message has to stay, and mustn't cover the district.
+The proofs about recording a move or a hint, and about switching the view, rest on Stet's experimental model of a page, and cover today's ways of moving a lamp. In case another is added, the page tests check after every event that no move or hint is unrecorded, that the lamps and hints are those of the district that's shown, and that the view is whole while the lamps win.
+
+Tests read the pictures back at points that the rules pick, and not at every stone. In each of the twelve districts, that's every beam, building, ring and patch of one arrangement, and a shadow of each building that casts a wide one. A suburb's beams are tested only as outlines. Page tests also use the mouse, fingers, keys, interrupted drags, two tabs, and windows down to 320 by 220 pixels.
+
+The scripts try on the built site what a page test can't. They time hints, and ask for them on slow, stalled and refused connections, checking that nothing changes when those come back. They look at the picture's full width beside a scrollbar, press each mouse button, and count the notes that moves play. Nothing tests how those sound.
+
+Of Stet's own parts, the page uses the look, icons, dialog, tooltips, shortcuts and extra/undo. It leaves out extra/zoomable and extra/gestures, since they pan and zoom by drags and arrow keys, which here move a lamp or a beam, and the close view has to stay put and be drawn afresh. It leaves out toasts, since a win's message has to stay, and mustn't cover the district.
